@@ -1,0 +1,98 @@
+// The air's rules. They know a squirrel's weight and what it's doing with its body, and nothing of
+// who it is, so the player and the rivals all fly alike.
+import ./energy { Energy, total }
+import ./space { Point, mix, point }
+
+pub const tick_seconds = 1.0 / 60.0
+
+// Every flight starts with the same leap. These are in millimeters, and millimeters a second.
+pub const perch_height = 25_000
+pub const leap_speed = 6000
+
+// Angles are in radians. A squirrel never turns back, so it meets each tree once.
+pub const widest_aim = 0.5
+pub const widest_heading = 1.15
+pub const steepest_bank = 0.75
+
+const gravity = F64(energy.gravity) / 1000.0
+const steepest_slope = 1.2
+const easy_slope = -0.235
+
+// Each of these runs from -1 to 1. Bank is positive to the right, and pitch runs from a dive to a
+// flare.
+pub data Controls { bank: F64 = 0.0, pitch: F64 = 0.0 }
+
+pub type Glider {
+  pub readonly energy: Energy,
+  pub readonly x: F64 = 0.0,
+  pub readonly z: F64 = 0.0,
+  pub readonly heading: F64,
+  // This is the angle of the path above the level.
+  pub readonly slope: F64 = 0.1,
+  // A body takes a moment to follow its controls.
+  pub readonly pose: Controls = Controls {},
+}
+
+pub fn Glider.leap(aim: F64) -> Glider {
+  claim result.energy.height == perch_height and result.energy.speed == leap_speed
+
+  Glider { energy: Energy(perch_height, leap_speed), heading: within(aim, widest_aim) }
+}
+
+pub fn Glider.height(self) -> F64 { F64(@energy.height) / 1000.0 }
+
+pub fn Glider.speed(self) -> F64 { F64(@energy.speed) / 1000.0 }
+
+pub fn Glider.position(self) -> Point { point(@x, @height(), @z) }
+
+// The speed at which a squirrel's lift carries its weight. A heavy one has to fly faster, so it
+// turns wider and takes longer to slow down.
+pub fn cruising_speed(grams: Int) -> F64 { 9.5 * (F64(grams) / 140.0).sqrt().sqrt() }
+
+// Flies for one tick.
+pub fn Glider.glide(edit self, controls: Controls, grams: Int) {
+  claim total(@energy) < old total(@energy)
+  claim if @energy.height >= old @energy.height { @energy.speed < old @energy.speed }
+
+  @pose.bank = mix(@pose.bank, within(controls.bank, 1.0), 0.1)
+  @pose.pitch = mix(@pose.pitch, within(controls.pitch, 1.0), 0.14)
+
+  pressure = gravity * (@speed() / cruising_speed(grams)).powi(2)
+  lift = lift_factor(@pose, @slope)
+  @turn(pressure * lift)
+  @travel(pressure * drag_factor(@pose, lift))
+}
+
+// Lift bends the path, upward when the squirrel is level and sideways when it's banked.
+fn Glider.turn(edit self, lift: F64) {
+  bank = @pose.bank * steepest_bank
+  bend = tick_seconds / max(@speed(), 3.0)
+  @slope = within(@slope + (lift * bank.cos() - gravity * @slope.cos()) * bend, steepest_slope)
+  @heading = within(@heading + lift * bank.sin() * bend, widest_heading)
+}
+
+fn Glider.travel(edit self, drag: F64) {
+  distance = @speed() * tick_seconds
+  @x += distance * @slope.cos() * @heading.sin()
+  @z += distance * @slope.cos() * @heading.cos()
+
+  climb = (distance * @slope.sin() * 1000.0).round().to_int_clamped()
+  @energy.trade(climb, (2.0 * drag * distance * 1e6).to_int_clamped())
+}
+
+// This is 1 in an easy glide. Left to itself a squirrel steadies its path, and pulls a little
+// harder in a turn.
+fn lift_factor(pose: Controls, slope: F64) -> F64 {
+  spread = if pose.pitch > 0.0 { mix(1.0, 2.5, pose.pitch) } else { mix(1.0, 0.4, -pose.pitch) }
+  steadying = (easy_slope - slope) * (1.0 - pose.pitch.abs())
+  (spread + steadying) / (pose.bank * steepest_bank).cos()
+}
+
+// Lift has its price, and a full flare is a parachute too.
+fn drag_factor(pose: Controls, lift: F64) -> F64 {
+  0.14 + 0.095 * min(lift * lift, 6.5) + 0.5 * max(pose.pitch, 0.0).powi(3)
+}
+
+fn within(value: F64, limit: F64) -> F64 {
+  if value.is_nan() { 0.0 } else { value.clamp(-limit, limit) }
+}
