@@ -6,7 +6,7 @@ import ./space { Point, mix, point }
 pub const tick_seconds = 1.0 / 60.0
 
 // Every flight starts with the same leap. These are in millimeters, and millimeters a second.
-pub const perch_height = 25_000
+pub const perch_height = 28_000
 pub const leap_speed = 6000
 
 // Angles are in radians. A squirrel never turns back, so it meets each tree once.
@@ -57,10 +57,11 @@ pub fn Glider.glide(edit self, controls: Controls, grams: Int) {
   @pose.bank = mix(@pose.bank, within(controls.bank, 1.0), 0.1)
   @pose.pitch = mix(@pose.pitch, within(controls.pitch, 1.0), 0.14)
 
-  pressure = gravity * (@speed() / cruising_speed(grams)).powi(2)
+  pace = @speed() / cruising_speed(grams)
+  pressure = gravity * pace * pace
   lift = lift_factor(@pose, @slope)
   @turn(pressure * lift)
-  @travel(pressure * drag_factor(@pose, lift))
+  @travel(pressure * drag_factor(@pose, lift, pace))
 }
 
 // Lift bends the path, upward when the squirrel is level and sideways when it's banked.
@@ -83,14 +84,15 @@ fn Glider.travel(edit self, drag: F64) {
 // This is 1 in an easy glide. Left to itself a squirrel steadies its path, and pulls a little
 // harder in a turn.
 fn lift_factor(pose: Controls, slope: F64) -> F64 {
-  spread = if pose.pitch > 0.0 { mix(1.0, 2.5, pose.pitch) } else { mix(1.0, 0.4, -pose.pitch) }
+  spread = if pose.pitch > 0.0 { mix(1.0, 2.8, pose.pitch) } else { mix(1.0, 0.4, -pose.pitch) }
   steadying = (easy_slope - slope) * (1.0 - pose.pitch.abs())
   (spread + steadying) / (pose.bank * steepest_bank).cos()
 }
 
-// Lift has its price, and a full flare is a parachute too.
-fn drag_factor(pose: Controls, lift: F64) -> F64 {
-  0.14 + 0.095 * min(lift * lift, 6.5) + 0.5 * max(pose.pitch, 0.0).powi(3)
+// Lift has its price. A flare that's held after the speed has gone stalls into a parachute.
+fn drag_factor(pose: Controls, lift: F64, pace: F64) -> F64 {
+  stall = ((0.7 - pace) / 0.15).clamp(0.0, 1.0) * max(pose.pitch, 0.0)
+  0.14 + 0.095 * min(lift * lift, 5.5) + 1.1 * stall
 }
 
 fn within(value: F64, limit: F64) -> F64 {

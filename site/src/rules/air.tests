@@ -15,7 +15,7 @@ test "an easy glide goes straight, about four meters for each one that it sinks"
 test "a flare climbs, and pays for it in speed" {
   before = hold(cruising(), Controls { pitch: 1.0 }, 20)
   after = hold(before, Controls { pitch: 1.0 }, 25)
-  expect after.height() > before.height()
+  expect after.height() > before.height() + 0.5
   expect after.speed() < before.speed() - 2.0
 }
 
