@@ -1,0 +1,90 @@
+// One flight, from the leap to its ending. Other files can't write a Flight's fields, so the only
+// way to get one that has landed is to fly it there, a tick at a time.
+import ./air { Controls, Glider, leap_speed, perch_height }
+import ./energy { gravity, total }
+import ./line { Line, Pass, Species }
+import ./squirrel { Squirrel }
+import ./wood { Wood, half_width }
+
+// A squirrel can only hold on to a trunk at this speed or less, in millimeters a second.
+pub const landing_speed = 7000
+
+const leap_energy = 2 * gravity * perch_height + leap_speed * leap_speed
+
+pub type Ending = landed(Species) | too_fast(Species) | hit_bough(Species) | grounded | in_thicket
+
+pub type Flight {
+  pub readonly wood: Wood,
+  pub readonly squirrel: Squirrel,
+  pub readonly glider: Glider,
+  // This has the glider as it was before each tick.
+  pub readonly trail: List<Glider> = [],
+  pub readonly passes: List<Pass> = [],
+  pub readonly ending: Ending? = none,
+}
+  // Nobody ever has more energy than the leap gave, or as much as at any earlier moment.
+  claim total(@glider.energy) <= leap_energy
+  claim every earlier in @trail { total(@glider.energy) < total(earlier.energy) }
+
+  // Nobody lands without slowing down.
+  claim if @ending is some(:landed(_)) { @glider.energy.speed <= landing_speed }
+
+pub fn Flight.new(wood: Wood, squirrel: Squirrel, aim: F64) -> Flight {
+  Flight { wood, squirrel, glider: Glider.leap(aim) }
+}
+
+// However it's flown, no flight gets even two meters above the perch.
+pub proof fn stays_low(flight: Flight) { claim flight.glider.energy.height < perch_height + 2000 }
+
+pub fn Flight.is_over(self) -> Bool { @ending is not none }
+
+// The line that was flown, if the flight was completed.
+pub fn Flight.line(self) -> Line? {
+  :landed(landing) = try @ending else return none
+  Line { passes: @passes, landing }
+}
+
+pub fn Flight.advance(edit self, controls: Controls) {
+  claim if old @is_over() { identical(self, old self) }
+  claim @wood == old @wood and @squirrel == old @squirrel
+
+  // Whoever is flying, the air alone moves them.
+  claim if not old @is_over() {
+    identical(@glider, glided(old @glider, controls, @squirrel.grams))
+  }
+
+  if @is_over() { return }
+  after = glided(@glider, controls, @squirrel.grams)
+  (pass, ending) = meet_wood(@wood, @glider, after)
+  @trail.push(@glider)
+  @glider = after
+  if pass is some(made) { @passes.push(made) }
+  @ending = ending
+}
+
+fn glided(take glider: Glider, controls: Controls, grams: Int) -> Glider {
+  glider.glide(controls, grams)
+  glider
+}
+
+// What one tick's move comes to. Trees stand too far apart for a move to meet two of them.
+pub fn meet_wood(wood: Wood, before: Glider, after: Glider) -> (Pass?, Ending?) {
+  claim if result.1 is some(:landed(_)) { after.energy.speed <= landing_speed }
+
+  place = after.position()
+  if place.y <= 0.0 { return (none, :grounded) }
+  if place.x.abs() > half_width { return (none, :in_thicket) }
+
+  is_slow = after.energy.speed <= landing_speed
+  for tree in wood.trees() {
+    if (tree.z - place.z).abs() > 3.0 { continue }
+    if is_slow and tree.is_within_grab(place) { return (none, :landed(tree.species)) }
+    if tree.is_hit(place) { return (none, :too_fast(tree.species)) }
+    if before.z < tree.z <= after.z {
+      if tree.is_bough_hit(place) { return (none, :hit_bough(tree.species)) }
+      return (tree.way_past(place).map(way => Pass { way, tree: tree.species }), none)
+    }
+  }
+
+  (none, none)
+}

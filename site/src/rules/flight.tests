@@ -1,0 +1,77 @@
+import ./flying { coast, fly_to }
+
+type Stick = Int where -2 <= it <= 2
+
+fn fly_wildly(wood: Wood, squirrel: Squirrel, moves: [(Stick, Stick)]) -> Flight {
+  var flight = Flight(wood, squirrel, 0.0)
+  for tick in 0..3600 {
+    (bank, pitch) = moves.get(tick / 25) else (0, 0)
+    flight.advance(Controls { bank: F64(bank) / 2.0, pitch: F64(pitch) / 2.0 })
+  }
+
+  flight
+}
+
+test "straight ahead with a flare is the line from the brief" {
+  expect fly_to(:oak, :you).line()?.words()
+    == "left of the birch, under the beech bough and onto the oak"
+}
+
+test "nobody can land without a flare" {
+  for squirrel in Squirrel.all {
+    flight = coast(squirrel)
+    expect flight.ending == some(:too_fast(:oak))
+    expect flight.line() is none
+  }
+}
+
+test "a flare that's too late is a thud, and one that's far too early falls short" {
+  expect fly_to(:oak, :you, flare_gap: 1.5).ending == some(:too_fast(:oak))
+  expect fly_to(:oak, :you, flare_gap: 50.0).ending == some(:grounded)
+}
+
+test "the flare that stops a light squirrel is too late for a heavy one" {
+  expect fly_to(:oak, :pip, flare_gap: 3.0).ending == some(:landed(:oak))
+  expect fly_to(:oak, :bramble, flare_gap: 3.0).ending == some(:too_fast(:oak))
+}
+
+test "a flight can end on a bough, on the ground or in the thicket" {
+  expect coast(:you, aim: 0.5).ending == some(:in_thicket)
+  expect coast(:you, aim: 0.2).ending == some(:grounded)
+  expect any gap in 20..50 {
+    fly_to(:oak, :you, flare_gap: F64(gap)).ending == some(:hit_bough(:beech))
+  }
+}
+
+test "every flight ends, and lists just the passes that its trail shows" (
+  wood: Wood,
+  squirrel: Squirrel,
+  moves: List<(Stick, Stick)>,
+) {
+  flight = fly_wildly(wood, squirrel, moves)
+  expect flight.is_over()
+
+  var seen = List<Pass>()
+  for tree in wood.trees() {
+    level = flight.trail.first_where(glider => glider.z >= tree.z) else break
+    across = level.x - tree.x
+    way = match tree.bough {
+      :to_left(height) if -7.0 <= across < 0.0 => if level.height() > height {
+        "over"
+      } else {
+        "under"
+      }
+      :to_right(height) if 0.0 < across <= 7.0 => if level.height() > height {
+        "over"
+      } else {
+        "under"
+      }
+      _ if across.abs() > 5.0 => continue
+      else => if across < 0.0 { "left" } else { "right" }
+    }
+
+    seen.push(Pass { way: line.Way.from_name(way) else panic("no such way"), tree: tree.species })
+  }
+
+  expect flight.passes == seen
+}

@@ -1,0 +1,26 @@
+// Flights for the other tests to use.
+import ./air { Controls }
+import ./flight { Flight }
+import ./line { Species }
+import ./space { bearing }
+import ./squirrel { Squirrel }
+import ./wood { Wood }
+
+pub fn coast(squirrel: Squirrel, aim: F64 = 0.0) -> Flight {
+  var flight = Flight(:bluebell_ride, squirrel, aim)
+  while not flight.is_over() { flight.advance(Controls {}) }
+  flight
+}
+
+// Leaps toward `aim`, steers for a tree, and flares when it's `flare_gap` meters away.
+pub fn fly_to(target: Species, squirrel: Squirrel, aim: F64 = 0.0, flare_gap: F64 = 6.0) -> Flight {
+  tree = Wood.bluebell_ride.tree(target)
+  var flight = Flight(:bluebell_ride, squirrel, aim)
+  while not flight.is_over() {
+    place = flight.glider.position()
+    bank = 3.0 * (bearing(place, tree.at_height(0.0)) - flight.glider.heading)
+    flight.advance(Controls { bank, pitch: if tree.gap(place) < flare_gap { 1.0 } else { 0.0 } })
+  }
+
+  flight
+}
