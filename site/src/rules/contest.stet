@@ -1,0 +1,147 @@
+// A contest: whose turn it is, and who has taken which penalties.
+//
+// The squirrels take turns to set a line, and all the others then get one attempt at it. A miss
+// costs a letter of THUD, and whoever has the whole word is out.
+import ./challenge { Challenge }
+import ./flight { Flight }
+import ./squirrel { Squirrel }
+import ./wood { Wood }
+
+pub const penalty_word = "THUD"
+pub const letters_to_lose = 4
+
+pub data Entrant { key squirrel: Squirrel, letters: Int = 0, lines_matched: Int = 0 }
+
+pub fn Entrant.is_in(self) -> Bool { @letters < letters_to_lose }
+
+// A setter who doesn't land gets a second try, and then loses the turn.
+pub type Verdict = line_set | try_again | turn_lost | matched | missed
+
+// The player is the first entrant. The setter and the flyer are positions in that list.
+pub type Contest {
+  pub readonly wood: Wood,
+  pub readonly entrants: List<Entrant>,
+  pub readonly round: Int = 1,
+  pub readonly setter: Int = 0,
+  pub readonly flyer: Int = 0,
+  pub readonly challenge: Challenge? = none,
+  pub readonly is_second_try: Bool = false,
+}
+  claim every entrant in @entrants { 0 <= entrant.letters <= letters_to_lose }
+
+  // Nobody who is out is asked to fly.
+  claim 0 <= @setter < @entrants.size and @entrants[@setter].is_in()
+  claim 0 <= @flyer < @entrants.size and @entrants[@flyer].is_in()
+
+  // Nobody has to match their own line, and the line to match was flown here by its setter.
+  claim (@challenge is none) == (@flyer == @setter)
+  claim if @challenge is some(set) {
+    set.flight.wood == @wood and set.flight.squirrel == @entrants[@setter].squirrel
+  }
+
+pub fn Contest.new(wood: Wood, rivals: [Squirrel]) -> Contest {
+  var entrants: List<Entrant> = [Entrant { squirrel: :you }]
+  for squirrel in rivals { entrants.push(Entrant { squirrel }) }
+  Contest { wood, entrants }
+}
+
+pub fn Contest.up_next(self) -> Squirrel { @entrants[@flyer].squirrel }
+
+pub fn Contest.is_won(self) -> Bool { @entrants[1..].all(rival => not rival.is_in()) }
+
+pub fn Contest.is_over(self) -> Bool { @is_won() or not @entrants[0].is_in() }
+
+// Settles the flight of whoever's turn it is, and moves the turn on.
+pub fn Contest.judge(edit self, flight: Flight) -> Verdict {
+  require not @is_over(), flight.is_over()
+  require flight.squirrel == @up_next(), flight.wood == @wood
+
+  claim if old @challenge is some(set) {
+    result == (if set.is_met_by(flight) { Verdict.matched } else { Verdict.missed })
+  } else {
+    result != :matched
+      and result != :missed
+      and (result == :line_set) == (flight.ending is some(:landed(_)))
+  }
+
+  // A miss costs the flyer one letter, and nothing else ever changes anyone's letters.
+  claim @entrants.size == old @entrants.size
+  claim every i, before in old @entrants {
+    @entrants[i].squirrel == before.squirrel
+      and @entrants[i].letters
+        == before.letters + (if i == old @flyer and result == :missed { 1 } else { 0 })
+  }
+
+  // A new challenge is this very flight, and it stays the same until everyone has had a go.
+  claim if result == :line_set { @challenge is some(set) and identical(set.flight, flight) }
+  claim if result != :line_set and @challenge is not none { identical(@challenge, old @challenge) }
+
+  // Nobody who is still in can dodge a line, or be passed over as the next setter.
+  claim if result == :line_set or result == :matched or result == :missed {
+    is_next(@entrants, old @flyer, if @challenge is none { old @setter } else { @flyer })
+  }
+
+  claim if @challenge is not none or result == :try_again {
+    @setter == old @setter
+  } else {
+    is_next(@entrants, old @setter, @setter)
+  }
+
+  if @challenge is some(set) { return @settle_attempt(set.is_met_by(flight)) }
+  if Challenge.from(flight) is some(set) {
+    @challenge = set
+    @flyer = next_in(@entrants, @flyer)
+    return :line_set
+  }
+
+  if @is_second_try {
+    @start_round()
+    return :turn_lost
+  }
+
+  @is_second_try = true
+  :try_again
+}
+
+fn Contest.settle_attempt(edit self, is_match: Bool) -> Verdict {
+  proved require @challenge is not none
+
+  edit entrant = @entrants[@flyer]
+  if is_match { entrant.lines_matched += 1 } else { entrant.letters += 1 }
+
+  @flyer = next_in(@entrants, @flyer)
+  if @flyer == @setter {
+    @challenge = none
+    @start_round()
+  }
+
+  if is_match { :matched } else { :missed }
+}
+
+fn Contest.start_round(edit self) {
+  proved require @challenge is none
+
+  @round += 1
+  @setter = next_in(@entrants, @setter)
+  @flyer = @setter
+  @is_second_try = false
+}
+
+// Going round the ring from one position, `to` is the first that's still in.
+spec fn is_next(entrants: [Entrant], from: Int, to: Int) -> Bool {
+  0 <= to < entrants.size and entrants[to].is_in() and every i, entrant in entrants {
+    is_between = if from < to { from < i < to } else { i > from or i < to }
+    if is_between { not entrant.is_in() }
+  }
+}
+
+fn next_in(entrants: [Entrant], from: Int) -> Int {
+  require 0 <= from < entrants.size
+  claim is_next(entrants, from, result)
+
+  for i in from + 1..entrants.size {
+    if entrants[i].is_in() { return i }
+  }
+
+  entrants.find_where(entrant => entrant.is_in()) else panic("the setter is always still in")
+}
