@@ -1,6 +1,7 @@
 // A challenge is a line that somebody has really flown. It keeps that flight as its evidence.
 import ./flight { Flight }
 import ./line { Line, Pass, occurs_in }
+import ./space { Point, point }
 
 pub type Challenge { pub readonly line: Line, pub readonly flight: Flight }
   claim @flight.ending == some(:landed(@line.landing))
@@ -24,6 +25,13 @@ pub fn Challenge.is_met_by(self, attempt: Flight) -> Bool {
 
 // No challenge is impossible, since the flight that set it would meet it.
 pub proof fn can_be_met(challenge: Challenge) { claim challenge.is_met_by(challenge.flight) }
+
+// Where the setter made one of the passes.
+pub fn Challenge.place_of(self, pass: Pass) -> Point {
+  tree = @flight.wood.tree(pass.tree)
+  level = @flight.trail.first_where(glider => glider.z >= tree.z) else @flight.glider
+  point(level.x, level.height(), tree.z)
+}
 
 // How one item of the list stands, partway through an attempt.
 pub type Mark = ahead | made | missed

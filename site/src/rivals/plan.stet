@@ -1,0 +1,83 @@
+// How a rival decides what to fly.
+import random
+import ../rules/challenge { Challenge }
+import ../rules/flight { Flight }
+import ../rules/wood { Tree, Wood }
+import ./course { Course, Waypoint }
+import ./pilot { Pilot, Slips }
+import ./rival { Rival }
+
+const daydreams = 24
+
+// A rival follows the challenge if there is one, and otherwise thinks up a line of its own.
+pub fn pilot_for(rival: Rival, wood: Wood, challenge: Challenge?, seed: Int) -> Pilot {
+  var rng = random.new(seed)
+  if challenge is some(set) {
+    return Pilot { course: Course.watched(set), slips: Slips.draw(rival, edit rng) }
+  }
+
+  // One's own idea is easier to fly than someone else's.
+  course = invent(rival, wood, edit rng)
+  slips = Slips.draw(rival, edit rng)
+  Pilot { course, slips: Slips { drift: slips.drift / 3.0, flare: slips.flare / 2.0 } }
+}
+
+// Imagines flying several courses, and keeps the one that best suits the rival's daring.
+fn invent(rival: Rival, wood: Wood, edit rng: random.Rng) -> Course {
+  var courses = List<Course>()
+  for _ in 0..daydreams { courses.push(sketch(wood, edit rng)) }
+  courses.min_by(course => {
+    rehearsal = Pilot { course }.fly(wood, rival.squirrel)
+    is_landed = rehearsal.ending == some(:landed(course.landing))
+    if is_landed { (difficulty(rehearsal) - rival.daring).abs() } else { F64.infinity() }
+  }) else panic("there is always a daydream")
+}
+
+// Each pass counts for one, and so does each radian of turning.
+pub fn difficulty(flight: Flight) -> F64 {
+  var turning = 0.0
+  for i in 1..flight.trail.size {
+    turning += (flight.trail[i].heading - flight.trail[i - 1].heading).abs()
+  }
+
+  F64(flight.passes.size) + turning
+}
+
+// Picks a far tree to land on, and some others to swing by on the way.
+fn sketch(wood: Wood, edit rng: random.Rng) -> Course {
+  target =
+    rng.choice(wood.trees().filter(tree => tree.z > 45.0)) else panic("the wood is too small")
+  var last = Waypoint { x: 0.0, z: 0.0 }, waypoints = List<Waypoint>()
+  end = Waypoint { x: target.x, z: target.z }
+  for tree in wood.trees() {
+    next = beside(tree, edit rng)
+    if is_easy_step(last, next) and is_easy_step(next, end) and rng.chance(0.65) {
+      waypoints.push(next)
+      last = next
+    }
+  }
+
+  waypoints.push(end)
+  Course { waypoints, landing: target.species }
+}
+
+fn beside(tree: Tree, edit rng: random.Rng) -> Waypoint {
+  side = either_sign(edit rng)
+  if tree.limb() is some((bough_side, height)) and bough_side == side {
+    return Waypoint {
+      x: tree.x + side * 3.8,
+      z: tree.z,
+      height: height + 1.8 * either_sign(edit rng),
+    }
+  }
+
+  Waypoint { x: tree.x + side * 3.0, z: tree.z }
+}
+
+fn either_sign(edit rng: random.Rng) -> F64 {
+  if rng.chance(0.5) { -1.0 } else { 1.0 }
+}
+
+fn is_easy_step(from: Waypoint, to: Waypoint) -> Bool {
+  to.z - from.z >= 10.0 and (to.x - from.x).abs() <= 0.5 * (to.z - from.z)
+}

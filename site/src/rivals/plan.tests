@@ -1,0 +1,58 @@
+fn set_line(rival: Rival, wood: Wood, seed: Int) -> Challenge? {
+  Challenge.from(pilot_for(rival, wood, none, seed).fly(wood, rival.squirrel))
+}
+
+// Ten tries by one rival in each wood, less those that didn't land.
+fn lines_by(rival: Rival) -> List<Challenge> {
+  Wood.all.flat_map(
+    wood => List.filled_by(10, seed => set_line(rival, wood, seed)).filter_map(it => it)
+  )
+}
+
+fn count_matches(rival: Rival, challenges: [Challenge]) -> Int {
+  var matches = 0
+  for seed, challenge in challenges {
+    wood = challenge.flight.wood
+    attempt = pilot_for(rival, wood, challenge, 100 + seed).fly(wood, rival.squirrel)
+    if challenge.is_met_by(attempt) { matches += 1 }
+  }
+
+  matches
+}
+
+test "a rival nearly always lands a line of its own, and doesn't keep to a few" {
+  set_time_limit(120s)
+  for rival in Rival.all {
+    challenges = lines_by(rival)
+    expect challenges.size >= 27
+    expect Set.of(challenges.map(challenge => challenge.line)).size >= 12
+  }
+}
+
+test "a daring rival sets longer lists than a timid one" {
+  set_time_limit(120s)
+  timid = lines_by(:bramble).sum(challenge => challenge.line.passes.size)
+  expect lines_by(:wisp).sum(challenge => challenge.line.passes.size) > timid * 3 / 2
+}
+
+test "skill tells, but anyone can match a line and anyone can fumble one" {
+  set_time_limit(120s)
+  challenges = lines_by(:tansy)
+  for rival in Rival.all {
+    expect 3 < count_matches(rival, challenges) < challenges.size
+  }
+
+  expect count_matches(:sorrel, challenges) >= count_matches(:pip, challenges) + 5
+}
+
+test "a squirrel of the player's weight can follow most of the hardest lines" {
+  set_time_limit(120s)
+  challenges = lines_by(:wisp)
+  followed = challenges.count(challenge => {
+    challenge.is_met_by(
+      Pilot { course: Course.watched(challenge) }.fly(challenge.flight.wood, :you)
+    )
+  })
+
+  expect followed >= challenges.size * 3 / 4
+}
