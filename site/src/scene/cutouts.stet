@@ -40,7 +40,7 @@ pub fn thicket_tree(look: Look, theme: Theme, edit rng: random.Rng) -> List<Laye
   var crown = Foliage {}
   crown.add_crown(look.form, base, between(4.0, 6.0, edit rng), 13, edit rng)
   stem = Layer { outline: taper(-1.0, 1.0, 0.55, base + 6.0), color: look.trunk(theme) * 0.7 }
-  [stem] + crown.layers(look.leaves(theme).toward(theme.undergrowth.lit_by(theme.light), 0.45))
+  [stem] + crown.layers(look.leaves(theme).toward(theme.undergrowth.lit_by(theme.light), 0.25))
 }
 
 // The broken trunk that everyone leaps from.

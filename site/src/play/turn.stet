@@ -1,0 +1,86 @@
+// One squirrel's turn as it plays out in time: on the perch, in the air, and down.
+import ../rivals/pilot { Pilot }
+import ../rivals/plan { pilot_for }
+import ../rivals/rival { Rival }
+import ../rules/air { Controls, tick_seconds, widest_aim }
+import ../rules/challenge { Challenge }
+import ../rules/flight { Flight }
+import ../rules/squirrel { Squirrel }
+import ../rules/wood { Wood }
+
+// Flights are shown a little slower than life, to give the player time to think.
+const pace = 0.85
+const rival_pause = 1.2
+const aiming_rate = 0.7
+
+pub type Phase = perched | flying | down
+
+pub type Turn {
+  pub readonly flight: Flight,
+  pub readonly challenge: Challenge?,
+  // The player's turn has no pilot.
+  pilot: Pilot?,
+  pub readonly phase: Phase = :perched,
+  pub readonly seconds_in_phase: F64 = 0.0,
+  pub readonly aim: F64 = 0.0,
+  // The share of a tick that has passed and not yet been flown.
+  pub readonly part_tick: F64 = 0.0,
+}
+
+pub fn Turn.new(wood: Wood, squirrel: Squirrel, challenge: Challenge?, seed: Int) -> Turn {
+  pilot = Rival.of(squirrel).map(rival => pilot_for(rival, wood, challenge, seed))
+  Turn { flight: Flight(wood, squirrel, 0.0), challenge, pilot }
+}
+
+pub fn Turn.is_players(self) -> Bool { @pilot is none }
+
+pub fn Turn.leap(edit self) {
+  if @phase != :perched { return }
+  if @pilot is some(pilot) { @aim = pilot.aim() }
+  @flight = Flight(@flight.wood, @flight.squirrel, @aim)
+  @enter(:flying)
+}
+
+// Lets time pass. A rival takes no notice of the player's controls.
+pub fn Turn.run(edit self, seconds: F64, controls: Controls) {
+  @seconds_in_phase += seconds
+  match @phase {
+    :perched => @take_aim(seconds, controls)
+    :flying => {
+      @part_tick += seconds * pace / tick_seconds
+      while @part_tick >= 1.0 and @phase == :flying {
+        @part_tick -= 1.0
+        @fly_tick(controls)
+      }
+    }
+    :down => return
+  }
+}
+
+// Flies the rest of a rival's turn at once. It ends just as it would have if it were watched.
+pub fn Turn.skip(edit self) {
+  if @is_players() { return }
+  @leap()
+  while @phase == :flying { @fly_tick(Controls {}) }
+}
+
+fn Turn.take_aim(edit self, seconds: F64, controls: Controls) {
+  if @pilot is some(pilot) {
+    @aim = pilot.aim() * min(@seconds_in_phase / rival_pause, 1.0)
+    if @seconds_in_phase >= rival_pause { @leap() }
+  } else {
+    @aim = (@aim + controls.bank * aiming_rate * seconds).clamp(-widest_aim, widest_aim)
+  }
+}
+
+fn Turn.fly_tick(edit self, controls: Controls) {
+  chosen = @pilot?.steer(@flight) else controls
+  @flight.advance(chosen)
+  if @flight.is_over() { @enter(:down) }
+}
+
+fn Turn.enter(edit self, phase: Phase) {
+  @phase = phase
+  @seconds_in_phase = 0.0
+  @part_tick = 0.0
+}

@@ -1,0 +1,44 @@
+// The canvas that fills the window, and the loop that runs the game and paints it.
+import browser
+import ../play/game
+import ../scene/camera { Lens }
+import ../scene/painter { paint }
+import ../scene/scenery { Scenery }
+import ../scene/stance { camera_for }
+
+// A hidden tab gets no frames, so a long gap counts as a short one.
+const longest_frame = 0.1
+
+// Past this, a sharper picture isn't worth the slower frames.
+const most_pixels = 3_000_000.0
+
+pub view Stage() {
+  <canvas role="img" aria-label="The wood" on.mount={await animate(element)}></canvas>
+}
+
+fn animate(canvas: HTMLCanvasElement) {
+  pen = canvas.get_context("2d") else return
+  var scenery = Scenery.grow(game.turn.flight.wood)
+  var last_frame = await Window.next_frame()
+  loop {
+    now = await Window.next_frame()
+    game.pass_time(min((now - last_frame) / 1000.0, longest_frame))
+    last_frame = now
+
+    if scenery.wood != game.turn.flight.wood { scenery = Scenery.grow(game.turn.flight.wood) }
+    (width, height) = fit_to_window(canvas, pen)
+    paint(pen, Lens(camera_for(game.turn), width, height), scenery, game.turn, now / 1000.0)
+  }
+}
+
+// Returns the window's size, which is then the pen's unit too.
+fn fit_to_window(canvas: HTMLCanvasElement, pen: CanvasRenderingContext2D) -> (F64, F64) {
+  size = Window.size()
+  (width, height) = (F64(max(size.0, 1)), F64(max(size.1, 1)))
+  sharpness = min(window.device_pixel_ratio, (most_pixels / (width * height)).sqrt())
+  (across, down) = ((width * sharpness).to_int_clamped(), (height * sharpness).to_int_clamped())
+  if canvas.width != across { canvas.width = across }
+  if canvas.height != down { canvas.height = down }
+  pen.set_transform(sharpness, 0, 0, sharpness, 0, 0)
+  (width, height)
+}
