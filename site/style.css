@@ -1,5 +1,23 @@
 @import "stet/look";
 
-@palette { color: #f2b441; gray: warm }
+@palette { color: #ffc94d; gray: warm }
 
-canvas { position: fixed; inset: 0; width: 100%; height: 100% }
+:root {
+  --font-heading: "Iowan Old Style", "Palatino Linotype", Palatino, Georgia, serif;
+  --radius: 0.75rem;
+  --ink: #16211c;
+  --cream: #fff6e3;
+  --soft: #d3dccb;
+  --gold: #ffc94d;
+  --good: #7dffa8;
+  --bad: #ff9a8f;
+}
+
+body { margin: 0; overflow: hidden; background: var(--ink) }
+main { color: var(--cream); outline: none; user-select: none; -webkit-user-select: none }
+canvas { position: fixed; inset: 0; width: 100%; height: 100%; touch-action: none }
+
+.panel { border: 1px solid #ffffff1f; border-radius: 1rem; background: #131e1adb; box-shadow: 0 4px 18px #0003 }
+button.primary { border-color: transparent; background: var(--gold); color: var(--ink); font-weight: 700 }
+button.primary:hover { background: #ffd978 }
+dialog { background: var(--ink); color: var(--cream) }

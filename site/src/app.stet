@@ -1,5 +1,33 @@
+// Match My Glide. This file lays out the page, and hears its keys.
+import ./play/game
+import ./play/input
+import ./views/overlay { Overlay }
 import ./views/stage { Stage }
 
 view Page() {
-  <main><Stage/></main>
+  <main class="dark" tabindex="-1" on.keydown={press(event)} on.keyup={release(event)}>
+    <Stage/>
+    <Overlay/>
+  </main>
+}
+
+fn press(event: KeyEvent) {
+  if event.ctrl or event.meta or event.alt or game.is_paused { return }
+  match event.code {
+    // A press that begins on the perch is a leap, and doesn't become a flare by being held.
+    "Space" if event.repeat => {}
+    "Space" => if game.is_player_flying { input.hold_key("Space") } else { game.go_on() }
+    "Escape" | "KeyP" => game.pause()
+    _ if input.is_steering_key(event.code) => input.hold_key(event.code)
+    else => return
+  }
+
+  event.prevent_default()
+}
+
+fn release(event: KeyEvent) {
+  input.release_key(event.code)
+
+  // Some browsers click the focused button when the space bar comes up.
+  if event.code == "Space" and not game.is_paused { event.prevent_default() }
 }

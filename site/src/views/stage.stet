@@ -1,7 +1,10 @@
 // The canvas that fills the window, and the loop that runs the game and paints it.
 import browser
+import ../play/forecast { forecast }
 import ../play/game
+import ../play/input
 import ../scene/camera { Lens }
+import ../scene/guide { draw_guide }
 import ../scene/painter { paint }
 import ../scene/scenery { Scenery }
 import ../scene/stance { camera_for }
@@ -13,7 +16,15 @@ const longest_frame = 0.1
 const most_pixels = 3_000_000.0
 
 pub view Stage() {
-  <canvas role="img" aria-label="The wood" on.mount={await animate(element)}></canvas>
+  <canvas
+    role="img"
+    aria-label="The wood"
+    on.mount={await animate(element)}
+    on.pointerdown={input.start_drag(event)}
+    on.pointermove={input.move_drag(event)}
+    on.pointerup={input.end_drag(event)}
+    on.pointercancel={input.end_drag(event)}
+  ></canvas>
 }
 
 fn animate(canvas: HTMLCanvasElement) {
@@ -27,7 +38,11 @@ fn animate(canvas: HTMLCanvasElement) {
 
     if scenery.wood != game.turn.flight.wood { scenery = Scenery.grow(game.turn.flight.wood) }
     (width, height) = fit_to_window(canvas, pen)
-    paint(pen, Lens(camera_for(game.turn), width, height), scenery, game.turn, now / 1000.0)
+    lens = Lens(camera_for(game.turn), width, height)
+    paint(pen, lens, scenery, game.turn, now / 1000.0)
+    if game.is_player_flying {
+      draw_guide(pen, lens, forecast(game.turn.flight, input.controls.pitch))
+    }
   }
 }
 

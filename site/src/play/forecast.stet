@@ -1,0 +1,47 @@
+// Looks a moment ahead for the player, by the same rules that the flight itself will follow.
+import ../rules/air { Controls }
+import ../rules/flight { Ending, Flight, meet_wood }
+import ../rules/line { Species }
+import ../rules/space { Point }
+
+pub data Forecast { path: List<Point>, ending: Ending? }
+
+// What will happen if the player levels out now, and holds this pitch.
+pub fn forecast(flight: Flight, pitch: F64, ticks: Int = 100) -> Forecast {
+  var glider = flight.glider, path = List<Point>()
+  for _ in 0..ticks {
+    before = copy glider
+    glider.glide(Controls { pitch }, flight.squirrel.grams)
+    path.push(glider.position())
+    if meet_wood(flight.wood, before, glider).1 is some(ending) { return Forecast { path, ending } }
+  }
+
+  Forecast { path, ending: none }
+}
+
+pub type Cue = flare(Species) | trunk_ahead(Species) | bough_ahead | ground_ahead | thicket_ahead
+
+// With a challenge to match, only its landing tree is `wanted`.
+pub fn cue_for(flight: Flight, pitch: F64, wanted: Species?) -> Cue? {
+  if forecast(flight, 1.0, ticks: 130).ending is some(:landed(tree))
+      and tree == (wanted else tree) {
+    return :flare(tree)
+  }
+
+  match try forecast(flight, pitch, ticks: 65).ending {
+    :landed(tree) | :too_fast(tree) => :trunk_ahead(tree)
+    :hit_bough(_) => :bough_ahead
+    :grounded => :ground_ahead
+    :in_thicket => :thicket_ahead
+  }
+}
+
+pub fn Cue.words(self) -> Text {
+  match self {
+    :flare(tree) => "Flare to land on the {tree.name}!"
+    :trunk_ahead(tree) => "Mind the {tree.name}!"
+    :bough_ahead => "Mind the bough!"
+    :ground_ahead => "Running out of height!"
+    :thicket_ahead => "Turn back from the thicket!"
+  }
+}

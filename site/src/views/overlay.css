@@ -1,0 +1,12 @@
+/* Drags go through to the canvas, everywhere but on a button. */
+.overlay {
+  position: fixed; inset: 0; padding: 1rem; pointer-events: none;
+  display: grid; gap: 0.75rem;
+  grid-template: "scores scores tools" auto "list . map" minmax(0, 1fr) "foot foot foot" auto / auto 1fr auto;
+}
+.overlay :global(button) { pointer-events: auto }
+.tools { grid-area: tools; display: flex; justify-content: end; align-items: start; gap: 0.5rem }
+
+@media (max-width: 40rem), (max-height: 30rem) {
+  .overlay { padding: 0.5rem; gap: 0.4rem }
+}

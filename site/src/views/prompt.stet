@@ -1,0 +1,36 @@
+// The card at the foot of the screen, which says what has happened and offers what comes next.
+import ../play/commentary { Remark, after_practice }
+import ../play/game
+import ./gauges { Gauges }
+import ./help { Help }
+
+pub view Prompt() {
+  <footer>
+    if game.is_settled {
+      <Card remark={after_practice(game.turn.flight)} next="Fly again"/>
+    } else if game.turn.phase == :perched {
+      <Card
+        remark={Remark {
+          headline: "Practice",
+          detail: "Fly to any trunk, and flare to land on it.",
+        }}
+        next="Leap"
+      />
+    } else {
+      <Gauges/>
+    }
+  </footer>
+}
+
+view Card(remark: Remark, next: Str) {
+  <section class="prompt panel">
+    <div role="status">
+      <h2>{remark.headline}</h2>
+      <p>{remark.detail}</p>
+    </div>
+    <div class="choices">
+      <button class="primary" autofocus on.click={game.go_on()}>{next}</button>
+    </div>
+    if game.turn.phase == :perched and game.turn.is_players() { <div class="keys"><Help/></div> }
+  </section>
+}
