@@ -15,6 +15,7 @@
 
 body { margin: 0; overflow: hidden; background: var(--ink) }
 main { color: var(--cream); outline: none; user-select: none; -webkit-user-select: none }
+h1, h2, h3 { font-family: var(--font-heading) }
 canvas { position: fixed; inset: 0; width: 100%; height: 100%; touch-action: none }
 
 .panel { border: 1px solid #ffffff1f; border-radius: 1rem; background: #131e1adb; box-shadow: 0 4px 18px #0003 }

@@ -95,6 +95,9 @@ test "an interrupted touch lets go of the stick, and the Flare button doesn't st
   tab.finger_up()
   expect prompt(tab) == ["Landed!", oak_line]
   tab.tap("Fly again")
+
+  // A tap in the same place any sooner would be taken for a double press.
+  wait(1s)
   tab.tap("Leap")
   expect tab.attribute("Flare", "aria-pressed") == "false"
 }

@@ -1,5 +1,8 @@
 // What the page says before and after a flight.
 import ../rules/flight { Flight, landing_speed }
+import ../rules/challenge { Challenge }
+import ../rules/squirrel { Squirrel }
+import ./turn { Turn }
 
 pub data Remark { headline: Text, detail: Text }
 
@@ -27,7 +30,50 @@ pub fn ending_words(flight: Flight) -> Text {
   }
 }
 
-pub fn after_practice(flight: Flight) -> Remark {
-  headline = if flight.line() is none { "Thud!" } else { "Landed!" }
-  Remark { headline, detail: ending_words(flight) }
+// Names the first thing that went wrong.
+pub fn miss_words(challenge: Challenge, attempt: Flight) -> Text {
+  for pass in challenge.line.passes {
+    tree = attempt.wood.tree(pass.tree)
+    if attempt.passes.has(pass) or attempt.glider.z <= tree.z + 0.5 { continue }
+    other = attempt.passes.first_where(made => made.tree == pass.tree)
+      else return "Went too wide to pass {pass.words()}."
+    return "Went {other.words()}, and not {pass.words()}."
+  }
+
+  flown = attempt.line() else return ending_words(attempt)
+  "Landed on the {flown.landing.name}, and not the {challenge.line.landing.name}."
+}
+
+fn whose(squirrel: Squirrel) -> Text {
+  if squirrel == :you { "your" } else { "{squirrel.title}’s" }
+}
+
+pub fn line_title(turn: Turn) -> Text {
+  setter = turn.challenge?.flight.squirrel else turn.flight.squirrel
+  "{capitalized(whose(setter))} {if turn.challenge is none { "new " } else { "" }}line"
+}
+
+pub fn before_practice(turn: Turn) -> Remark {
+  if turn.challenge is none {
+    Remark { headline: "Practice", detail: "Fly to any trunk, and flare to land on it." }
+  } else {
+    Remark {
+      headline: "Match your own line",
+      detail: "Go through the gold curtains, and land on the marked trunk.",
+    }
+  }
+}
+
+pub fn after_practice(turn: Turn) -> Remark {
+  flight = turn.flight
+  challenge = turn.challenge else {
+    headline = if flight.line() is none { "Thud!" } else { "Landed!" }
+    return Remark { headline, detail: ending_words(flight) }
+  }
+
+  if challenge.is_met_by(flight) {
+    Remark { headline: "Matched!", detail: "Every pass, and the landing." }
+  } else {
+    Remark { headline: "Missed!", detail: miss_words(challenge, flight) }
+  }
 }

@@ -1,4 +1,6 @@
 // The state of the game, and everything that changes it.
+import ../rules/challenge { Challenge }
+import ./forecast { cue_for }
 import ./input
 import ./turn { Turn }
 
@@ -10,6 +12,12 @@ pub var is_paused = false
 
 pub live is_player_flying = @turn.is_players() and @turn.phase == :flying
 pub live is_settled = @turn.phase == :down and @turn.seconds_in_phase >= settling_seconds
+
+pub live cue = if @is_player_flying {
+  cue_for(@turn.flight, input.controls.pitch, @turn.challenge?.line.landing)
+} else {
+  none
+}
 
 pub fn pass_time(seconds: F64) {
   if @is_paused { return }
@@ -24,6 +32,17 @@ pub fn go_on() {
     :flying => return
     :down => if @is_settled { @turn = Turn(:bluebell_ride, :you, none, 0) }
   }
+}
+
+// In practice, the player can attempt the line that they've just flown, or just attempted.
+pub live line_to_rehearse = if @is_settled {
+  @turn.challenge else Challenge.from(@turn.flight)
+} else {
+  none
+}
+
+pub fn rehearse() {
+  if @line_to_rehearse is some(challenge) { @turn = Turn(:bluebell_ride, :you, challenge, 0) }
 }
 
 pub fn pause() {

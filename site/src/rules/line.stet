@@ -38,6 +38,10 @@ pub fn Line.words(self) -> Text {
   "{@passes.map(pass => pass.words()).join(", ")} and onto the {@landing.name}"
 }
 
+pub fn Line.mentions(self, tree: Species) -> Bool {
+  @landing == tree or @passes.any(pass => pass.tree == tree)
+}
+
 // Whether crossing out some of `flown` can leave just `wanted`. This tries every way to do that.
 pub spec fn occurs_in(wanted: [Pass], flown: [Pass]) -> Bool {
   if wanted.is_empty() { return true }

@@ -6,11 +6,15 @@ import ../rules/space { Point, point }
 
 const nearest = 0.6
 
+// The camera is this much higher for each meter that it's behind, so that the squirrel doesn't hide
+// where it's going.
+const rise = 0.55
+
 pub data Camera { eye: Point, yaw: F64 = 0.0 }
 
 // Looks at a place from a little above, and from `distance` meters behind.
 pub fn Camera.behind(subject: Point, yaw: F64, distance: F64) -> Camera {
-  Camera { eye: subject + point(-yaw.sin(), 0.4, -yaw.cos()) * distance, yaw }
+  Camera { eye: subject + point(-yaw.sin(), rise, -yaw.cos()) * distance, yaw }
 }
 
 // A place on the screen. The scale is how many pixels a meter takes there.
@@ -26,8 +30,8 @@ pub type Lens {
 }
 
 pub fn Lens.new(camera: Camera, width: F64, height: F64) -> Lens {
-  focal_length = min(height * 0.9, width * 1.15)
-  horizon = height * 0.66 - focal_length * 0.4
+  focal_length = min(height * 0.8, width * 1.15)
+  horizon = height * 0.68 - focal_length * rise
   forward = point(camera.yaw.sin(), 0.0, camera.yaw.cos())
   Lens { camera, width, height, horizon, focal_length, forward }
 }

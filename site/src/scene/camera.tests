@@ -9,13 +9,13 @@ fn pixel(lens: Lens, place: Point) -> (F64, F64)? {
 
 test "the subject stays in one place on the screen, whichever way the camera faces" {
   for yaw in [-0.8, 0.0, 0.5] {
-    expect pixel(lens_at(yaw), point(3.0, 20.0, 10.0)) == (500.0, 528.0)
+    expect pixel(lens_at(yaw), point(3.0, 20.0, 10.0)) == (500.0, 544.0)
   }
 }
 
 test "right is right, up is up, and far things are nearer the middle" {
-  expect pixel(lens_at(0.0), point(5.0, 23.0, 15.0)) == (644.0, 168.0)
-  expect pixel(lens_at(0.0), point(5.0, 23.0, 25.0)) == (572.0, 204.0)
+  expect pixel(lens_at(0.0), point(5.0, 23.0, 15.0)) == (628.0, 176.0)
+  expect pixel(lens_at(0.0), point(5.0, 23.0, 25.0)) == (564.0, 184.0)
 }
 
 test "turning right moves the wood to the left" {

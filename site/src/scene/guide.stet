@@ -1,29 +1,33 @@
 // The dots that show the player where they're heading, since depth is hard to judge on a screen.
 import browser
 import math { tau }
-import ../play/forecast { Forecast }
+import ../play/forecast { Cue }
+import ../rules/space { Point }
 import ./camera { Lens }
 import ./color { hex, white }
 
 pub const good = hex(0x7dffa8)
 pub const bad = hex(0xff6b5e)
 
-pub fn draw_guide(pen: CanvasRenderingContext2D, lens: Lens, ahead: Forecast) {
-  color = match ahead.ending {
+// The dots take the color of the cue that the page is showing.
+pub data Guide { path: List<Point>, cue: Cue? }
+
+pub fn Guide.draw(self, pen: CanvasRenderingContext2D, lens: Lens) {
+  color = match @cue {
     none => white
-    some(:landed(_)) => good
+    some(:flare(_)) => good
     else => bad
   }
 
   pen.fill_style = color.css(opacity: 0.8)
-  for tick in 12..ahead.path.size by 8 {
-    spot = lens.spot(ahead.path[tick]) else continue
+  for tick in 12..@path.size by 8 {
+    spot = lens.spot(@path[tick]) else continue
     pen.begin_path()
     pen.arc(spot.x, spot.y, 0.045 * spot.scale, 0, tau)
     pen.fill()
   }
 
-  end = lens.spot(ahead.path.last() else return) else return
+  end = lens.spot(@path.last() else return) else return
   pen.stroke_style = color.css(opacity: 0.9)
   pen.line_width = 2.5
   pen.begin_path()

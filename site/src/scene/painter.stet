@@ -1,31 +1,58 @@
 // Paints one frame, from the farthest thing to the nearest.
 import browser
 import ../play/turn { Turn }
+import ../rules/challenge { Challenge }
+import ../rules/flight { Flight }
+import ../rules/space { Point }
 import ../rules/wood { Tree }
 import ./backdrop
 import ./bough { draw_bough }
 import ./camera { Lens }
+import ./coat { coat_of }
+import ./color { Color }
 import ./figure { draw_squirrel }
+import ./guide { Guide }
+import ./markers { Gate }
 import ./scenery { Scenery }
 import ./stance { Stance, stance_in }
 
-type Item = prop(Int) | bough(Tree) | flyer(Stance)
+type Item =
+  | prop(Int)
+  | bough(Tree)
+  | name_tag(Tree)
+  | directions
+  | flyer(Stance)
+  | gate(Gate)
+  | thread(Point, Point, Color)
+
+data Placed { depth: F64, item: Item }
 
 pub fn paint(
   pen: CanvasRenderingContext2D,
   lens: Lens,
   scenery: Scenery,
   turn: Turn,
+  guide: Guide?,
   seconds: F64,
 ) {
   theme = scenery.theme
   backdrop.draw_sky(pen, lens, theme)
   backdrop.draw_ground(pen, lens, scenery)
-  for (_, item) in far_to_near(lens, scenery, turn) {
-    match item {
+  for placed in far_to_near(lens, scenery, turn) {
+    match placed.item {
       :prop(index) => scenery.props[index].draw(pen, lens, theme)
       :bough(tree) => draw_bough(pen, lens, theme, tree)
+      :name_tag(tree) => markers.draw_name_tag(pen, lens, tree)
+      :directions => {
+        if turn.challenge is some(challenge) {
+          markers.draw_numbers(pen, lens, challenge, turn.flight)
+        }
+
+        if guide is some(dots) { dots.draw(pen, lens) }
+      }
       :flyer(stance) => draw_squirrel(pen, lens, turn.flight.squirrel, stance, seconds)
+      :gate(gate) => gate.draw(pen, lens)
+      :thread(from, to, color) => markers.draw_thread(pen, lens, from, to, color)
     }
   }
 
@@ -33,18 +60,47 @@ pub fn paint(
   backdrop.draw_motes(pen, lens, theme, seconds)
 }
 
-fn far_to_near(lens: Lens, scenery: Scenery, turn: Turn) -> List<(F64, Item)> {
-  var items = List<(F64, Item)>()
-  for index, prop in scenery.props { items.push((lens.depth(prop.foot), :prop(index))) }
-  for tree in scenery.wood.trees() {
-    items.push((lens.depth(tree.at_height(0.0)) + 0.01, :bough(tree)))
+fn far_to_near(lens: Lens, scenery: Scenery, turn: Turn) -> List<Placed> {
+  var items = List<Placed>()
+  for index, prop in scenery.props {
+    items.push(Placed { depth: lens.depth(prop.foot), item: :prop(index) })
   }
 
-  // The squirrel counts as a little nearer than it is, so that it shows on a trunk that it's
-  // holding.
-  stance = stance_in(turn)
-  items.push((lens.depth(stance.place) - 0.3, :flyer(stance)))
+  for tree in scenery.wood.trees() {
+    depth = lens.depth(tree.at_height(0.0))
+    items.push(Placed { depth: depth + 0.01, item: :bough(tree) })
+    is_named = turn.challenge.map(it => it.line.mentions(tree.species)) else true
+    if is_named {
+      items.push(Placed { depth: depth - 0.01, item: :name_tag(tree) })
+    }
+  }
 
-  items.sort_by(((depth, _)) => -depth)
+  // The squirrel counts as a little nearer than it is, so that it shows on a trunk that it holds.
+  stance = stance_in(turn)
+  items.push(Placed { depth: lens.depth(stance.place) - 0.2, item: :directions })
+  items.push(Placed { depth: lens.depth(stance.place) - 0.3, item: :flyer(stance) })
+
+  if turn.challenge is some(challenge) {
+    items.append(place_challenge(lens, challenge, turn.flight))
+  }
+
+  items.sort_by(placed => -placed.depth)
+  items
+}
+
+fn place_challenge(lens: Lens, challenge: Challenge, attempt: Flight) -> List<Placed> {
+  var items = List<Placed>()
+  for pass in challenge.line.passes {
+    gate = markers.gate_for(pass, challenge, attempt)
+    items.push(Placed { depth: lens.depth(gate.inner) + 0.02, item: :gate(gate) })
+  }
+
+  trail = challenge.flight.trail
+  color = coat_of(challenge.flight.squirrel).scarf
+  for tick in 5..trail.size by 8 {
+    (from, to) = (trail[tick - 5].position(), trail[tick].position())
+    items.push(Placed { depth: lens.depth(from), item: :thread(from, to, color) })
+  }
+
   items
 }

@@ -70,9 +70,9 @@ pub fn camera_for(turn: Turn) -> Camera {
   flight = turn.flight
   seconds = turn.seconds_in_phase
   (subject, distance) = match turn.phase {
-    :perched => (perched(turn), 5.6)
-    :flying => (stance_in(turn), mix(5.6, 4.6, ease(seconds)))
-    :down => (gliding(flight, flight.trail.size, 1.0), mix(4.6, 5.8, ease(seconds / 1.5)))
+    :perched => (perched(turn), 6.4)
+    :flying => (stance_in(turn), mix(6.4, 4.8, ease(seconds)))
+    :down => (gliding(flight, flight.trail.size, 1.0), mix(4.8, 5.8, ease(seconds / 1.5)))
   }
 
   Camera.behind(subject.place, subject.heading * 0.8, distance)

@@ -9,7 +9,7 @@ dd { margin: 0; font-size: 1.15rem; font-weight: 700; font-variant-numeric: tabu
 .slow .fill { background: var(--good) }
 
 .cue {
-  position: fixed; top: 36%; left: 50%; translate: -50% 0;
+  position: fixed; top: 33%; left: 50%; translate: -50% 0;
   margin: 0; padding: 0.35rem 1.1rem; border-radius: 2rem;
   background: #a92a20e6; color: white; font-size: 1.2rem; font-weight: 700; white-space: nowrap;
 }

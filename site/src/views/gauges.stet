@@ -1,6 +1,5 @@
 // What the player needs to know in the air.
 import ../play/commentary { speed_words }
-import ../play/forecast { cue_for }
 import ../play/game
 import ../play/input
 import ../rules/flight { landing_speed }
@@ -29,9 +28,7 @@ pub view Gauges() {
 }
 
 pub view Coach() {
-  live cue = cue_for(game.turn.flight, input.controls.pitch, game.turn.challenge?.line.landing)
-
-  if @cue is some(cue) {
+  if game.cue is some(cue) {
     <p class="cue" class.welcome={cue is :flare(_)}>{cue.words()}</p>
   }
 }

@@ -4,6 +4,7 @@ import widgets/dialog
 import ../play/game
 import ./gauges { Coach, FlareButton, Stick }
 import ./help { Help }
+import ./line_list { LineList }
 import ./prompt { Prompt }
 
 pub view Overlay() {
@@ -13,6 +14,7 @@ pub view Overlay() {
         <Icon name={icons.pause}/>
       </button>
     </div>
+    <LineList/>
     <Prompt/>
     if game.is_player_flying {
       <Coach/>

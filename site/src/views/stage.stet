@@ -4,7 +4,7 @@ import ../play/forecast { forecast }
 import ../play/game
 import ../play/input
 import ../scene/camera { Lens }
-import ../scene/guide { draw_guide }
+import ../scene/guide { Guide }
 import ../scene/painter { paint }
 import ../scene/scenery { Scenery }
 import ../scene/stance { camera_for }
@@ -39,11 +39,13 @@ fn animate(canvas: HTMLCanvasElement) {
     if scenery.wood != game.turn.flight.wood { scenery = Scenery.grow(game.turn.flight.wood) }
     (width, height) = fit_to_window(canvas, pen)
     lens = Lens(camera_for(game.turn), width, height)
-    paint(pen, lens, scenery, game.turn, now / 1000.0)
-    if game.is_player_flying {
-      draw_guide(pen, lens, forecast(game.turn.flight, input.controls.pitch))
-    }
+    paint(pen, lens, scenery, game.turn, guide(), now / 1000.0)
   }
+}
+
+fn guide() -> Guide? {
+  if not game.is_player_flying { return none }
+  Guide { path: forecast(game.turn.flight, input.controls.pitch).path, cue: game.cue }
 }
 
 // Returns the window's size, which is then the pen's unit too.

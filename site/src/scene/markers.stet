@@ -1,0 +1,153 @@
+// Shows a challenge in the wood: a curtain of light for each pass, and a target for the landing.
+import browser
+import math { tau }
+import ../rules/challenge { Challenge, Mark, mark_landing, mark_pass }
+import ../rules/flight { Flight }
+import ../rules/line { Pass }
+import ../rules/space { Point, point }
+import ../rules/wood { Tree }
+import ./camera { Lens, Spot }
+import ./color { Color, hex }
+import ./guide { bad, good }
+
+const gold = hex(0xffc94d)
+const ink = hex(0x16211c)
+
+// A pass counts at any height, so its curtain has no top or bottom, and fades over this distance.
+const fade_height = 7.0
+
+// A gate runs from the trunk to the outer edge of a pass, at the height where it's brightest.
+pub data Gate { inner: Point, outer: Point, above: F64, below: F64, middle: Point, mark: Mark }
+
+pub fn gate_for(pass: Pass, challenge: Challenge, attempt: Flight) -> Gate {
+  tree = attempt.wood.tree(pass.tree)
+  flown = challenge.place_of(pass).y
+  (height, above, below) = match (pass.way, tree.limb()) {
+    (:over, some((_, bough))) => (bough, fade_height, 0.0)
+    (:under, some((_, bough))) => (bough, 0.0, fade_height)
+    else => (flown, fade_height, fade_height)
+  }
+
+  (inner, outer) = (tree.at_height(height), point(tree.outer_edge(pass.way), height, tree.z))
+  middle = inner.mix(outer, 0.57) + point(0.0, (above - below) * 0.26, 0.0)
+  Gate { inner, outer, above, below, middle, mark: mark_pass(pass, attempt) }
+}
+
+table color_of(mark: Mark) -> Color {
+  :ahead  => gold
+  :made   => good
+  :missed => bad
+}
+
+pub fn Gate.draw(self, pen: CanvasRenderingContext2D, lens: Lens) {
+  (inner, outer) = lens.span(@inner, @outer) else return
+  (y, scale) = ((inner.y + outer.y) / 2.0, max(inner.scale, outer.scale))
+  glow = pen.create_linear_gradient(0, y - fade_height * scale, 0, y + fade_height * scale)
+  for (stop, opacity) in [(0.0, 0.0), (0.5, 1.0), (1.0, 0.0)] {
+    glow.add_color_stop(stop, color_of(@mark).css(opacity: opacity))
+  }
+
+  presence = (lens.depth(@middle) / 4.0 - 0.3).clamp(0.0, 1.0)
+  pen.save()
+  pen.fill_style = glow
+  pen.stroke_style = glow
+  pen.begin_path()
+  pen.move_to(outer.x, outer.y - @above * outer.scale)
+  pen.line_to(outer.x, outer.y + @below * outer.scale)
+  pen.global_alpha = presence
+  pen.line_width = max(0.1 * outer.scale, 2.0)
+  pen.stroke()
+  pen.line_to(inner.x, inner.y + @below * inner.scale)
+  pen.line_to(inner.x, inner.y - @above * inner.scale)
+  pen.global_alpha = 0.4 * presence
+  pen.fill()
+  pen.restore()
+}
+
+// The numbers go over the trees, so that no trunk can hide the way.
+pub fn draw_numbers(
+  pen: CanvasRenderingContext2D,
+  lens: Lens,
+  challenge: Challenge,
+  attempt: Flight,
+) {
+  line = challenge.line
+  if mark_landing(line, attempt) == :ahead {
+    target = attempt.wood.tree(line.landing).at_height(challenge.flight.glider.height())
+    if lens.spot(target) is some(spot) { draw_target(pen, spot, line.passes.size + 1) }
+  }
+
+  for i, pass in reverse line.passes {
+    gate = gate_for(pass, challenge, attempt)
+    spot = lens.spot(gate.middle) else continue
+    if gate.mark == :ahead { draw_number(pen, spot, i + 1) }
+  }
+}
+
+fn draw_target(pen: CanvasRenderingContext2D, spot: Spot, number: Int) {
+  pen.stroke_style = gold.css()
+  pen.line_width = 3
+  for ring in [1.5, 2.1] {
+    pen.begin_path()
+    pen.arc(spot.x, spot.y, badge_radius(spot) * ring, 0, tau)
+    pen.stroke()
+  }
+
+  draw_number(pen, spot, number)
+}
+
+fn badge_radius(spot: Spot) -> F64 { (0.4 * spot.scale).clamp(9.0, 20.0) }
+
+fn draw_number(pen: CanvasRenderingContext2D, spot: Spot, number: Int) {
+  radius = badge_radius(spot)
+  pen.fill_style = gold.css()
+  pen.begin_path()
+  pen.arc(spot.x, spot.y, radius, 0, tau)
+  pen.fill()
+  write(pen, "{number}", spot.x, spot.y, radius * 1.3, ink)
+}
+
+// One short stretch of the path that the setter flew.
+pub fn draw_thread(
+  pen: CanvasRenderingContext2D,
+  lens: Lens,
+  from: Point,
+  to: Point,
+  color: Color,
+) {
+  (start, end) = lens.span(from, to) else return
+  pen.stroke_style = color.css(opacity: ((start.depth - 4.0) / 5.0).clamp(0.0, 0.9))
+  pen.line_width = max(0.06 * start.scale, 2.0)
+  pen.line_cap = :round
+  pen.begin_path()
+  pen.move_to(start.x, start.y)
+  pen.line_to(end.x, end.y)
+  pen.stroke()
+}
+
+// Few people know an aspen from an alder, so each nearby tree wears its name.
+pub fn draw_name_tag(pen: CanvasRenderingContext2D, lens: Lens, tree: Tree) {
+  spot = lens.spot(tree.at_height(lens.camera.eye.y)) else return
+  presence = min((56.0 - spot.depth) / 8.0, (spot.depth - 3.0) / 2.0).clamp(0.0, 1.0)
+  size = (0.5 * spot.scale).clamp(11.0, 17.0)
+  width = size * (1.2 + 0.56 * F64(tree.species.name.size))
+
+  // A farther tag hangs lower, so that the tags of trees in a row don't cover each other.
+  y = spot.y + lens.focal_length * (spot.depth * 0.003 - 0.02)
+  pen.save()
+  pen.global_alpha = presence
+  pen.fill_style = ink.css(opacity: 0.72)
+  pen.begin_path()
+  pen.round_rect(spot.x - width / 2.0, y - size * 0.8, width, size * 1.6, size)
+  pen.fill()
+  write(pen, tree.species.name, spot.x, y, size, hex(0xfff6e3))
+  pen.restore()
+}
+
+fn write(pen: CanvasRenderingContext2D, text: Str, x: F64, y: F64, size: F64, color: Color) {
+  pen.font = "700 {size.round()}px system-ui, sans-serif"
+  pen.text_align = :center
+  pen.text_baseline = :middle
+  pen.fill_style = color.css()
+  pen.fill_text(text, x, y + size * 0.05)
+}
