@@ -1,18 +1,19 @@
 // Match My Glide. This file lays out the page, and hears its keys.
 import ./play/game
 import ./play/input
+import ./views/menu { Menu }
 import ./views/overlay { Overlay }
 import ./views/stage { Stage }
 
 view Page() {
   <main class="dark" tabindex="-1" on.keydown={press(event)} on.keyup={release(event)}>
     <Stage/>
-    <Overlay/>
+    if game.screen == :menu { <Menu/> } else { <Overlay/> }
   </main>
 }
 
 fn press(event: KeyEvent) {
-  if event.ctrl or event.meta or event.alt or game.is_paused { return }
+  if event.ctrl or event.meta or event.alt or game.screen != :playing { return }
   match event.code {
     // A press that begins on the perch is a leap, and doesn't become a flare by being held.
     "Space" if event.repeat => {}
@@ -29,5 +30,5 @@ fn release(event: KeyEvent) {
   input.release_key(event.code)
 
   // Some browsers click the focused button when the space bar comes up.
-  if event.code == "Space" and not game.is_paused { event.prevent_default() }
+  if event.code == "Space" and game.screen == :playing { event.prevent_default() }
 }

@@ -72,10 +72,10 @@ test "a pause stops the flight, and lets go of the keys" {
 test "dragging upward flares" {
   tab = open_practice()
   tab.click("Leap")
-  tab.point_at(css("canvas"), 400.0, 300.0)
+  tab.point_at(css("canvas"), 240.0, 300.0)
   tab.pointer_down()
   wait_for_cue(tab, "oak")
-  tab.point_at(css("canvas"), 400.0, 220.0)
+  tab.point_at(css("canvas"), 240.0, 220.0)
   wait_for_result(tab)
   expect prompt(tab) == ["Landed!", oak_line]
 }

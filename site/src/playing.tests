@@ -5,13 +5,17 @@ import test_tabs { BrowserTab, becomes_true, css, open_blank_tab, wait }
 pub fn open_game(has_touch: Bool = false) -> BrowserTab {
   tab = open_blank_tab()
   if has_touch { tab.add_touch_screen() }
-  tab.resize(800, 600)
+  tab.resize(480, 640)
   tab.visit("/")
   tab.set_frame_rate(10)
   tab
 }
 
-pub fn open_practice(has_touch: Bool = false) -> BrowserTab { open_game(has_touch: has_touch) }
+pub fn open_practice(has_touch: Bool = false) -> BrowserTab {
+  tab = open_game(has_touch: has_touch)
+  tab.click("Practice")
+  tab
+}
 
 pub fn prompt(tab: BrowserTab) -> List<Text> { tab.texts(css(".prompt h2, .prompt p")) }
 

@@ -1,6 +1,7 @@
 // What the page says before and after a flight.
 import ../rules/flight { Flight, landing_speed }
 import ../rules/challenge { Challenge }
+import ../rules/contest { Contest, Verdict, letters_to_lose, penalty_word }
 import ../rules/squirrel { Squirrel }
 import ./turn { Turn }
 
@@ -76,4 +77,61 @@ pub fn after_practice(turn: Turn) -> Remark {
   } else {
     Remark { headline: "Missed!", detail: miss_words(challenge, flight) }
   }
+}
+
+// This is said to the player, on the perch.
+pub fn before_turn(turn: Turn, contest: Contest) -> Remark {
+  if turn.challenge is some(challenge) {
+    is_last_chance = contest.entrants[0].letters == letters_to_lose - 1
+    stake = if is_last_chance { "Miss, and you’re out." } else { "A miss costs a letter." }
+    return Remark {
+      headline: "Match {whose(challenge.flight.squirrel)} line",
+      detail: "Go through the gold curtains, and land on the {challenge.line.landing.name}. {stake}",
+    }
+  }
+
+  Remark {
+    headline: if contest.is_second_try { "One more try to set a line" } else { "Set a line" },
+    detail: "Weave close to some trees, then flare onto a trunk. Your rivals have to do the same.",
+  }
+}
+
+pub fn during_rival_turn(turn: Turn) -> Text {
+  name = turn.flight.squirrel.title
+  challenge = turn.challenge else return "{name} is setting a line"
+  "{name} is attempting {whose(challenge.flight.squirrel)} line"
+}
+
+// The contest here is as it stands after the verdict.
+pub fn after_turn(turn: Turn, verdict: Verdict, contest: Contest) -> Remark {
+  flight = turn.flight
+  name = flight.squirrel.title
+  match verdict {
+    :line_set => Remark { headline: "{name} set a line", detail: ending_words(flight) }
+    :try_again => Remark { headline: "No landing, so one more try", detail: ending_words(flight) }
+    :turn_lost => Remark { headline: "{name} lost the turn", detail: ending_words(flight) }
+    :matched => Remark { headline: "{name} matched it!", detail: "Every pass, and the landing." }
+    :missed => {
+      challenge = turn.challenge else panic("only a challenge can be missed")
+      Remark {
+        headline: penalty_words(flight.squirrel, contest),
+        detail: miss_words(challenge, flight),
+      }
+    }
+  }
+}
+
+fn penalty_words(squirrel: Squirrel, contest: Contest) -> Text {
+  entrant = contest.entrants.first_where(it => it.squirrel == squirrel) else panic("not entered")
+  if entrant.is_in() {
+    return "{squirrel.title} missed, and took the {penalty_word[entrant.letters - 1..entrant.letters]}"
+  }
+
+  "{penalty_word}! {if squirrel == :you { "You’re" } else { "{squirrel.title} is" }} out"
+}
+
+// The words on the button that ends a turn.
+pub fn next_words(contest: Contest) -> Text {
+  if contest.is_over() { return "See the standings" }
+  "{capitalized(whose(contest.up_next()))} turn"
 }

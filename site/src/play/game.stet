@@ -1,15 +1,28 @@
 // The state of the game, and everything that changes it.
 import ../rules/challenge { Challenge }
+import ../rules/contest { Contest, Verdict }
+import ../rules/squirrel { Squirrel }
+import ../rules/wood { Wood }
 import ./forecast { cue_for }
 import ./input
+import ./meet { meet_in }
 import ./turn { Turn }
 
 // A result waits this long, so that a late press of the flare key doesn't dismiss it.
 const settling_seconds = 0.8
 
-pub var turn = Turn(:bluebell_ride, :you, none, 0)
-pub var is_paused = false
+pub type Screen = menu | playing | paused | standings
 
+pub var screen = Screen.menu
+pub var turn = demonstration(:bluebell_ride)
+
+// There's no contest in practice, or behind the menu.
+pub var contest: Contest? = none
+
+// What the contest made of this turn, once it's down.
+pub var verdict: Verdict? = none
+
+pub live wood = @turn.flight.wood
 pub live is_player_flying = @turn.is_players() and @turn.phase == :flying
 pub live is_settled = @turn.phase == :down and @turn.seconds_in_phase >= settling_seconds
 
@@ -19,38 +32,80 @@ pub live cue = if @is_player_flying {
   none
 }
 
-pub fn pass_time(seconds: F64) {
-  if @is_paused { return }
-  @turn.run(seconds, input.controls)
-  if @turn.phase == :down and input.is_flare_pressed { input.press_flare(false) }
-}
-
-// Does the one thing that comes next, for the main button and the space bar.
-pub fn go_on() {
-  match @turn.phase {
-    :perched => @turn.leap()
-    :flying => return
-    :down => if @is_settled { @turn = Turn(:bluebell_ride, :you, none, 0) }
-  }
-}
-
 // In practice, the player can attempt the line that they've just flown, or just attempted.
-pub live line_to_rehearse = if @is_settled {
+pub live line_to_rehearse = if @is_settled and @contest is none {
   @turn.challenge else Challenge.from(@turn.flight)
 } else {
   none
 }
 
-pub fn rehearse() {
-  if @line_to_rehearse is some(challenge) { @turn = Turn(:bluebell_ride, :you, challenge, 0) }
+fn new_turn(place: Wood, squirrel: Squirrel, challenge: Challenge?) -> Turn {
+  Turn(place, squirrel, challenge, Random.below(1_000_000))
 }
 
-pub fn pause() {
-  @is_paused = true
+// Behind the menu, the wood's rivals fly for fun.
+fn demonstration(place: Wood) -> Turn {
+  rivals = meet_in(place).rivals
+  new_turn(place, rivals[Random.below(rivals.size)].squirrel, none)
+}
+
+pub fn show_menu(place: Wood) {
+  @screen = :menu
+  @contest = none
+  @turn = demonstration(place)
   input.let_go()
 }
 
-pub fn resume() { @is_paused = false }
+pub fn start_practice() {
+  @screen = :playing
+  start_turn()
+}
+
+pub fn start_contest() {
+  @screen = :playing
+  @contest = Contest(@wood, meet_in(@wood).rivals.map(rival => rival.squirrel))
+  start_turn()
+}
+
+fn start_turn() {
+  @verdict = none
+  @turn = new_turn(@wood, @contest?.up_next() else :you, @contest?.challenge)
+}
+
+pub fn rehearse() {
+  if @line_to_rehearse is some(challenge) { @turn = new_turn(@wood, :you, challenge) }
+}
+
+pub fn pass_time(seconds: F64) {
+  if @screen == :paused { return }
+  @turn.run(seconds, input.controls)
+  if @turn.phase != :down { return }
+
+  // The Flare button goes with the flight, and so never hears the finger lift.
+  input.press_flare(false)
+  judge_once()
+  if @screen == :menu and @turn.seconds_in_phase > 2.0 { @turn = demonstration(@wood) }
+}
+
+fn judge_once() {
+  if @verdict is none and edit @contest is some(contest) { @verdict = contest.judge(@turn.flight) }
+}
+
+// Does the one thing that comes next, for the main button and the space bar.
+pub fn go_on() {
+  if @turn.phase != :down {
+    if @turn.is_players() { @turn.leap() } else { @turn.skip() }
+  } else if @is_settled {
+    if @contest?.is_over() == true { @screen = :standings } else { start_turn() }
+  }
+}
+
+pub fn pause() {
+  if @screen == :playing { @screen = :paused }
+  input.let_go()
+}
+
+pub fn resume() { @screen = :playing }
 
 // A key that's let go in another window is never reported, and nobody should crash while away.
 task pause_when_away {

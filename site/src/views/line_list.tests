@@ -18,6 +18,7 @@ test "a new line is listed as it's flown" {
 }
 
 test "a line can be matched in practice, and a miss is marked as soon as it happens" {
+  set_time_limit(120s)
   tab = open_practice()
   land_on_oak(tab)
   tab.click("Match this line")

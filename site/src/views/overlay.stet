@@ -6,23 +6,26 @@ import ./gauges { Coach, FlareButton, Stick }
 import ./help { Help }
 import ./line_list { LineList }
 import ./prompt { Prompt }
+import ./scores { Scoreboard, Standings }
 
 pub view Overlay() {
   <div class="overlay">
+    if game.contest is some(contest) { <Scoreboard contest={contest}/> }
     <div class="tools">
       <button class="icon panel" aria-label="Pause" on.click={game.pause()}>
         <Icon name={icons.pause}/>
       </button>
     </div>
     <LineList/>
-    <Prompt/>
+    if game.screen != :standings { <Prompt/> }
     if game.is_player_flying {
       <Coach/>
       <FlareButton/>
     }
     if game.turn.is_players() { <Stick/> }
   </div>
-  if game.is_paused { <Paused/> }
+  if game.screen == :paused { <Paused/> }
+  if game.screen == :standings and game.contest is some(contest) { <Standings contest={contest}/> }
 }
 
 view Paused() {
@@ -32,6 +35,9 @@ view Paused() {
       <Help/>
       <div class="row">
         <button class="primary" autofocus on.click={game.resume()}>"Carry on"</button>
+        <button on.click={game.show_menu(game.wood)}>
+          if game.contest is none { "Leave practice" } else { "Give up the contest" }
+        </button>
       </div>
     </div>
   </dialog.Dialog>

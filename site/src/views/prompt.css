@@ -8,6 +8,8 @@ h2 { margin: 0; font-size: 1.4rem }
 p { margin: 0.15rem 0 0 }
 .choices { display: flex; gap: 0.5rem }
 .choices button { min-height: 2.75rem; padding-inline: 1.25rem; font-size: 1rem }
+.watching { display: flex; align-items: center; gap: 1rem; padding: 0.45rem 0.5rem 0.45rem 1.1rem }
+.watching p { margin: 0; font-weight: 600 }
 .keys { grid-column: 1 / -1 }
 
 @media (max-width: 40rem) {

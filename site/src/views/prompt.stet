@@ -1,15 +1,27 @@
 // The card at the foot of the screen, which says what has happened and offers what comes next.
-import ../play/commentary { Remark, after_practice, before_practice }
+import ../play/commentary { Remark }
 import ../play/game
 import ./gauges { Gauges }
 import ./help { Help }
 
+live before = match game.contest {
+  some(contest) => commentary.before_turn(game.turn, contest)
+  none => commentary.before_practice(game.turn)
+}
+
+live after = match (game.contest, game.verdict) {
+  (some(contest), some(verdict)) => commentary.after_turn(game.turn, verdict, contest)
+  else => commentary.after_practice(game.turn)
+}
+
 pub view Prompt() {
   <footer>
     if game.is_settled {
-      <Card remark={after_practice(game.turn)} next="Fly again"/>
+      <Card remark={@after} next={game.contest.map(commentary.next_words) else "Fly again"}/>
+    } else if not game.turn.is_players() {
+      <Watching/>
     } else if game.turn.phase == :perched {
-      <Card remark={before_practice(game.turn)} next="Leap"/>
+      <Card remark={@before} next="Leap"/>
     } else {
       <Gauges/>
     }
@@ -18,7 +30,7 @@ pub view Prompt() {
 
 view Card(remark: Remark, next: Str) {
   <section class="prompt panel">
-    <div role="status">
+    <div id="remark">
       <h2>{remark.headline}</h2>
       <p>{remark.detail}</p>
     </div>
@@ -26,8 +38,17 @@ view Card(remark: Remark, next: Str) {
       if game.line_to_rehearse is not none {
         <button on.click={game.rehearse()}>"Match this line"</button>
       }
-      <button class="primary" autofocus on.click={game.go_on()}>{next}</button>
+      <button class="primary" aria-describedby="remark" autofocus on.click={game.go_on()}>
+        {next}
+      </button>
     </div>
-    if game.turn.phase == :perched and game.turn.is_players() { <div class="keys"><Help/></div> }
+    if game.turn.phase == :perched { <div class="keys"><Help/></div> }
+  </section>
+}
+
+view Watching() {
+  <section class="watching panel">
+    <p id="remark">{commentary.during_rival_turn(game.turn)}</p>
+    <button aria-describedby="remark" autofocus on.click={game.go_on()}>"Skip"</button>
   </section>
 }

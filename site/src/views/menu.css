@@ -1,0 +1,36 @@
+.menu {
+  position: fixed; top: 1.5rem; left: 1.5rem; display: grid; gap: 0.9rem; overflow-y: auto;
+  width: 27rem; max-height: calc(100dvh - 3rem); padding: 1.75rem; background: #131e1aeb;
+}
+h1 { margin: 0; font-size: 2.6rem; line-height: 1.05 }
+h1 em, p b { color: var(--gold) }
+h2 { display: flex; justify-content: space-between; align-items: baseline; margin: 0.3rem 0 0; font-size: 1.15rem }
+h2 small { font-family: var(--font-sans); font-size: 0.8rem; font-weight: 400 }
+p { margin: 0; font-size: 0.95rem }
+small { color: var(--soft) }
+ul { display: grid; gap: 0.6rem; margin: 0; padding: 0; list-style: none }
+li { display: flex; align-items: center; gap: 0.75rem; margin: 0 }
+li div { display: grid; line-height: 1.35 }
+
+.woods { display: grid; grid-template-columns: repeat(3, 1fr); gap: 0.6rem }
+.wood {
+  display: grid; align-content: end; justify-items: start; gap: 0; height: 5.25rem; padding: 0.5rem 0.6rem;
+  border: 2px solid transparent; border-radius: 0.75rem; background-origin: border-box;
+  color: white; font-size: 0.85rem; line-height: 1.25; text-align: left;
+}
+.wood small { color: inherit }
+.wood[aria-pressed="true"] { border-color: var(--ink); box-shadow: 0 0 0 2px var(--gold) }
+.wood-bluebell_ride { background-image: linear-gradient(#a5d6d0, #c7dfb0 22%, #2f6b45 55%) }
+.wood-amber_hollow { background-image: linear-gradient(#e0826b, #f8cd92 22%, #843c22 55%) }
+.wood-moth_wood { background-image: linear-gradient(#0b1232, #4a6ba0 22%, #12304a 55%) }
+
+.start { display: flex; gap: 0.6rem; margin-top: 0.4rem }
+.start button { min-height: 3rem; padding-inline: 1.25rem; font-size: 1rem }
+.start .primary { flex: 1 }
+
+@media (max-width: 40rem) {
+  .menu { inset: auto 0.5rem 0.5rem; width: auto; max-height: calc(100dvh - 1rem); padding: 1.1rem; gap: 0.65rem }
+  h1 { font-size: 2rem }
+  p { font-size: 0.85rem }
+  .wood { height: 4.25rem; padding: 0.4rem; font-size: 0.78rem }
+}

@@ -1,0 +1,96 @@
+import test_tabs { BrowserTab, css, wait }
+import ../playing { land_on_oak, open_game, prompt, wait_for_result }
+
+with test_tabs
+
+fn letters(tab: BrowserTab) -> List<Text> {
+  List.filled_by(tab.count(css(".scores li")), i => {
+    tab.texts(css(".scores li:nth-child({i + 1}) .taken")).join("")
+  })
+}
+
+fn go_on(tab: BrowserTab) { tab.press("space") }
+
+test "each wood introduces its own rivals, and they enter its contest" {
+  tab = open_game()
+  expect tab.texts(css(".who")) == ["Pip 85 g", "Bramble 210 g"]
+  tab.click("Moth Wood")
+  expect tab.texts(css(".who")) == ["Wisp 95 g", "Old Sorrel 155 g", "Conker 180 g"]
+  tab.click("Start the contest")
+  expect tab.texts(css(".scores b")) == ["You", "Wisp", "Old Sorrel", "Conker"]
+  expect letters(tab) == ["", "", "", ""] and prompt(tab)[0] == "Set a line"
+  expect not tab.overflows_horizontally(css(".scores"))
+}
+
+test "the player's line goes to each rival in turn, and then a rival sets one" {
+  set_time_limit(120s)
+  tab = open_game()
+  tab.click("Start the contest")
+  land_on_oak(tab)
+  expect prompt(tab)
+    == ["You set a line", "Left of the birch, under the beech bough and onto the oak."]
+  expect not tab.is_visible("Match this line")
+
+  for i, name in ["Pip", "Bramble"] {
+    expect tab.is_visible("{name}’s turn")
+    go_on(tab)
+    expect tab.is_visible("{name} is attempting your line")
+    expect tab.texts(css("[aria-current=true] b")) == [name]
+    go_on(tab)
+    wait_for_result(tab)
+    is_ticked = tab.count(css(".line .made")) == 3
+    expect (prompt(tab)[0], letters(tab)[i + 1])
+      == if is_ticked { ("{name} matched it!", "") } else { ("{name} missed, and took the T", "T") }
+  }
+
+  go_on(tab)
+  expect tab.is_visible("Pip is setting a line") and tab.count(css(".line li")) == 0
+}
+
+test "a player who never lands spells THUD a letter at a time, and can play again" {
+  set_time_limit(240s)
+  tab = open_game()
+  tab.click("Start the contest")
+  var said = List<Text>()
+  while not tab.is_visible("See the standings") {
+    if tab.count(css(".prompt")) == 1 and not tab.is_visible("Leap") { go_on(tab) }
+    is_mine = tab.is_visible("Leap")
+
+    // A second press is a flare or an impatient skip, and must not be judged as another turn.
+    go_on(tab)
+    go_on(tab)
+    if is_mine { tab.key_down("down") }
+    wait_for_result(tab)
+    if is_mine {
+      tab.key_up("down")
+      if tab.count(css(".line h2"), showing: "new") == 0 {
+        said.push("{prompt(tab)[0]}: {letters(tab)[0]}")
+      }
+    }
+  }
+
+  expect said == [
+    "You missed, and took the T: T",
+    "You missed, and took the H: TH",
+    "You missed, and took the U: THU",
+    "THUD! You’re out: THUD",
+  ]
+
+  go_on(tab)
+  expect tab.is_visible("Outflown, this time")
+  expect tab.texts(css(".standings li:last-child :is(b, small)")) == ["You", "matched 0 lines"]
+  tab.click("Play again")
+  expect letters(tab) == ["", "", ""] and prompt(tab)[0] == "Set a line"
+}
+
+test "giving up in midair leaves nothing of the contest behind" {
+  tab = open_game()
+  tab.click("Start the contest")
+  go_on(tab)
+  wait(1s)
+  tab.click("Pause")
+  tab.click("Give up the contest")
+  wait(1s)
+  tab.click("Practice")
+  expect prompt(tab)[0] == "Practice" and tab.count(css(".scores")) == 0
+}
