@@ -9,6 +9,7 @@
   --cream: #fff6e3;
   --soft: #d3dccb;
   --gold: #ffc94d;
+  --beacon: #8df3ff;
   --good: #7dffa8;
   --bad: #ff9a8f;
 }

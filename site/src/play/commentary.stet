@@ -60,7 +60,7 @@ pub fn before_practice(turn: Turn) -> Remark {
   } else {
     Remark {
       headline: "Match your own line",
-      detail: "Go through the gold curtains, and land on the marked trunk.",
+      detail: "Go through the blue curtains, and land on the marked trunk.",
     }
   }
 }
@@ -86,7 +86,7 @@ pub fn before_turn(turn: Turn, contest: Contest) -> Remark {
     stake = if is_last_chance { "Miss, and you’re out." } else { "A miss costs a letter." }
     return Remark {
       headline: "Match {whose(challenge.flight.squirrel)} line",
-      detail: "Go through the gold curtains, and land on the {challenge.line.landing.name}. {stake}",
+      detail: "Go through the blue curtains, and land on the {challenge.line.landing.name}. {stake}",
     }
   }
 

@@ -7,7 +7,7 @@ pub data Coat { fur: Color, scarf: Color }
 fn coat(fur: Int, scarf: Int) -> Coat { Coat { fur: hex(fur), scarf: hex(scarf) } }
 
 pub table coat_of(squirrel: Squirrel) -> Coat {
-  :you     => coat(0xc47a3e, 0xff5d52)
+  :you     => coat(0xdb9148, 0xff5d52)
   :pip     => coat(0xd9b382, 0x45c4f5)
   :bramble => coat(0x6f5548, 0xc08cff)
   :tansy   => coat(0xb59468, 0xffd84a)

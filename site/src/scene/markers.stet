@@ -10,7 +10,8 @@ import ./camera { Lens, Spot }
 import ./color { Color, hex }
 import ./guide { bad, good }
 
-const gold = hex(0xffc94d)
+// No wood has any of this color, even in autumn.
+const beacon = hex(0x8df3ff)
 const ink = hex(0x16211c)
 
 // A pass counts at any height, so its curtain has no top or bottom, and fades over this distance.
@@ -34,7 +35,7 @@ pub fn gate_for(pass: Pass, challenge: Challenge, attempt: Flight) -> Gate {
 }
 
 table color_of(mark: Mark) -> Color {
-  :ahead  => gold
+  :ahead  => beacon
   :made   => good
   :missed => bad
 }
@@ -47,7 +48,9 @@ pub fn Gate.draw(self, pen: CanvasRenderingContext2D, lens: Lens) {
     glow.add_color_stop(stop, color_of(@mark).css(opacity: opacity))
   }
 
-  presence = (lens.depth(@middle) / 4.0 - 0.3).clamp(0.0, 1.0)
+  // The nearest curtain is the brightest, so that those behind it don't muddle its edges.
+  depth = lens.depth(@middle)
+  presence = (depth / 4.0 - 0.3).clamp(0.0, 1.0) * (1.7 - depth / 26.0).clamp(0.35, 1.0)
   pen.save()
   pen.fill_style = glow
   pen.stroke_style = glow
@@ -59,7 +62,7 @@ pub fn Gate.draw(self, pen: CanvasRenderingContext2D, lens: Lens) {
   pen.stroke()
   pen.line_to(inner.x, inner.y + @below * inner.scale)
   pen.line_to(inner.x, inner.y - @above * inner.scale)
-  pen.global_alpha = 0.4 * presence
+  pen.global_alpha = 0.42 * presence
   pen.fill()
   pen.restore()
 }
@@ -85,7 +88,7 @@ pub fn draw_numbers(
 }
 
 fn draw_target(pen: CanvasRenderingContext2D, spot: Spot, number: Int) {
-  pen.stroke_style = gold.css()
+  pen.stroke_style = beacon.css()
   pen.line_width = 3
   for ring in [1.5, 2.1] {
     pen.begin_path()
@@ -100,7 +103,7 @@ fn badge_radius(spot: Spot) -> F64 { (0.4 * spot.scale).clamp(9.0, 20.0) }
 
 fn draw_number(pen: CanvasRenderingContext2D, spot: Spot, number: Int) {
   radius = badge_radius(spot)
-  pen.fill_style = gold.css()
+  pen.fill_style = beacon.css()
   pen.begin_path()
   pen.arc(spot.x, spot.y, radius, 0, tau)
   pen.fill()

@@ -6,7 +6,7 @@ li { display: flex; align-items: center; gap: 0.55rem; margin-top: 0.4rem; font-
 
 .mark {
   display: grid; place-items: center; flex: none; width: 1.5em; height: 1.5em; border-radius: 50%;
-  background: var(--gold); color: var(--ink); font-size: 0.9em; font-weight: 700; line-height: 1;
+  background: var(--beacon); color: var(--ink); font-size: 0.9em; font-weight: 700; line-height: 1;
 }
 .made .mark { background: var(--good); animation: pop 0.35s }
 .missed .mark { background: var(--bad); animation: pop 0.35s }

@@ -7,6 +7,7 @@ import ./help { Help }
 import ./line_list { LineList }
 import ./prompt { Prompt }
 import ./scores { Scoreboard, Standings }
+import ./wood_map { WoodMap }
 
 pub view Overlay() {
   <div class="overlay">
@@ -17,6 +18,7 @@ pub view Overlay() {
       </button>
     </div>
     <LineList/>
+    <WoodMap/>
     if game.screen != :standings { <Prompt/> }
     if game.is_player_flying {
       <Coach/>
