@@ -4,7 +4,8 @@ import random
 import ./color { Color, white }
 import ./theme { Bark, Form, Look, Theme }
 
-pub data Layer { outline: Text, color: Color }
+// Fine detail is left out beyond its range, in meters, since it's slow to paint and hard to see.
+pub data Layer { outline: Text, color: Color, range: F64 = 400.0 }
 
 const trunk_height = 41.0
 
@@ -22,25 +23,30 @@ pub fn landmark(look: Look, radius: F64, theme: Theme, edit rng: random.Rng) -> 
   var crown = Foliage {}
   crown.add_crown(look.form, 33.0, 4.5, 30, edit rng)
   bark = look.trunk(theme)
-  [Layer { outline: twigs, color: bark * 0.6 }]
-    + leaves.layers(look.leaves(theme))
+  [Layer { outline: twigs, color: bark * 0.6, range: 45.0 }]
+    + leaves.layers(look.leaves(theme), 45.0, 75.0)
     + trunk(radius, trunk_height, bark)
     + [
       Layer {
+        range: 42.0,
         outline: markings(look.bark, radius, trunk_height, edit rng),
         color: bark * marking_shade(look.bark),
       },
     ]
-    + crown.layers(look.leaves(theme))
+    + crown.layers(look.leaves(theme), 75.0, 400.0)
 }
 
 // A tree of the thicket. These come in all heights, so that together they make a wall of leaves.
 pub fn thicket_tree(look: Look, theme: Theme, edit rng: random.Rng) -> List<Layer> {
   base = between(6.0, 30.0, edit rng)
   var crown = Foliage {}
-  crown.add_crown(look.form, base, between(4.0, 6.0, edit rng), 13, edit rng)
+  crown.add_crown(look.form, base, between(4.0, 6.0, edit rng), 11, edit rng)
   stem = Layer { outline: taper(-1.0, 1.0, 0.55, base + 6.0), color: look.trunk(theme) * 0.7 }
-  [stem] + crown.layers(look.leaves(theme).toward(theme.undergrowth.lit_by(theme.light), 0.25))
+  [stem] + crown.layers(
+    look.leaves(theme).toward(theme.undergrowth.lit_by(theme.light), 0.25),
+    75.0,
+    400.0,
+  )
 }
 
 // The broken trunk that everyone leaps from.
@@ -66,6 +72,7 @@ pub fn fern(theme: Theme, edit rng: random.Rng) -> List<Layer> {
 
   [
     Layer {
+      range: 80.0,
       outline: fronds,
       color: theme.undergrowth.lit_by(theme.light) * between(0.85, 1.3, edit rng),
     },
@@ -78,14 +85,17 @@ pub fn flowers(theme: Theme, edit rng: random.Rng) -> List<Layer> {
     petals += oval(rng.normal() * 1.1, between(0.0, 0.7, edit rng), 0.09, 0.12)
   }
 
-  [Layer { outline: petals, color: theme.flowers }]
+  [Layer { outline: petals, color: theme.flowers, range: 70.0 }]
 }
 
 // The lit leaves lie over the shaded ones.
 data Foliage { shaded: Text = "", lit: Text = "" }
 
-fn Foliage.layers(self, color: Color) -> List<Layer> {
-  [Layer { outline: @shaded, color: color * 0.72 }, Layer { outline: @lit, color }]
+fn Foliage.layers(self, color: Color, lit_range: F64, range: F64) -> List<Layer> {
+  [
+    Layer { outline: @shaded, color: color * 0.72, range },
+    Layer { outline: @lit, color, range: lit_range },
+  ]
 }
 
 fn Foliage.add_spray(edit self, form: Form, x: F64, y: F64, size: F64, edit rng: random.Rng) {

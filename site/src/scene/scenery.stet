@@ -10,13 +10,10 @@ import ./color { Color }
 import ./cutouts { Layer, between }
 import ./theme { Theme, look_of }
 
+pub data Shape { outline: Path2D, color: Color, range: F64 }
+
 // A cutout that stands at a place, and reaches this far to each side.
-pub data Prop {
-  foot: Point,
-  reach: F64,
-  layers: List<(Path2D, Color)>,
-  is_see_through: Bool = true,
-}
+pub data Prop { foot: Point, reach: F64, layers: List<Shape>, is_see_through: Bool = true }
 
 // A pool of light or shade on the ground.
 pub data Patch { middle: Point, radius: F64, color: Color }
@@ -68,10 +65,10 @@ fn Scenery.plant_floor(edit self, edit rng: random.Rng) {
 
 // The thicket lines both sides, and closes the far end beyond anyone's range.
 fn Scenery.plant_thicket(edit self, edit rng: random.Rng) {
-  for i in 0..130 {
+  for i in 0..104 {
     side = if i % 2 == 0 { -1.0 } else { 1.0 }
-    (x, z) = if i < 84 {
-      (side * (half_width + 3.0 + 22.0 * rng.float().powi(2)), 6.0 + F64(i) * 1.4)
+    (x, z) = if i < 68 {
+      (side * (half_width + 3.0 + 22.0 * rng.float().powi(2)), 6.0 + F64(i) * 1.7)
     } else {
       (between(-60.0, 60.0, edit rng), between(118.0, 165.0, edit rng))
     }
@@ -85,7 +82,11 @@ fn prop(x: F64, z: F64, reach: F64, layers: [Layer]) -> Prop {
   Prop {
     foot: point(x, 0.0, z),
     reach,
-    layers: layers.map(layer => (Path2D(layer.outline), layer.color)),
+    layers: layers.map(layer => Shape {
+      outline: Path2D(layer.outline),
+      color: layer.color,
+      range: layer.range,
+    }),
   }
 }
 
@@ -96,9 +97,11 @@ pub fn Prop.draw(self, pen: CanvasRenderingContext2D, lens: Lens, theme: Theme) 
   pen.save()
   if @is_see_through { pen.global_alpha = solidity(spot.depth) }
   pen.transform(spot.scale, 0, 0, -spot.scale, spot.x, spot.y)
-  for (outline, color) in @layers {
-    pen.fill_style = theme.at_depth(color, spot.depth).css()
-    pen.fill(outline, :nonzero)
+  for shape in @layers {
+    if spot.depth >= shape.range { continue }
+    opacity = min((shape.range - spot.depth) / 15.0, 1.0)
+    pen.fill_style = theme.at_depth(shape.color, spot.depth).css(opacity: opacity)
+    pen.fill(shape.outline, :nonzero)
   }
 
   pen.restore()

@@ -3,6 +3,7 @@ import browser
 import ../play/forecast { forecast }
 import ../play/game
 import ../play/input
+import ../rules/flight { Flight }
 import ../scene/camera { Lens }
 import ../scene/guide { Guide }
 import ../scene/painter { paint }
@@ -13,7 +14,7 @@ import ../scene/stance { camera_for }
 const longest_frame = 0.1
 
 // Past this, a sharper picture isn't worth the slower frames.
-const most_pixels = 3_000_000.0
+const most_pixels = 2_400_000.0
 
 pub view Stage() {
   <canvas
@@ -43,9 +44,18 @@ fn animate(canvas: HTMLCanvasElement) {
   }
 }
 
+// On the perch, the dots show where a leap would go.
 fn guide() -> Guide? {
-  if not game.is_player_flying { return none }
-  Guide { path: forecast(game.turn.flight, input.controls.pitch).path, cue: game.cue }
+  turn = game.turn
+  if not turn.is_players() { return none }
+  match turn.phase {
+    :perched => Guide {
+      path: forecast(Flight(game.wood, :you, turn.aim), 0.0, ticks: 170).path,
+      cue: none,
+    }
+    :flying => Guide { path: forecast(turn.flight, input.controls.pitch).path, cue: game.cue }
+    :down => none
+  }
 }
 
 // Returns the window's size, which is then the pen's unit too.
