@@ -36,3 +36,44 @@ pub fn land_on_oak(tab: BrowserTab) {
   wait_for_result(tab)
   tab.key_up("up")
 }
+
+// Attempts a challenge with the keys alone, by following the dotted path on the map.
+pub fn follow_map(tab: BrowserTab) {
+  path = numbers(tab.attribute(css(".guide"), "points") else "")
+    .chunks(2)
+    .map(pair => (pair[0], pair[1]))
+  tab.click("Leap")
+  var held: Text? = none
+  while tab.count(css(".prompt")) == 0 {
+    key = key_to_hold(tab, path)
+    if key != held {
+      if held is some(last) { tab.key_up(last) }
+      if key is some(next) { tab.key_down(next) }
+      held = key
+    }
+
+    wait(100ms)
+  }
+
+  if held is some(last) { tab.key_up(last) }
+}
+
+fn key_to_hold(tab: BrowserTab, path: [(F64, F64)]) -> Text? {
+  [x, z, leftward] = numbers(tab.attribute(css(".flyer"), "transform") else "") else return none
+  end = try path.last()
+  if end.1 - z < 6.0 and tab.count(css(".cue.welcome")) == 1 { return "up" }
+
+  (next_x, next_z) = path.first_where(((_, ahead)) => ahead > z + 8.0) else (end.0, end.1 + 1.5)
+  turn = (next_x - x).atan2(next_z - z).to_degrees() + leftward
+  if turn > 4.0 { "right" } else if turn < -4.0 { "left" } else { none }
+}
+
+fn numbers(text: Str) -> List<F64> {
+  text
+    .replace(",", " ")
+    .replace("(", " ")
+    .replace(")", " ")
+    .words()
+    .list()
+    .filter_map(word => word.to_float())
+}

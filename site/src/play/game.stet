@@ -6,6 +6,7 @@ import ../rules/wood { Wood }
 import ./forecast { cue_for }
 import ./input
 import ./meet { meet_in }
+import ./saved
 import ./turn { Turn }
 
 // A result waits this long, so that a late press of the flare key doesn't dismiss it.
@@ -88,7 +89,9 @@ pub fn pass_time(seconds: F64) {
 }
 
 fn judge_once() {
-  if @verdict is none and edit @contest is some(contest) { @verdict = contest.judge(@turn.flight) }
+  if @verdict is not none { return }
+  if edit @contest is some(contest) { @verdict = contest.judge(@turn.flight) }
+  if @contest?.is_won() == true { saved.award_trophy(@wood) }
 }
 
 // Does the one thing that comes next, for the main button and the space bar.

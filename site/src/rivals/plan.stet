@@ -19,7 +19,7 @@ pub fn pilot_for(rival: Rival, wood: Wood, challenge: Challenge?, seed: Int) -> 
   // One's own idea is easier to fly than someone else's.
   course = invent(rival, wood, edit rng)
   slips = Slips.draw(rival, edit rng)
-  Pilot { course, slips: Slips { drift: slips.drift / 3.0, flare: slips.flare / 2.0 } }
+  Pilot { course, slips: Slips { drift: slips.drift / 3.0, flare: slips.flare / 3.0 } }
 }
 
 // Imagines flying several courses, and keeps the one that best suits the rival's daring.

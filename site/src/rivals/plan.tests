@@ -1,3 +1,5 @@
+import ../rules/flying { fly_to }
+
 fn set_line(rival: Rival, wood: Wood, seed: Int) -> Challenge? {
   Challenge.from(pilot_for(rival, wood, none, seed).fly(wood, rival.squirrel))
 }
@@ -55,4 +57,16 @@ test "a squirrel of the player's weight can follow most of the hardest lines" {
   })
 
   expect followed >= challenges.size * 3 / 4
+}
+
+test "a good rival can match a player's line to any tree, near or far" {
+  set_time_limit(120s)
+  for tree in Wood.bluebell_ride.trees() {
+    flights = List.filled_by(41, i => fly_to(tree.species, :you, aim: F64(i - 20) / 40.0))
+    challenges = flights
+      .filter_map(flight => Challenge.from(flight))
+      .filter(it => it.line.landing == tree.species)
+    expect challenges.size >= 3
+    expect count_matches(:sorrel, challenges) * 2 >= challenges.size
+  }
 }

@@ -5,12 +5,12 @@ import ../rules/squirrel { Squirrel }
 // and in where the flare begins. Daring is how hard a line the rival likes to set.
 pub table Rival | squirrel: Squirrel | wobble: F64 | misjudgment: F64 | mistiming: F64
     | daring: F64 {
-  pip     | :pip     | 1.9 | 1.5 | 0.9 | 2.5
-  bramble | :bramble | 0.9 | 1.3 | 1.5 | 2.0
-  tansy   | :tansy   | 1.0 | 1.7 | 0.8 | 4.0
-  conker  | :conker  | 0.9 | 0.8 | 1.1 | 3.5
-  wisp    | :wisp    | 0.8 | 0.8 | 0.6 | 6.0
-  sorrel  | :sorrel  | 0.5 | 0.5 | 0.5 | 5.5
+  pip     | :pip     | 2.5 | 1.8 | 1.3 | 2.5
+  bramble | :bramble | 1.5 | 1.8 | 2.8 | 2.0
+  tansy   | :tansy   | 1.2 | 2.2 | 1.0 | 4.0
+  conker  | :conker  | 1.1 | 1.0 | 1.3 | 3.5
+  wisp    | :wisp    | 1.0 | 1.0 | 0.7 | 6.0
+  sorrel  | :sorrel  | 0.8 | 0.8 | 0.8 | 5.5
 }
 
 pub fn Rival.of(squirrel: Squirrel) -> Rival? {

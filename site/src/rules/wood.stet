@@ -1,4 +1,5 @@
 // The three woods, and what it means to pass a tree or to hit one.
+import json { Json }
 import ./line { Species, Way }
 import ./space { Point, point }
 
@@ -21,6 +22,7 @@ pub type Bough = bare | to_left(F64) | to_right(F64)
 pub data Tree { species: Species, x: F64, z: F64, radius: F64, bough: Bough = :bare }
 
 pub type Wood = bluebell_ride | amber_hollow | moth_wood
+pub Wood is Json
 
 // The trees are in order, from the nearest to the farthest.
 pub fn Wood.trees(self) -> [Tree] {

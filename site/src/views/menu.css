@@ -18,6 +18,10 @@ li div { display: grid; line-height: 1.35 }
   border: 2px solid transparent; border-radius: 0.75rem; background-origin: border-box;
   color: white; font-size: 0.85rem; line-height: 1.25; text-align: left;
 }
+.trophy {
+  display: flex; align-items: center; gap: 0.2rem; margin-bottom: 0.2rem; padding: 0 0.4rem; border-radius: 1rem;
+  background: var(--gold); color: var(--ink); font-size: 0.72rem; font-weight: 700;
+}
 .wood small { color: inherit }
 .wood[aria-pressed="true"] { border-color: var(--ink); box-shadow: 0 0 0 2px var(--gold) }
 .wood-bluebell_ride { background-image: linear-gradient(#a5d6d0, #c7dfb0 22%, #2f6b45 55%) }

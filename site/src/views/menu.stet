@@ -1,6 +1,8 @@
 // The first screen, where the player picks a wood and meets its rivals.
+import icons { Icon }
 import ../play/game
 import ../play/meet { meet_in }
+import ../play/saved
 import ../rivals/rival { reputation }
 import ../rules/contest { penalty_word }
 import ../rules/squirrel { Squirrel }
@@ -39,10 +41,13 @@ pub view Menu() {
 view WoodButton(wood: Wood) {
   <button
     class="plain wood wood-{wood.name}"
-    aria-label={meet_in(wood).title}
+    aria-label="{meet_in(wood).title}{if saved.has_won(wood) { ", won" } else { "" }}"
     aria-pressed={wood == game.wood}
     on.click={if wood != game.wood { game.show_menu(wood) }}
   >
+    if saved.has_won(wood) {
+      <span class="trophy"><Icon name={icons.trophy}/>"Won"</span>
+    }
     <b>{meet_in(wood).title}</b>
     <small>{meet_in(wood).level}</small>
   </button>

@@ -1,5 +1,5 @@
 import test_tabs { BrowserTab, css, wait }
-import ../playing { land_on_oak, open_game, prompt, wait_for_result }
+import ../playing { follow_map, land_on_oak, open_game, prompt, wait_for_result }
 
 with test_tabs
 
@@ -81,6 +81,7 @@ test "a player who never lands spells THUD a letter at a time, and can play agai
   expect tab.texts(css(".standings li:last-child :is(b, small)")) == ["You", "matched 0 lines"]
   tab.click("Play again")
   expect letters(tab) == ["", "", ""] and prompt(tab)[0] == "Set a line"
+  expect tab.stored(:local, "trophies") is none
 }
 
 test "giving up in midair leaves nothing of the contest behind" {
@@ -93,4 +94,36 @@ test "giving up in midair leaves nothing of the contest behind" {
   wait(1s)
   tab.click("Practice")
   expect prompt(tab)[0] == "Practice" and tab.count(css(".scores")) == 0
+}
+
+test "a player who follows the map can win, and keeps the trophy" {
+  set_time_limit(10m)
+  tab = open_game()
+  tab.click("Start the contest")
+  var headlines = List<Text>()
+  while not tab.is_visible("See the standings") {
+    if not headlines.is_empty() { go_on(tab) }
+    if tab.is_visible("Skip") {
+      go_on(tab)
+      wait_for_result(tab)
+    } else {
+      wait(600ms)
+      if tab.count(css(".guide")) == 1 { follow_map(tab) } else { land_on_oak(tab) }
+    }
+
+    headlines.push(prompt(tab)[0])
+  }
+
+  expect letters(tab)[1..] == ["THUD", "THUD"] and headlines.has("THUD! Pip is out")
+  go_on(tab)
+  expect tab.is_visible("You won Bluebell Ride!")
+  names = tab.texts(css(".standings b"))
+  expect names[0] == "You" and names.size == 3
+  expect tab.texts(css(".standings small")) == names.map(name => {
+    "matched {headlines.count(it => it == "{name} matched it!").with_noun("line", "lines")}"
+  })
+
+  tab.click("Choose a wood")
+  tab.reload()
+  expect tab.is_visible("Bluebell Ride, won") and tab.count(css(".trophy")) == 1
 }

@@ -1,0 +1,15 @@
+// What the browser keeps between visits.
+import json { Json }
+import storage
+import ../rules/wood { Wood }
+
+data Trophies { woods: List<Wood> = [] }
+Trophies is Json
+
+live trophies = storage.slot("trophies", Trophies {})
+
+pub fn has_won(wood: Wood) -> Bool { @trophies.value.woods.has(wood) }
+
+pub fn award_trophy(wood: Wood) {
+  @trophies.change(it => if not it.woods.has(wood) { it.woods.push(wood) })
+}
