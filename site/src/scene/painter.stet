@@ -7,6 +7,7 @@ import ../rules/space { Point }
 import ../rules/wood { Tree }
 import ./backdrop
 import ./bough { draw_bough }
+import ./burst { draw_burst }
 import ./camera { Lens }
 import ./coat { coat_of }
 import ./color { Color }
@@ -56,6 +57,7 @@ pub fn paint(
     }
   }
 
+  if turn.phase == :down { draw_burst(pen, lens, theme, turn.flight, turn.seconds_in_phase) }
   backdrop.draw_sunbeams(pen, lens, theme)
   backdrop.draw_motes(pen, lens, theme, seconds)
 }

@@ -7,12 +7,14 @@ import ./help { Help }
 import ./line_list { LineList }
 import ./prompt { Prompt }
 import ./scores { Scoreboard, Standings }
+import ./sound_switch { SoundSwitch }
 import ./wood_map { WoodMap }
 
 pub view Overlay() {
   <div class="overlay">
     if game.contest is some(contest) { <Scoreboard contest={contest}/> }
     <div class="tools">
+      <SoundSwitch/>
       <button class="icon panel" aria-label="Pause" on.click={game.pause()}>
         <Icon name={icons.pause}/>
       </button>
