@@ -1,13 +1,12 @@
 // Match My Glide. This file lays out the page, and hears its keys.
 import ./play/game
 import ./play/input
-import ./play/sound
 import ./views/menu { Menu }
 import ./views/overlay { Overlay }
 import ./views/stage { Stage }
 
 view Page() {
-  <main class="dark" tabindex="-1" on.click={sound.wake()} on.keydown={press(event)} on.keyup={release(event)}>
+  <main class="dark" tabindex="-1" on.keydown={press(event)} on.keyup={release(event)}>
     <Stage/>
     if game.screen == :menu { <Menu/> } else { <Overlay/> }
   </main>

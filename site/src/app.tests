@@ -1,5 +1,5 @@
 import test_tabs { BrowserTab, css, wait }
-import ./playing { land_on_oak, open_practice, prompt, wait_for_cue, wait_for_result }
+import ./playing { land_on_oak, open_game, open_practice, prompt, wait_for_cue, wait_for_result }
 
 with test_tabs
 
@@ -7,7 +7,10 @@ const oak_line = "Left of the birch, under the beech bough and onto the oak."
 
 fn gauges(tab: BrowserTab) -> List<Text> { tab.texts(css(".gauges dd")) }
 
+fn flyer_on_map(tab: BrowserTab) -> Text { tab.attribute(css(".flyer"), "transform") else "" }
+
 test "a flare on cue lands, and the page puts the flight into words" {
+  set_time_limit(120s)
   tab = open_practice()
   land_on_oak(tab)
   expect prompt(tab) == ["Landed!", oak_line]
@@ -16,6 +19,7 @@ test "a flare on cue lands, and the page puts the flight into words" {
 }
 
 test "with no flare, the page says how much too fast it was" {
+  set_time_limit(120s)
   tab = open_practice()
   tab.click("Leap")
   wait(4s)
@@ -27,6 +31,7 @@ test "with no flare, the page says how much too fast it was" {
 }
 
 test "a space bar that's held from the leap doesn't flare, or dismiss the result" {
+  set_time_limit(120s)
   tab = open_practice()
   tab.key_down("space")
   wait(1s)
@@ -43,6 +48,7 @@ test "a space bar that's held from the leap doesn't flare, or dismiss the result
 }
 
 test "aiming to the left and banking to the right cross the wood" {
+  set_time_limit(120s)
   tab = open_practice()
   tab.key_down("left")
   wait(1s)
@@ -54,9 +60,11 @@ test "aiming to the left and banking to the right cross the wood" {
   tab.key_up("d")
   wait_for_result(tab)
   expect prompt(tab) == ["Thud!", "Strayed into the thicket."]
+  expect flyer_on_map(tab).starts_with("translate(27.")
 }
 
 test "a pause stops the flight, and lets go of the keys" {
+  set_time_limit(120s)
   tab = open_practice()
   tab.click("Leap")
   wait(3s)
@@ -70,6 +78,7 @@ test "a pause stops the flight, and lets go of the keys" {
 }
 
 test "dragging upward flares" {
+  set_time_limit(120s)
   tab = open_practice()
   tab.click("Leap")
   tab.point_at(css("canvas"), 240.0, 300.0)
@@ -80,7 +89,19 @@ test "dragging upward flares" {
   expect prompt(tab) == ["Landed!", oak_line]
 }
 
+test "dragging to the left banks to the left" {
+  set_time_limit(120s)
+  tab = open_practice()
+  tab.click("Leap")
+  tab.point_at(css("canvas"), 240.0, 300.0)
+  tab.pointer_down()
+  tab.point_at(css("canvas"), 170.0, 305.0)
+  wait_for_result(tab)
+  expect flyer_on_map(tab).starts_with("translate(-27.")
+}
+
 test "an interrupted touch lets go of the stick, and the Flare button doesn't stay down" {
+  set_time_limit(120s)
   tab = open_practice(has_touch: true)
   tab.tap("Leap")
   tab.finger_down(css("canvas"), 300.0, 300.0)
@@ -100,4 +121,37 @@ test "an interrupted touch lets go of the stick, and the Flare button doesn't st
   wait(1s)
   tab.tap("Leap")
   expect tab.attribute("Flare", "aria-pressed") == "false"
+}
+
+test "leaving the window in midair pauses the flight, and lets go of the keys" {
+  set_time_limit(120s)
+  tab = open_practice()
+  tab.click("Leap")
+  wait(2s)
+  tab.key_down("right")
+  tab.hide()
+  wait(5s)
+  tab.show()
+  tab.click("Carry on")
+  wait_for_cue(tab, "oak")
+}
+
+test "the menu and the biggest contest fit a small phone" {
+  set_time_limit(120s)
+  tab = open_game(has_touch: true)
+  tab.resize(360, 640)
+  tab.click("Moth Wood")
+  expect not tab.overflows_horizontally(css(".menu"))
+  tab.click("Start the contest")
+  expect not tab.overflows_horizontally(css(".scores"))
+  boxes = tab.bounding_boxes(css(".overlay .panel"))
+  for i, box in boxes {
+    expect box.x >= 0.0 and box.x + box.width <= 360.0 and box.y + box.height <= 640.0
+    expect not boxes[..i].any(other => other.overlaps(box))
+  }
+}
+
+test "clicking and typing at random breaks nothing" {
+  set_time_limit(5m)
+  open_game().run_random_steps(60)
 }

@@ -33,16 +33,22 @@ pub fn ending_words(flight: Flight) -> Text {
 
 // Names the first thing that went wrong.
 pub fn miss_words(challenge: Challenge, attempt: Flight) -> Text {
-  for pass in challenge.line.passes {
+  landing = attempt.line()?.landing
+  if challenge.line.passes.first_where(pass => not attempt.passes.has(pass)) is some(pass) {
+    if attempt.passes.first_where(made => made.tree == pass.tree) is some(other) {
+      return "Went {other.words()}, and not {pass.words()}."
+    }
+
     tree = attempt.wood.tree(pass.tree)
-    if attempt.passes.has(pass) or attempt.glider.z <= tree.z + 0.5 { continue }
-    other = attempt.passes.first_where(made => made.tree == pass.tree)
-      else return "Went too wide to pass {pass.words()}."
-    return "Went {other.words()}, and not {pass.words()}."
+    if attempt.glider.z > tree.z + tree.radius {
+      return "Passed too far from the {tree.species.name}."
+    }
+
+    if landing == challenge.line.landing { return "Landed without going {pass.words()}." }
   }
 
-  flown = attempt.line() else return ending_words(attempt)
-  "Landed on the {flown.landing.name}, and not the {challenge.line.landing.name}."
+  elsewhere = landing else return ending_words(attempt)
+  "Landed on the {elsewhere.name}, and not the {challenge.line.landing.name}."
 }
 
 fn whose(squirrel: Squirrel) -> Text {

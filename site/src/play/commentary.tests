@@ -8,7 +8,7 @@ fn miss(attempt: Flight) -> Text {
 
 test "a miss is put down to the first thing that went wrong" {
   expect miss(coast(:pip, aim: 0.2)) == "Went right of the birch, and not left of the birch."
-  expect miss(coast(:pip, aim: -0.2)) == "Went too wide to pass left of the birch."
+  expect miss(coast(:pip, aim: -0.2)) == "Passed too far from the birch."
   expect miss(coast(:pip)) == "Hit the oak at 8.3 m/s."
   expect miss(fly_to(:birch, :pip)) == "Landed on the birch, and not the oak."
 }

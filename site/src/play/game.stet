@@ -7,6 +7,7 @@ import ./forecast { cue_for }
 import ./input
 import ./meet { meet_in }
 import ./saved
+import ./sound
 import ./turn { Turn }
 
 // A result waits this long, so that a late press of the flare key doesn't dismiss it.
@@ -58,11 +59,13 @@ pub fn show_menu(place: Wood) {
 }
 
 pub fn start_practice() {
+  sound.wake()
   @screen = :playing
   start_turn()
 }
 
 pub fn start_contest() {
+  sound.wake()
   @screen = :playing
   @contest = Contest(@wood, meet_in(@wood).rivals.map(rival => rival.squirrel))
   start_turn()
@@ -79,6 +82,7 @@ pub fn rehearse() {
 
 pub fn pass_time(seconds: F64) {
   if @screen == :paused { return }
+  if @screen == :menu and Window.matches_media("(prefers-reduced-motion: reduce)") { return }
   @turn.run(seconds, input.controls)
   if @turn.phase != :down { return }
 

@@ -34,7 +34,7 @@ fn invent(rival: Rival, wood: Wood, edit rng: random.Rng) -> Course {
 }
 
 // Each pass counts for one, and so does each radian of turning.
-pub fn difficulty(flight: Flight) -> F64 {
+fn difficulty(flight: Flight) -> F64 {
   var turning = 0.0
   for i in 1..flight.trail.size {
     turning += (flight.trail[i].heading - flight.trail[i - 1].heading).abs()

@@ -21,7 +21,6 @@ pub type Verdict = line_set | try_again | turn_lost | matched | missed
 pub type Contest {
   pub readonly wood: Wood,
   pub readonly entrants: List<Entrant>,
-  pub readonly round: Int = 1,
   pub readonly setter: Int = 0,
   pub readonly flyer: Int = 0,
   pub readonly challenge: Challenge? = none,
@@ -121,7 +120,6 @@ fn Contest.settle_attempt(edit self, is_match: Bool) -> Verdict {
 fn Contest.start_round(edit self) {
   proved require @challenge is none
 
-  @round += 1
   @setter = next_in(@entrants, @setter)
   @flyer = @setter
   @is_second_try = false

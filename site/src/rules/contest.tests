@@ -15,7 +15,7 @@ test "everyone attempts the player's line, and then the first rival sets one" {
   expect contest.land() == :matched
   expect contest.letters() == [0, 1, 0]
   expect contest.entrants.map(entrant => entrant.lines_matched) == [0, 0, 1]
-  expect contest.up_next() == :pip and contest.challenge is none and contest.round == 2
+  expect contest.up_next() == :pip and contest.challenge is none
 }
 
 test "a fine landing on the wrong tree is a miss" {

@@ -9,7 +9,13 @@ import ./theme { Theme, look_of }
 
 const lifetime = 1.3
 
-pub fn draw_burst(pen: CanvasRenderingContext2D, lens: Lens, theme: Theme, flight: Flight, seconds: F64) {
+pub fn draw_burst(
+  pen: CanvasRenderingContext2D,
+  lens: Lens,
+  theme: Theme,
+  flight: Flight,
+  seconds: F64,
+) {
   if seconds >= lifetime { return }
   landing = flight.line()?.landing
   color = landing.map(tree => look_of(tree).leaves(theme).toward(theme.sun, 0.2)) else hex(0xffe27a)
@@ -33,7 +39,8 @@ pub fn draw_burst(pen: CanvasRenderingContext2D, lens: Lens, theme: Theme, fligh
 
 fn trace_star(pen: CanvasRenderingContext2D, x: F64, y: F64, size: F64, spin: F64) {
   for corner in 0..10 {
-    (angle, radius) = (spin + F64(corner) * tau / 10.0, if corner % 2 == 0 { size } else { size * 0.45 })
+    (angle, radius) =
+      (spin + F64(corner) * tau / 10.0, if corner % 2 == 0 { size } else { size * 0.45 })
     pen.line_to(x + angle.cos() * radius, y + angle.sin() * radius)
   }
 }

@@ -31,7 +31,10 @@ pub type Lens {
 
 pub fn Lens.new(camera: Camera, width: F64, height: F64) -> Lens {
   focal_length = min(height * 0.8, width * 1.15)
-  horizon = height * 0.68 - focal_length * rise
+
+  // On an upright phone, the card at the foot of the screen is taller.
+  subject_y = height * (if width < height { 0.61 } else { 0.68 })
+  horizon = subject_y - focal_length * rise
   forward = point(camera.yaw.sin(), 0.0, camera.yaw.cos())
   Lens { camera, width, height, horizon, focal_length, forward }
 }

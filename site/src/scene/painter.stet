@@ -57,7 +57,10 @@ pub fn paint(
     }
   }
 
-  if turn.phase == :down { draw_burst(pen, lens, theme, turn.flight, turn.seconds_in_phase) }
+  if turn.phase == :down {
+    draw_burst(pen, lens, theme, turn.flight, turn.seconds_in_phase)
+  }
+
   backdrop.draw_sunbeams(pen, lens, theme)
   backdrop.draw_motes(pen, lens, theme, seconds)
 }

@@ -21,6 +21,7 @@ dd { margin: 0; font-size: 1.15rem; font-weight: 700; font-variant-numeric: tabu
   background: var(--gold); color: var(--ink); font-size: 1.15rem; font-weight: 700; touch-action: none;
 }
 .flare[aria-pressed="true"] { background: var(--good) }
+@media (max-height: 30rem) { .flare { bottom: 1.25rem } }
 @media (any-pointer: coarse) { .flare { display: block } }
 
 .stick {

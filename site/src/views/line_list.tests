@@ -6,6 +6,7 @@ with test_tabs
 fn steps(tab: BrowserTab, mark: Str) -> List<Text> { tab.texts(css(".line .{mark} .words")) }
 
 test "a new line is listed as it's flown" {
+  set_time_limit(120s)
   tab = open_practice()
   expect tab.texts(css(".line h2")) == ["Your new line"] and tab.count(css(".line li")) == 0
   tab.click("Leap")

@@ -14,7 +14,7 @@ li div { display: grid; line-height: 1.35 }
 
 .woods { display: grid; grid-template-columns: repeat(3, 1fr); gap: 0.6rem }
 .wood {
-  display: grid; align-content: end; justify-items: start; gap: 0; height: 5.25rem; padding: 0.5rem 0.6rem;
+  display: grid; align-content: end; justify-content: start; justify-items: start; gap: 0; height: 5.25rem; padding: 0.5rem 0.6rem;
   border: 2px solid transparent; border-radius: 0.75rem; background-origin: border-box;
   color: white; font-size: 0.85rem; line-height: 1.25; text-align: left;
 }
@@ -37,4 +37,16 @@ li div { display: grid; line-height: 1.35 }
   h1 { font-size: 2rem }
   p { font-size: 0.85rem }
   .wood { height: 4.25rem; padding: 0.4rem; font-size: 0.78rem }
+}
+
+/* On a phone that's on its side, the rivals go in a second column. */
+@media (max-height: 30rem) and (min-width: 36rem) {
+  .menu {
+    inset: 0.5rem; width: auto; max-height: none; padding: 1rem; gap: 0.5rem 1.5rem; align-content: center;
+    grid-auto-flow: column; grid-template: auto auto auto / 1fr 1fr;
+  }
+  h1 { font-size: 1.9rem }
+  p { font-size: 0.85rem }
+  .wood { height: 4.25rem; font-size: 0.78rem }
+  .start { align-items: end }
 }

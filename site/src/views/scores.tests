@@ -55,6 +55,10 @@ test "a player who never lands spells THUD a letter at a time, and can play agai
   while not tab.is_visible("See the standings") {
     if tab.count(css(".prompt")) == 1 and not tab.is_visible("Leap") { go_on(tab) }
     is_mine = tab.is_visible("Leap")
+    if is_mine and tab.count(css(".guide")) == 1 {
+      stake = if said.size == 3 { "Miss, and you’re out." } else { "A miss costs a letter." }
+      expect prompt(tab)[1].ends_with(stake)
+    }
 
     // A second press is a flare or an impatient skip, and must not be judged as another turn.
     go_on(tab)
