@@ -1,5 +1,5 @@
-import test_tabs { BrowserTab, css, wait }
-import ../playing { land_on_oak, open_practice, prompt, wait_for_result }
+import test_tabs { BrowserTab, becomes_true, css, wait }
+import ../playing { land_on_oak, open_practice, prompt, wait_for_cue, wait_for_result }
 
 with test_tabs
 
@@ -37,4 +37,25 @@ test "a line can be matched in practice, and a miss is marked as soon as it happ
   expect steps(tab, "missed") == ["left of the birch"] and steps(tab, "ahead").size == 2
   wait_for_result(tab)
   expect prompt(tab) == ["Missed!", "Went right of the birch, and not left of the birch."]
+}
+
+test "a trunk that isn't the line's landing is warned of, and not offered" {
+  set_time_limit(120s)
+  tab = open_practice()
+  tab.key_down("right")
+  wait(200ms)
+  tab.key_up("right")
+  tab.click("Leap")
+  wait_for_cue(tab, "birch")
+  tab.key_down("up")
+  wait_for_result(tab)
+  tab.key_up("up")
+  expect prompt(tab) == ["Landed!", "Straight onto the birch."]
+
+  tab.click("Match this line")
+  wait(1s)
+  tab.click("Leap")
+  wait(6s)
+  expect becomes_true(5s, () => tab.count(css(".cue")) == 1)
+  expect tab.texts(css(".cue")) == ["Mind the oak!"]
 }
