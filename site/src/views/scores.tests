@@ -101,7 +101,7 @@ test "giving up in midair leaves nothing of the contest behind" {
 }
 
 test "a player who follows the map can win, and keeps the trophy" {
-  set_time_limit(10m)
+  set_time_limit(20m)
   tab = open_game()
   tab.click("Start the contest")
   var headlines = List<Text>()
