@@ -32,6 +32,7 @@ Where the brief was silent, these were my choices.
   it's going over or under that, within 7 m. Everyone leaps from the same trunk, and nobody can turn
   back, so left and right mean the same for all.
 - **A landing** is reaching a trunk at 7 m/s or less, at any height. A glide is faster than that.
+  The trunk has to be ahead: hitting one that you've come level with is a crash at any speed.
 - **A challenge** is every pass of a flight that landed, and its landing. An attempt may make other
   passes too.
 - **Turns** go round. A setter has two tries to land, and then loses the turn without a letter.

@@ -25,6 +25,7 @@ pub fn ending_words(flight: Flight) -> Text {
       "Hit the {tree.name} at {speed}. Flare sooner, to get down to {speed_words(landing_speed)}."
     }
     :too_fast(tree) => "Hit the {tree.name} at {speed}."
+    :clipped(tree) => "Clipped the {tree.name} while going by it."
     :hit_bough(tree) => "Flew into the {tree.name} bough."
     :grounded => "Ran out of height, and came down in the ferns."
     :in_thicket => "Strayed into the thicket."

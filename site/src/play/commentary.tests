@@ -1,4 +1,4 @@
-import ../rules/flying { coast, fly_to }
+import ../rules/flying { coast, curl_left, fly_to }
 
 fn miss(attempt: Flight) -> Text {
   challenge = Challenge.from(fly_to(:oak, :you)) else panic("it didn't land")
@@ -11,4 +11,8 @@ test "a miss is put down to the first thing that went wrong" {
   expect miss(coast(:pip, aim: -0.2)) == "Passed too far from the birch."
   expect miss(coast(:pip)) == "Hit the oak at 8.3 m/s."
   expect miss(fly_to(:birch, :pip)) == "Landed on the birch, and not the oak."
+}
+
+test "a slow squirrel that clips a trunk isn't told to flare sooner" {
+  expect ending_words(curl_left(140, 175)) == "Clipped the rowan while going by it."
 }

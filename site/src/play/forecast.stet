@@ -29,7 +29,7 @@ pub fn cue_for(flight: Flight, pitch: F64, wanted: Species?) -> Cue? {
   }
 
   match try forecast(flight, pitch, ticks: 65).ending {
-    :landed(tree) | :too_fast(tree) => :trunk_ahead(tree)
+    :landed(tree) | :too_fast(tree) | :clipped(tree) => :trunk_ahead(tree)
     :hit_bough(_) => :bough_ahead
     :grounded => :ground_ahead
     :in_thicket => :thicket_ahead

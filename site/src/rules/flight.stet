@@ -11,7 +11,15 @@ pub const landing_speed = 7000
 
 const leap_energy = 2 * gravity * perch_height + leap_speed * leap_speed
 
-pub type Ending = landed(Species) | too_fast(Species) | hit_bough(Species) | grounded | in_thicket
+// A trunk is clipped if it's hit once the squirrel has come level with it, which is too late to
+// grab.
+pub type Ending =
+  | landed(Species)
+  | too_fast(Species)
+  | clipped(Species)
+  | hit_bough(Species)
+  | grounded
+  | in_thicket
 
 pub type Flight {
   pub readonly wood: Wood,
@@ -79,7 +87,10 @@ pub fn meet_wood(wood: Wood, before: Glider, after: Glider) -> (Pass?, Ending?) 
   for tree in wood.trees() {
     if (tree.z - place.z).abs() > 3.0 { continue }
     if is_slow and tree.is_within_grab(place) { return (none, :landed(tree.species)) }
-    if tree.is_hit(place) { return (none, :too_fast(tree.species)) }
+    if tree.is_hit(place) {
+      return (none, if place.z < tree.z { :too_fast(tree.species) } else { :clipped(tree.species) })
+    }
+
     if before.z < tree.z <= after.z {
       if tree.is_bough_hit(place) { return (none, :hit_bough(tree.species)) }
       return (tree.way_past(place).map(way => Pass { way, tree: tree.species }), none)

@@ -1,4 +1,4 @@
-import ./flying { coast, fly_to }
+import ./flying { coast, curl_left, fly_to }
 
 type Stick = Int where -2 <= it <= 2
 
@@ -41,6 +41,13 @@ test "a flight can end on a bough, on the ground or in the thicket" {
   expect any gap in 20..50 {
     fly_to(:oak, :you, flare_gap: F64(gap)).ending == some(:hit_bough(:beech))
   }
+}
+
+test "curling round a trunk that has been passed clips it, however slowly" {
+  flight = curl_left(140, 175)
+  expect flight.passes == [Pass { way: :left, tree: :birch }, Pass { way: :right, tree: :rowan }]
+  expect flight.glider.energy.speed < landing_speed
+  expect flight.ending == some(:clipped(:rowan))
 }
 
 test "every flight ends, and lists just the passes that its trail shows" (

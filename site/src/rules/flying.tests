@@ -24,3 +24,17 @@ pub fn fly_to(target: Species, squirrel: Squirrel, aim: F64 = 0.0, flare_gap: F6
 
   flight
 }
+
+// Leaps straight ahead, and holds a full flare from one tick and a full left bank from another.
+pub fn curl_left(flare_from: Int, bank_from: Int) -> Flight {
+  var flight = Flight(:bluebell_ride, :you, 0.0)
+  while not flight.is_over() {
+    tick = flight.trail.size
+    flight.advance(Controls {
+      bank: if tick >= bank_from { -1.0 } else { 0.0 },
+      pitch: if tick >= flare_from { 1.0 } else { 0.0 },
+    })
+  }
+
+  flight
+}

@@ -54,9 +54,7 @@ pub fn Tree.gap(self, place: Point) -> F64 { (place.x - @x).hypot(place.z - @z) 
 pub fn Tree.is_hit(self, place: Point) -> Bool { @gap(place) <= body_radius }
 
 // A squirrel can grab a trunk that's ahead of it, but not one that it has gone by.
-pub fn Tree.is_within_grab(self, place: Point) -> Bool {
-  @is_hit(place) or (@gap(place) <= paw_reach and place.z < @z)
-}
+pub fn Tree.is_within_grab(self, place: Point) -> Bool { place.z < @z and @gap(place) <= paw_reach }
 
 // The height of the bough, if this place is straight above or below it.
 fn Tree.bough_across(self, x: F64) -> F64? {

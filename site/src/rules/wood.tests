@@ -21,6 +21,10 @@ test "a trunk can be grabbed from in front, but not from behind" {
   expect beech.is_within_grab(point(10.0, 9.0, 38.2))
   expect not beech.is_within_grab(point(10.0, 9.0, 38.0))
   expect not beech.is_within_grab(point(10.0, 9.0, 41.8))
+
+  // These two are touching the bark.
+  expect not beech.is_within_grab(point(10.9, 9.0, 40.0))
+  expect not beech.is_within_grab(point(10.0, 9.0, 40.9))
 }
 
 test "a pass counts right up to the edge that's drawn for it, and no further" {
