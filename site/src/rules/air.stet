@@ -1,7 +1,8 @@
 // The air's rules. They know a squirrel's weight and what it's doing with its body, and nothing of
 // who it is, so the player and the rivals all fly alike.
-import ./energy { Energy, total }
-import ./space { Point, mix, point }
+import ./energy { Energy, spent_speed, total }
+import ./space { Point, mix, point, within }
+import ./stride { level_part_is_kept, rise_is_kept, stride }
 
 pub const tick_seconds = 1.0 / 60.0
 
@@ -32,9 +33,11 @@ pub type Glider {
   // A body takes a moment to follow its controls.
   pub readonly pose: Controls = Controls {},
 }
+  claim @z >= 0.0
 
 pub fn Glider.leap(aim: F64) -> Glider {
   claim result.energy.height == perch_height and result.energy.speed == leap_speed
+  claim result.x == 0.0 and result.z == 0.0
 
   Glider { energy: Energy(perch_height, leap_speed), heading: within(aim, widest_aim) }
 }
@@ -49,10 +52,31 @@ pub fn Glider.position(self) -> Point { point(@x, @height(), @z) }
 // turns wider and takes longer to slow down.
 pub fn cruising_speed(grams: Int) -> F64 { 9.5 * (F64(grams) / 140.0).sqrt().sqrt() }
 
+// Whether one tick's move is as long as the speed allows, to within two millimeters. A glider that
+// has spent its speed may end up lower than its path led, but no higher and no farther on.
+pub spec fn is_fair_move(before: Glider, after: Glider) -> Bool {
+  allowed = F64(before.energy.speed) / 60_000.0
+  (across, along) = (after.x - before.x, after.z - before.z)
+  level_square = across * across + along * along
+  rise = after.energy.height - before.energy.height
+  up = F64(rise) / 1000.0
+  level_square.sqrt() <= allowed + 0.002
+    and (rise <= 0 or up <= allowed + 0.002)
+    and (after.energy.speed < spent_speed
+      or ((level_square + up * up).sqrt() - allowed).abs() <= 0.002)
+}
+
+// Rounding only has a bound while the numbers do. The farthest tree is 90 meters from the perch.
+pub spec fn is_in_range(glider: Glider) -> Bool {
+  glider.x.abs() <= 1000.0 and glider.z <= 1000.0 and glider.energy.speed <= 30_000
+}
+
 // Flies for one tick.
 pub fn Glider.glide(edit self, controls: Controls, grams: Int) {
   claim total(@energy) < old total(@energy)
   claim if @energy.height >= old @energy.height { @energy.speed < old @energy.speed }
+  claim @z >= old @z
+  claim if is_in_range(old self) { is_fair_move(old self, self) }
 
   @pose.bank = mix(@pose.bank, within(controls.bank, 1.0), 0.1)
   @pose.pitch = mix(@pose.pitch, within(controls.pitch, 1.0), 0.14)
@@ -73,12 +97,42 @@ fn Glider.turn(edit self, lift: F64) {
 }
 
 fn Glider.travel(edit self, drag: F64) {
-  distance = @speed() * tick_seconds
-  @x += distance * @slope.cos() * @heading.sin()
-  @z += distance * @slope.cos() * @heading.cos()
+  claim total(@energy) < old total(@energy)
+  claim if @energy.height >= old @energy.height { @energy.speed < old @energy.speed }
+  claim @z >= old @z
+  claim if is_in_range(old self) { is_fair_move(old self, self) }
 
-  climb = (distance * @slope.sin() * 1000.0).round().to_int_clamped()
+  spec before = self
+  distance = @speed() * tick_seconds
+  (across, up, along) = stride(distance, @slope, @heading)
+  @x += across
+  @z += along
+
+  climb = (up * 1000.0).round().to_int_clamped()
   @energy.trade(climb, (2.0 * drag * distance * 1e6).to_int_clamped())
+  proof {
+    if is_in_range(before) {
+      (moved_across, moved_along) = (@x - before.x, @z - before.z)
+      level_square = moved_across * moved_across + moved_along * moved_along
+      rise = @energy.height - before.energy.height
+      prove (distance - F64(before.energy.speed) / 60_000.0).abs() <= 1e-12
+      prove distance <= 0.51
+      prove (moved_across - across).abs() <= 1e-9 and (moved_along - along).abs() <= 1e-9
+      level_part_is_kept(distance, across, up, along, moved_across, moved_along)
+      prove (F64(climb) / 1000.0 - up).abs() <= 0.00051
+      prove -600 <= climb <= 600
+      prove rise <= climb
+      if rise > 0 {
+        prove F64(rise) <= F64(climb)
+        prove F64(rise) / 1000.0 <= distance + 0.001
+      }
+
+      if @energy.speed >= spent_speed {
+        prove rise == climb
+        rise_is_kept(distance, level_square, up, F64(rise) / 1000.0)
+      }
+    }
+  }
 }
 
 // This is 1 in an easy glide. Left to itself a squirrel steadies its path, and pulls a little
@@ -93,8 +147,4 @@ fn lift_factor(pose: Controls, slope: F64) -> F64 {
 fn drag_factor(pose: Controls, lift: F64, pace: F64) -> F64 {
   stall = ((0.7 - pace) / 0.15).clamp(0.0, 1.0) * max(pose.pitch, 0.0)
   0.14 + 0.095 * min(lift * lift, 5.5) + 1.1 * stall
-}
-
-fn within(value: F64, limit: F64) -> F64 {
-  if value.is_nan() { 0.0 } else { value.clamp(-limit, limit) }
 }

@@ -47,3 +47,10 @@ test "no controls, however wild, turn a squirrel back" (aim: F64, moves: List<Co
     expect glider.z > before.z and glider.position().is_finite()
   }
 }
+
+test "a second's glide covers as many meters as the speed says" {
+  before = cruising()
+  after = hold(before, Controls {}, 60)
+  expect 9.3 < after.speed() <= before.speed() < 9.6
+  expect after.speed() <= (after.position() - before.position()).length() <= before.speed()
+}

@@ -6,6 +6,9 @@
 // This is in millimeters a second, each second.
 pub const gravity = 9810
 
+// Below this speed, in millimeters a second, a glider can't pay for one more millimeter of height.
+pub const spent_speed = 141
+
 // The height is in millimeters above the ground, and the speed in millimeters a second.
 pub type Energy { pub readonly height: Int, pub readonly speed: Int }
   claim @speed >= 0
@@ -31,6 +34,10 @@ pub fn Energy.trade(edit self, climb: Int, drag: Int) {
   claim if 2 * gravity * climb + max(drag, 1) <= old (@speed * @speed) {
     @height == old @height + climb
   }
+
+  // It's never given more, and only gets less if it has spent its speed.
+  claim @height <= old @height + climb
+  claim @height == old @height + climb or @speed < spent_speed
 
   spare = @speed * @speed - max(drag, 1)
   rise = min(climb, spare.floor_div(2 * gravity))

@@ -11,3 +11,8 @@ pub fn mix(from: F64, to: F64, share: F64) -> F64 { from + (to - from) * share }
 
 // The heading from one place to another. It's 0 straight down the wood, and positive to the right.
 pub fn bearing(from: Point, to: Point) -> F64 { (to.x - from.x).atan2(to.z - from.z) }
+
+// Keeps a number between -limit and limit.
+pub fn within(value: F64, limit: F64) -> F64 {
+  if value.is_nan() { 0.0 } else { value.clamp(-limit, limit) }
+}

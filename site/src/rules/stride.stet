@@ -1,0 +1,52 @@
+// One tick's move through the air, and why rounding can't stretch it.
+import ./space { within }
+
+// Shares out a distance between x, y and z.
+pub fn stride(distance: F64, slope: F64, heading: F64) -> (F64, F64, F64) {
+  proved require 0.0 <= distance <= 1e16
+  claim result.2 >= 0.0
+  claim if distance <= 1.0 { has_length(result.0, result.1, result.2, distance) }
+
+  (up, level) = sine_and_cosine(slope)
+  (right, ahead) = sine_and_cosine(heading)
+  (distance * level * right, distance * up, distance * level * ahead)
+}
+
+// This is for an angle that's less than a right angle. The cosine comes from the sine, so that the
+// two make a step of length 1 whatever `sin` answers, which the prover can't follow.
+fn sine_and_cosine(angle: F64) -> (F64, F64) {
+  claim result.0.abs() <= 1.0 and 0.0 <= result.1 <= 1.0
+  claim (result.0 * result.0 + result.1 * result.1 - 1.0).abs() <= 1e-14
+
+  sine = within(angle.sin(), 1.0)
+  (sine, (1.0 - sine * sine).sqrt())
+}
+
+pub spec fn has_length(x: F64, y: F64, z: F64, length: F64) -> Bool {
+  x.abs() <= length + 1e-12
+    and y.abs() <= length + 1e-12
+    and z.abs() <= length + 1e-12
+    and (x * x + y * y + z * z - length * length).abs() <= 1e-12
+}
+
+// Adding a stride to a place rounds it, to `x` and `z`, but that hardly changes its length.
+pub proof fn level_part_is_kept(length: F64, across: F64, up: F64, along: F64, x: F64, z: F64) {
+  require 0.0 <= length <= 0.51, has_length(across, up, along, length)
+  require x.abs() <= 1.0, z.abs() <= 1.0, (x - across).abs() <= 1e-9, (z - along).abs() <= 1e-9
+  claim (x * x + z * z + up * up - length * length).abs() <= 1e-8
+  claim x * x + z * z <= 1.0 and (x * x + z * z).sqrt() <= length + 0.001
+
+  prove (x * x - across * across).abs() <= 3e-9 and (z * z - along * along).abs() <= 3e-9
+  prove x * x + z * z <= length * length + 1e-8
+}
+
+// Nor does rounding its rise to a whole millimeter.
+pub proof fn rise_is_kept(length: F64, level_square: F64, up: F64, risen: F64) {
+  require 0.0 <= length <= 0.51, 0.0 <= level_square <= 1.0, up.abs() <= length + 1e-12
+  require (level_square + up * up - length * length).abs() <= 1e-8
+  require risen.abs() <= 1.0, (risen - up).abs() <= 0.00051
+  claim ((level_square + risen * risen).sqrt() - length).abs() <= 0.0019
+
+  prove (risen * risen - up * up).abs() <= 0.00103 * length + 3e-7
+  prove (level_square + risen * risen - length * length).abs() <= 0.00103 * length + 4e-7
+}
