@@ -3,8 +3,9 @@
 import ./air { Controls, Glider, leap_speed, perch_height }
 import ./energy { gravity, total }
 import ./line { Line, Pass, Species }
+import ./referee { ends_with, is_clear }
 import ./squirrel { Squirrel }
-import ./wood { Wood, half_width }
+import ./wood { Tree, Wood, half_width }
 
 // A squirrel can only hold on to a trunk at this speed or less, in millimeters a second.
 pub const landing_speed = 7000
@@ -36,6 +37,14 @@ pub type Flight {
 
   // Nobody lands without slowing down.
   claim if @ending is some(:landed(_)) { @glider.energy.speed <= landing_speed }
+
+  // A flight ends as its last move shows, and doesn't go on once it has met something.
+  claim if @ending is some(ending) {
+    @trail.last() is some(before) and ends_with(@wood, before, @glider, ending)
+  }
+
+  claim if @ending is none { is_clear(@wood, @glider) }
+  claim every earlier in @trail { is_clear(@wood, earlier) }
 
 pub fn Flight.new(wood: Wood, squirrel: Squirrel, aim: F64) -> Flight {
   Flight { wood, squirrel, glider: Glider.leap(aim) }
@@ -78,24 +87,27 @@ fn glided(take glider: Glider, controls: Controls, grams: Int) -> Glider {
 // What one tick's move comes to. Trees stand too far apart for a move to meet two of them.
 pub fn meet_wood(wood: Wood, before: Glider, after: Glider) -> (Pass?, Ending?) {
   claim if result.1 is some(:landed(_)) { after.energy.speed <= landing_speed }
+  claim if result.1 is some(ending) { ends_with(wood, before, after, ending) }
+  claim if result.1 is none { is_clear(wood, after) }
 
   place = after.position()
-  if place.y <= 0.0 { return (none, :grounded) }
-  if place.x.abs() > half_width { return (none, :in_thicket) }
-
-  is_slow = after.energy.speed <= landing_speed
+  if after.energy.height <= 0 { return (none, :grounded) }
+  if not (place.x.abs() <= half_width) { return (none, :in_thicket) }
   for tree in wood.trees() {
-    if (tree.z - place.z).abs() > 3.0 { continue }
-    if is_slow and tree.is_within_grab(place) { return (none, :landed(tree.species)) }
-    if tree.is_hit(place) {
-      return (none, if place.z < tree.z { :too_fast(tree.species) } else { :clipped(tree.species) })
-    }
-
-    if before.z < tree.z <= after.z {
-      if tree.is_bough_hit(place) { return (none, :hit_bough(tree.species)) }
-      return (tree.way_past(place).map(way => Pass { way, tree: tree.species }), none)
-    }
+    if meet_trunk(tree, after) is some(ending) { return (none, ending) }
   }
 
-  (none, none)
+  tree = wood.trees().first_where(it => before.z < it.z <= after.z) else return (none, none)
+  if tree.is_bough_hit(place) { return (none, :hit_bough(tree.species)) }
+  (tree.way_past(place).map(way => Pass { way, tree: tree.species }), none)
+}
+
+fn meet_trunk(tree: Tree, glider: Glider) -> Ending? {
+  place = glider.position()
+  if glider.energy.speed <= landing_speed and tree.is_within_grab(place) {
+    return :landed(tree.species)
+  }
+
+  if not tree.is_hit(place) { return none }
+  if place.z < tree.z { :too_fast(tree.species) } else { :clipped(tree.species) }
 }

@@ -26,10 +26,24 @@ pub Wood is Json
 
 // The trees are in order, from the nearest to the farthest.
 pub fn Wood.trees(self) -> [Tree] {
+  claim is_well_planted(result)
+
   match self {
     :bluebell_ride => bluebell_trees
     :amber_hollow => amber_trees
     :moth_wood => moth_trees
+  }
+}
+
+// A species names just one tree, and the trees stand too far apart for one move to meet two.
+pub spec fn is_well_planted(trees: [Tree]) -> Bool {
+  every i, tree in trees {
+    tree.x.abs() <= 20.0
+      and 10.0 <= tree.z <= 100.0
+      and 0.1 <= tree.radius <= 1.2
+      and every j in 0..i {
+        trees[j].species != tree.species and trees[j].z + 3.0 <= tree.z
+      }
   }
 }
 
@@ -49,7 +63,10 @@ pub fn Tree.limb(self) -> (F64, F64)? {
 pub fn Tree.at_height(self, height: F64) -> Point { point(@x, height, @z) }
 
 // How far a place is from the bark.
-pub fn Tree.gap(self, place: Point) -> F64 { (place.x - @x).hypot(place.z - @z) - @radius }
+pub fn Tree.gap(self, place: Point) -> F64 {
+  (across, along) = (place.x - @x, place.z - @z)
+  (across * across + along * along).sqrt() - @radius
+}
 
 pub fn Tree.is_hit(self, place: Point) -> Bool { @gap(place) <= body_radius }
 
@@ -59,7 +76,9 @@ pub fn Tree.is_within_grab(self, place: Point) -> Bool { place.z < @z and @gap(p
 // The height of the bough, if this place is straight above or below it.
 fn Tree.bough_across(self, x: F64) -> F64? {
   (side, height) = try @limb()
-  if 0.0 < (x - @x) * side <= bough_length { height } else { none }
+  across = x - @x
+  is_on_its_side = if side < 0.0 { across < 0.0 } else { across > 0.0 }
+  if is_on_its_side and across.abs() <= bough_length { height } else { none }
 }
 
 // This and way_past are about a place where a squirrel comes level with the tree.
