@@ -2,7 +2,7 @@
 // who it is, so the player and the rivals all fly alike.
 import ./energy { Energy, spent_speed, total }
 import ./space { Point, mix, point, within }
-import ./stride { level_part_is_kept, rise_is_kept, stride }
+import ./stride { millimeters, stride, stride_is_fair }
 
 pub const tick_seconds = 1.0 / 60.0
 
@@ -55,6 +55,7 @@ pub fn cruising_speed(grams: Int) -> F64 { 9.5 * (F64(grams) / 140.0).sqrt().sqr
 // Whether one tick's move is as long as the speed allows, to within two millimeters. A glider that
 // has spent its speed may end up lower than its path led, but no higher and no farther on.
 pub spec fn is_fair_move(before: Glider, after: Glider) -> Bool {
+  opaque
   allowed = F64(before.energy.speed) / 60_000.0
   (across, along) = (after.x - before.x, after.z - before.z)
   level_square = across * across + along * along
@@ -76,7 +77,7 @@ pub fn Glider.glide(edit self, controls: Controls, grams: Int) {
   claim total(@energy) < old total(@energy)
   claim if @energy.height >= old @energy.height { @energy.speed < old @energy.speed }
   claim @z >= old @z
-  claim if is_in_range(old self) { is_fair_move(old self, self) }
+  claim if is_in_range(old self) { is_fair_move(old self, self) and @z <= old @z + 1.0 }
 
   @pose.bank = mix(@pose.bank, within(controls.bank, 1.0), 0.1)
   @pose.pitch = mix(@pose.pitch, within(controls.pitch, 1.0), 0.14)
@@ -100,7 +101,7 @@ fn Glider.travel(edit self, drag: F64) {
   claim total(@energy) < old total(@energy)
   claim if @energy.height >= old @energy.height { @energy.speed < old @energy.speed }
   claim @z >= old @z
-  claim if is_in_range(old self) { is_fair_move(old self, self) }
+  claim if is_in_range(old self) { is_fair_move(old self, self) and @z <= old @z + 1.0 }
 
   spec before = self
   distance = @speed() * tick_seconds
@@ -108,29 +109,11 @@ fn Glider.travel(edit self, drag: F64) {
   @x += across
   @z += along
 
-  climb = (up * 1000.0).round().to_int_clamped()
+  climb = millimeters(up)
   @energy.trade(climb, (2.0 * drag * distance * 1e6).to_int_clamped())
   proof {
     if is_in_range(before) {
-      (moved_across, moved_along) = (@x - before.x, @z - before.z)
-      level_square = moved_across * moved_across + moved_along * moved_along
-      rise = @energy.height - before.energy.height
-      prove (distance - F64(before.energy.speed) / 60_000.0).abs() <= 1e-12
-      prove distance <= 0.51
-      prove (moved_across - across).abs() <= 1e-9 and (moved_along - along).abs() <= 1e-9
-      level_part_is_kept(distance, across, up, along, moved_across, moved_along)
-      prove (F64(climb) / 1000.0 - up).abs() <= 0.00051
-      prove -600 <= climb <= 600
-      prove rise <= climb
-      if rise > 0 {
-        prove F64(rise) <= F64(climb)
-        prove F64(rise) / 1000.0 <= distance + 0.001
-      }
-
-      if @energy.speed >= spent_speed {
-        prove rise == climb
-        rise_is_kept(distance, level_square, up, F64(rise) / 1000.0)
-      }
+      stride_is_fair(before, self, distance, across, up, along, climb)
     }
   }
 }

@@ -2,8 +2,11 @@
 // way to get one that has landed is to fly it there, a tick at a time.
 import ./air { Controls, Glider, leap_speed, perch_height }
 import ./energy { gravity, total }
-import ./line { Line, Pass, Species }
-import ./referee { ends_with, is_clear }
+import ./line { Line, Pass, Species, Way }
+import ./referee {
+  comes_level, depth_of, ends_with, goes, is_at_bough, is_clear, is_fair_path, is_in_order,
+  is_true_list, makes_pass, misses_boughs, misses_every_bough,
+}
 import ./squirrel { Squirrel }
 import ./wood { Tree, Wood, half_width }
 
@@ -35,6 +38,9 @@ pub type Flight {
   claim total(@glider.energy) <= leap_energy
   claim every earlier in @trail { total(@glider.energy) < total(earlier.energy) }
 
+  // It starts on the perch, and covers just the distance that its speed allows.
+  claim is_fair_path(@trail + [@glider])
+
   // Nobody lands without slowing down.
   claim if @ending is some(:landed(_)) { @glider.energy.speed <= landing_speed }
 
@@ -45,6 +51,22 @@ pub type Flight {
 
   claim if @ending is none { is_clear(@wood, @glider) }
   claim every earlier in @trail { is_clear(@wood, earlier) }
+
+  // It lists just the passes that its path shows, in order, and doesn't go through a bough.
+  claim is_true_list(@wood, in_the_air(@trail, @glider, @ending), @passes)
+  claim is_in_order(@wood, @passes)
+  claim every pass in @passes { 0.0 < depth_of(@wood, pass.tree) <= @glider.z }
+  claim misses_every_bough(@wood, in_the_air(@trail, @glider, @ending))
+
+// The move that ends a flight makes no pass.
+spec fn in_the_air(trail: [Glider], glider: Glider, ending: Ending?) -> [Glider] {
+  if ending is none { trail + [glider] } else { trail }
+}
+
+// No line passes a tree and then lands on it.
+pub proof fn never_lands_on_a_passed_tree(flight: Flight) {
+  claim every pass in flight.passes { flight.ending != some(:landed(pass.tree)) }
+}
 
 pub fn Flight.new(wood: Wood, squirrel: Squirrel, aim: F64) -> Flight {
   Flight { wood, squirrel, glider: Glider.leap(aim) }
@@ -68,6 +90,7 @@ pub fn Flight.advance(edit self, controls: Controls) {
   // Whoever is flying, the air alone moves them.
   claim if not old @is_over() {
     identical(@glider, glided(old @glider, controls, @squirrel.grams))
+      and identical(@trail, old @trail + [old @glider])
   }
 
   if @is_over() { return }
@@ -89,6 +112,14 @@ pub fn meet_wood(wood: Wood, before: Glider, after: Glider) -> (Pass?, Ending?) 
   claim if result.1 is some(:landed(_)) { after.energy.speed <= landing_speed }
   claim if result.1 is some(ending) { ends_with(wood, before, after, ending) }
   claim if result.1 is none { is_clear(wood, after) }
+  claim if result.0 is some(pass) {
+    result.1 is none and before.z < depth_of(wood, pass.tree) <= after.z
+  }
+
+  claim if result.1 is none and is_short(before, after) {
+    misses_boughs(wood, before, after)
+      and every pass: Pass { makes_pass(wood, before, after, pass) == (result.0 == pass) }
+  }
 
   place = after.position()
   if after.energy.height <= 0 { return (none, :grounded) }
@@ -97,7 +128,8 @@ pub fn meet_wood(wood: Wood, before: Glider, after: Glider) -> (Pass?, Ending?) 
     if meet_trunk(tree, after) is some(ending) { return (none, ending) }
   }
 
-  tree = wood.trees().first_where(it => before.z < it.z <= after.z) else return (none, none)
+  tree = tree_reached(wood, before, after) else return (none, none)
+  proof referee_agrees(tree, after)
   if tree.is_bough_hit(place) { return (none, :hit_bough(tree.species)) }
   (tree.way_past(place).map(way => Pass { way, tree: tree.species }), none)
 }
@@ -110,4 +142,34 @@ fn meet_trunk(tree: Tree, glider: Glider) -> Ending? {
 
   if not tree.is_hit(place) { return none }
   if place.z < tree.z { :too_fast(tree.species) } else { :clipped(tree.species) }
+}
+
+// The tree that a move comes level with.
+fn tree_reached(wood: Wood, before: Glider, after: Glider) -> Tree? {
+  claim if result is some(tree) {
+    (any it in wood.trees() { identical(it, tree) })
+      and comes_level(tree, before, after)
+      and before.z < depth_of(wood, tree.species) <= after.z
+  }
+
+  claim if is_short(before, after) {
+    every tree in wood.trees() {
+      if comes_level(tree, before, after) { identical(result, some(tree)) }
+    }
+  }
+
+  wood.trees().first_where(tree => before.z < tree.z <= after.z)
+}
+
+proof fn referee_agrees(tree: Tree, glider: Glider) {
+  claim every way: Way {
+    goes(way, tree, glider) == (tree.way_past(glider.position()) == way)
+  }
+
+  claim is_at_bough(tree, glider) == tree.is_bough_hit(glider.position())
+}
+
+// Beyond the last tree, it doesn't matter how long a move is.
+spec fn is_short(before: Glider, after: Glider) -> Bool {
+  after.z <= before.z + 1.0 or before.z > 1000.0
 }

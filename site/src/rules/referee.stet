@@ -1,7 +1,8 @@
 // What a referee would say of a squirrel's path, for the claims to hold a flight against. This is
 // written from the README's rules, and shares none of the geometry in wood.stet.
-import ./air { Glider }
+import ./air { Glider, is_fair_move }
 import ./flight { Ending }
+import ./line { Pass, Species, Way }
 import ./wood { Tree, Wood }
 
 // How far a squirrel is from a tree's bark, in meters.
@@ -30,14 +31,17 @@ spec fn bough_in_line(tree: Tree, glider: Glider) -> F64? {
   }
 }
 
-spec fn comes_level(tree: Tree, before: Glider, after: Glider) -> Bool {
+pub spec fn comes_level(tree: Tree, before: Glider, after: Glider) -> Bool {
   before.z < tree.z <= after.z
 }
 
+pub spec fn is_at_bough(tree: Tree, glider: Glider) -> Bool {
+  opaque
+  bough_in_line(tree, glider) is some(height) and (glider.height() - height).abs() <= 0.45
+}
+
 spec fn hits_bough(tree: Tree, before: Glider, after: Glider) -> Bool {
-  comes_level(tree, before, after)
-    and bough_in_line(tree, after) is some(height)
-    and (after.height() - height).abs() <= 0.45
+  comes_level(tree, before, after) and is_at_bough(tree, after)
 }
 
 // A squirrel here is in the air, with no trunk to hit or to land on.
@@ -64,4 +68,59 @@ pub spec fn ends_with(wood: Wood, before: Glider, after: Glider, ending: Ending)
       tree.species == name and hits_bough(tree, before, after)
     }
   }
+}
+
+// Whether a squirrel that has just come level with a tree is going by it this way.
+pub spec fn goes(way: Way, tree: Tree, glider: Glider) -> Bool {
+  opaque
+  if bough_in_line(tree, glider) is some(height) {
+    return way == (if glider.height() > height { Way.over } else { Way.under })
+  }
+
+  (glider.x - tree.x).abs() <= 5.0 and way == (if glider.x < tree.x { Way.left } else { Way.right })
+}
+
+pub spec fn makes_pass(wood: Wood, before: Glider, after: Glider, pass: Pass) -> Bool {
+  any tree in wood.trees() {
+    tree.species == pass.tree and comes_level(tree, before, after) and goes(pass.way, tree, after)
+  }
+}
+
+spec fn shows_pass(wood: Wood, path: [Glider], pass: Pass) -> Bool {
+  any i in 1..path.size { makes_pass(wood, path[i - 1], path[i], pass) }
+}
+
+pub spec fn is_true_list(wood: Wood, path: [Glider], passes: [Pass]) -> Bool {
+  every pass: Pass { passes.has(pass) == shows_pass(wood, path, pass) }
+}
+
+pub spec fn misses_every_bough(wood: Wood, path: [Glider]) -> Bool {
+  every i in 1..path.size { misses_boughs(wood, path[i - 1], path[i]) }
+}
+
+pub spec fn misses_boughs(wood: Wood, before: Glider, after: Glider) -> Bool {
+  every tree in wood.trees() { not hits_bough(tree, before, after) }
+}
+
+// How far down the wood a tree stands, or -1 if this wood hasn't got one.
+pub spec fn depth_of(wood: Wood, name: Species) -> F64 {
+  wood.trees().first_where(tree => tree.species == name)?.z else -1.0
+}
+
+// The passes are of different trees, from the nearest to the farthest.
+pub spec fn is_in_order(wood: Wood, passes: [Pass]) -> Bool {
+  every later in 0..passes.size {
+    every earlier in 0..later {
+      depth_of(wood, passes[earlier].tree) < depth_of(wood, passes[later].tree)
+    }
+  }
+}
+
+// The path starts on the perch, never goes back, and has no move that's too long or too short.
+pub spec fn is_fair_path(path: [Glider]) -> Bool {
+  path.first() is some(start)
+    and (start.x == 0.0 and start.z == 0.0 and start.energy.height == 28_000)
+    and every i in 1..path.size {
+      path[i - 1].z <= path[i].z and (path[i - 1].z > 1000.0 or is_fair_move(path[i - 1], path[i]))
+    }
 }

@@ -92,7 +92,7 @@ pub fn Tree.way_past(self, place: Point) -> Way? {
     return if place.y > height { :over } else { :under }
   }
 
-  if (place.x - @x).abs() > pass_reach { return none }
+  if not ((place.x - @x).abs() <= pass_reach) { return none }
   if place.x < @x { :left } else { :right }
 }
 
