@@ -26,8 +26,11 @@ pub type Turn {
   // The share of a tick that has passed and not yet been flown.
   pub readonly part_tick: F64 = 0.0,
 }
+  claim if @challenge is some(set) { set.flight.wood == @flight.wood }
 
 pub fn Turn.new(wood: Wood, squirrel: Squirrel, challenge: Challenge?, seed: Int) -> Turn {
+  require if challenge is some(set) { set.flight.wood == wood }
+
   pilot = Rival.of(squirrel).map(rival => pilot_for(rival, wood, challenge, seed))
   Turn { flight: Flight(wood, squirrel, 0.0), challenge, pilot }
 }
