@@ -28,6 +28,10 @@ pub type Contest {
 }
   claim every entrant in @entrants { 0 <= entrant.letters <= letters_to_lose }
 
+  // The player has somebody to beat, and only flies as the first entrant.
+  claim @entrants.size >= 2
+  claim every i, entrant in @entrants { (entrant.squirrel == :you) == (i == 0) }
+
   // Nobody who is out is asked to fly.
   claim 0 <= @setter < @entrants.size and @entrants[@setter].is_in()
   claim 0 <= @flyer < @entrants.size and @entrants[@flyer].is_in()
@@ -39,16 +43,43 @@ pub type Contest {
   }
 
 pub fn Contest.new(wood: Wood, rivals: [Squirrel]) -> Contest {
+  require not rivals.is_empty(), not rivals.has(:you)
+
+  // Everyone starts level, and the player sets the first line.
+  claim result.wood == wood and result.has_rivals(rivals)
+  claim every entrant in result.entrants { entrant.letters == 0 and entrant.lines_matched == 0 }
+  claim result.flyer == 0 and result.challenge is none and not result.is_second_try
+  claim not result.is_over()
+
   var entrants: List<Entrant> = [Entrant { squirrel: :you }]
   for squirrel in rivals { entrants.push(Entrant { squirrel }) }
   Contest { wood, entrants }
 }
 
+pub spec fn Contest.has_rivals(self, rivals: [Squirrel]) -> Bool {
+  @entrants.size == rivals.size + 1
+    and every i, rival in rivals { @entrants[i + 1].squirrel == rival }
+}
+
 pub fn Contest.up_next(self) -> Squirrel { @entrants[@flyer].squirrel }
 
-pub fn Contest.is_won(self) -> Bool { @entrants[1..].all(rival => not rival.is_in()) }
+pub fn Contest.is_won(self) -> Bool {
+  claim result == every entrant in @entrants { entrant.squirrel == :you or entrant.letters == 4 }
 
-pub fn Contest.is_over(self) -> Bool { @is_won() or not @entrants[0].is_in() }
+  // A player who is out never wins.
+  claim if result { @entrants[0].letters < 4 }
+
+  @entrants[1..].all(rival => not rival.is_in())
+}
+
+pub fn Contest.is_over(self) -> Bool {
+  // It goes on just as long as the player and some rival are both short of the whole word.
+  claim result
+    != (@entrants[0].letters < 4
+      and any rival in @entrants { rival.squirrel != :you and rival.letters < 4 })
+
+  @is_won() or not @entrants[0].is_in()
+}
 
 // Settles the flight of whoever's turn it is, and moves the turn on.
 pub fn Contest.judge(edit self, flight: Flight) -> Verdict {
@@ -63,12 +94,28 @@ pub fn Contest.judge(edit self, flight: Flight) -> Verdict {
       and (result == :line_set) == (flight.ending is some(:landed(_)))
   }
 
+  // A setter gets two tries, and no more.
+  claim if result == :try_again or result == :turn_lost {
+    (result == :turn_lost) == old @is_second_try
+  }
+
+  claim if @challenge is none { @is_second_try == (result == :try_again) }
+
+  // Only a miss ends a contest. The player's own miss can't win it, and a rival's can't lose it.
+  claim if @is_over() { result == :missed and @is_won() == (flight.squirrel != :you) }
+  claim @wood == old @wood
+
   // A miss costs the flyer one letter, and nothing else ever changes anyone's letters.
   claim @entrants.size == old @entrants.size
   claim every i, before in old @entrants {
     @entrants[i].squirrel == before.squirrel
       and @entrants[i].letters
         == before.letters + (if i == old @flyer and result == :missed { 1 } else { 0 })
+  }
+
+  claim every i, before in old @entrants {
+    @entrants[i].lines_matched
+      == before.lines_matched + (if i == old @flyer and result == :matched { 1 } else { 0 })
   }
 
   // A new challenge is this very flight, and it stays the same until everyone has had a go.
