@@ -1,5 +1,6 @@
 // The contest that each wood holds, from the easiest to the hardest.
 import ../rivals/rival { Rival }
+import ../rules/squirrel { Squirrel }
 import ../rules/wood { Wood }
 
 pub data Meet { title: Text, level: Text, rivals: List<Rival> }
@@ -14,4 +15,10 @@ pub fn meet_in(wood: Wood) -> Meet {
     }
     :moth_wood => Meet { title: "Moth Wood", level: "Fiendish", rivals: [:wisp, :sorrel, :conker] }
   }
+}
+
+pub fn rivals_in(wood: Wood) -> List<Squirrel> {
+  claim not result.is_empty() and not result.has(:you)
+
+  meet_in(wood).rivals.map(rival => rival.squirrel)
 }

@@ -27,9 +27,23 @@ pub type Turn {
   pub readonly part_tick: F64 = 0.0,
 }
   claim if @challenge is some(set) { set.flight.wood == @flight.wood }
+  claim (@pilot is none) == (@flight.squirrel == :you)
+  claim (@phase == :down) == @flight.is_over()
+  claim if @phase == :perched { @flight.trail.is_empty() }
+
+// A turn keeps its squirrel, its wood and its challenge, and what has been flown stays flown.
+pub spec fn follows(after: Turn, before: Turn) -> Bool {
+  after.flight.squirrel == before.flight.squirrel
+    and after.flight.wood == before.flight.wood
+    and identical(after.challenge, before.challenge)
+    and after.flight.trail.size >= before.flight.trail.size
+    and (before.phase != :down or identical(after.flight, before.flight))
+}
 
 pub fn Turn.new(wood: Wood, squirrel: Squirrel, challenge: Challenge?, seed: Int) -> Turn {
   require if challenge is some(set) { set.flight.wood == wood }
+  claim result.flight.wood == wood and result.flight.squirrel == squirrel
+  claim identical(result.challenge, challenge) and result.phase == :perched
 
   pilot = Rival.of(squirrel).map(rival => pilot_for(rival, wood, challenge, seed))
   Turn { flight: Flight(wood, squirrel, 0.0), challenge, pilot }
@@ -38,14 +52,19 @@ pub fn Turn.new(wood: Wood, squirrel: Squirrel, challenge: Challenge?, seed: Int
 pub fn Turn.is_players(self) -> Bool { @pilot is none }
 
 pub fn Turn.leap(edit self) {
+  claim follows(self, old self)
+
   if @phase != :perched { return }
   if @pilot is some(pilot) { @aim = pilot.aim() }
   @flight = Flight(@flight.wood, @flight.squirrel, @aim)
-  @enter(:flying)
+  @phase = :flying
+  @seconds_in_phase = 0.0
 }
 
 // Lets time pass. A rival takes no notice of the player's controls.
 pub fn Turn.run(edit self, seconds: F64, controls: Controls) {
+  claim follows(self, old self)
+
   @seconds_in_phase += seconds
   match @phase {
     :perched => @take_aim(seconds, controls)
@@ -62,6 +81,8 @@ pub fn Turn.run(edit self, seconds: F64, controls: Controls) {
 
 // Flies the rest of a rival's turn at once. It ends just as it would have if it were watched.
 pub fn Turn.skip(edit self) {
+  claim follows(self, old self)
+
   if @is_players() { return }
   @leap()
   while @phase == :flying { @fly_tick(Controls {}) }
@@ -77,13 +98,12 @@ fn Turn.take_aim(edit self, seconds: F64, controls: Controls) {
 }
 
 fn Turn.fly_tick(edit self, controls: Controls) {
+  proved require @phase == :flying
+
   chosen = @pilot?.steer(@flight) else controls
   @flight.advance(chosen)
-  if @flight.is_over() { @enter(:down) }
-}
-
-fn Turn.enter(edit self, phase: Phase) {
-  @phase = phase
+  if not @flight.is_over() { return }
+  @phase = :down
   @seconds_in_phase = 0.0
   @part_tick = 0.0
 }

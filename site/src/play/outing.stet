@@ -1,0 +1,111 @@
+// What is being played: the turn on the screen, and the contest that it belongs to. Keeping the two
+// in one value lets the claims say that they never get out of step.
+import ../rules/air { Controls }
+import ../rules/challenge { Challenge }
+import ../rules/contest { Contest, Verdict }
+import ../rules/flight { Flight }
+import ../rules/squirrel { Squirrel }
+import ../rules/wood { Wood }
+import ./meet { rivals_in }
+import ./turn { Turn, follows }
+
+pub type Outing {
+  pub readonly turn: Turn,
+  // There's no contest in practice, or behind the menu.
+  pub readonly contest: Contest?,
+  // What the contest made of this turn, once it's down.
+  pub readonly verdict: Verdict? = none,
+  // The contest as it stood when this turn began.
+  opening: ProofOnly<Contest?>,
+}
+  // The squirrel and the challenge on the screen are those that the contest asked for.
+  claim if @opening is some(opening) { is_turn_in(@turn, opening) }
+
+  // The contest is as the turn found it, or else has judged the flight on the screen just once.
+  claim if @verdict is some(verdict) {
+    @turn.phase == :down
+      and @opening is some(opening)
+      and @contest is some(contest)
+      and if judged(opening, @turn.flight) returns judgment {
+        identical((contest, verdict), judgment)
+      }
+  } else {
+    identical(@contest, @opening)
+  }
+
+  // The verdict is about the challenge on the screen.
+  claim if @verdict is some(verdict) and @turn.challenge is some(challenge) {
+    verdict == (if challenge.is_met_by(@turn.flight) { Verdict.matched } else { Verdict.missed })
+  }
+
+  // A contest is always against its wood's own rivals.
+  claim if @contest is some(contest) { contest.has_rivals(rivals_in(contest.wood)) }
+
+spec fn is_turn_in(turn: Turn, contest: Contest) -> Bool {
+  not contest.is_over()
+    and turn.flight.wood == contest.wood
+    and turn.flight.squirrel == contest.up_next()
+    and identical(turn.challenge, contest.challenge)
+}
+
+fn judged(take contest: Contest, flight: Flight) -> (Contest, Verdict) {
+  proved require not contest.is_over(), flight.is_over()
+  proved require flight.squirrel == contest.up_next(), flight.wood == contest.wood
+
+  verdict = contest.judge(flight)
+  (contest, verdict)
+}
+
+// A turn that counts for nothing.
+pub fn Outing.for_fun(wood: Wood, squirrel: Squirrel, challenge: Challenge?, seed: Int) -> Outing {
+  require if challenge is some(set) { set.flight.wood == wood }
+  claim result.contest is none
+
+  Outing { turn: Turn(wood, squirrel, challenge, seed), contest: none, opening: proof_only(none) }
+}
+
+pub fn Outing.contest_in(wood: Wood, seed: Int) -> Outing {
+  claim result.contest is some(contest) and identical(contest, Contest(wood, rivals_in(wood)))
+
+  next_in(Contest(wood, rivals_in(wood)), seed)
+}
+
+fn next_in(take contest: Contest, seed: Int) -> Outing {
+  proved require not contest.is_over(), contest.has_rivals(rivals_in(contest.wood))
+
+  turn = Turn(contest.wood, contest.up_next(), contest.challenge, seed)
+  Outing { turn, opening: proof_only(some(contest)), contest }
+}
+
+// The player leaps, or a rival's flight is skipped.
+pub fn Outing.hurry(edit self) {
+  claim identical(@contest, old @contest) and @verdict == old @verdict
+  claim follows(@turn, old @turn)
+
+  if @turn.is_players() { @turn.leap() } else { @turn.skip() }
+}
+
+// Lets time pass, and has the contest judge a flight that has ended.
+pub fn Outing.run(edit self, seconds: F64, controls: Controls) {
+  claim identical(@opening, old @opening) and follows(@turn, old @turn)
+  claim (@verdict is not none) == (@contest is not none and @turn.phase == :down)
+
+  @turn.run(seconds, controls)
+  if @turn.phase != :down or @verdict is not none { return }
+  (contest, verdict) = judged(@contest else return, @turn.flight)
+  @contest = contest
+  @verdict = verdict
+}
+
+// Moves a contest on to its next turn. No flight can be left behind until it has been judged.
+pub fn Outing.next_turn(edit self, seed: Int) {
+  claim identical(@contest, old @contest)
+  claim if old @verdict is not none and @contest is some(contest) and not contest.is_over() {
+    @verdict is none and @turn.phase == :perched
+  } else {
+    identical(self, old self)
+  }
+
+  contest = @contest else return
+  if @verdict is not none and not contest.is_over() { self = next_in(contest, seed) }
+}
