@@ -71,13 +71,11 @@ pub fn rehearse() {
 pub fn pass_time(seconds: F64) {
   if @screen == :paused { return }
   if @screen == :menu and Window.matches_media("(prefers-reduced-motion: reduce)") { return }
-  was_judged = @verdict is not none
-  @outing.run(seconds, input.controls)
+  if @outing.run(seconds, input.controls) is some(win) { saved.award_trophy(win) }
   if @turn.phase != :down { return }
 
   // The Flare button goes with the flight, and so never hears the finger lift.
   input.press_flare(false)
-  if not was_judged and @contest?.is_won() == true { saved.award_trophy(@wood) }
   if @screen == :menu and @turn.seconds_in_phase > 2.0 { @outing = demonstration(@wood) }
 }
 

@@ -8,6 +8,7 @@ import ../rules/squirrel { Squirrel }
 import ../rules/wood { Wood }
 import ./meet { rivals_in }
 import ./turn { Turn, follows }
+import ./win { Win }
 
 pub type Outing {
   pub readonly turn: Turn,
@@ -85,16 +86,25 @@ pub fn Outing.hurry(edit self) {
   if @turn.is_players() { @turn.leap() } else { @turn.skip() }
 }
 
-// Lets time pass, and has the contest judge a flight that has ended.
-pub fn Outing.run(edit self, seconds: F64, controls: Controls) {
+// Lets time pass, and has the contest judge a flight that has ended. If that wins the contest,
+// this returns the win, and no later call does.
+pub fn Outing.run(edit self, seconds: F64, controls: Controls) -> Win? {
   claim identical(@opening, old @opening) and follows(@turn, old @turn)
   claim (@verdict is not none) == (@contest is not none and @turn.phase == :down)
+  claim result?.wood
+    == (if old @verdict is none and @contest is some(contest) and contest.is_won() {
+      some(contest.wood)
+    } else {
+      none
+    })
 
   @turn.run(seconds, controls)
-  if @turn.phase != :down or @verdict is not none { return }
-  (contest, verdict) = judged(@contest else return, @turn.flight)
+  if @turn.phase != :down or @verdict is not none { return none }
+  (contest, verdict) = judged(try @contest, @turn.flight)
+  win = Win.from(contest)
   @contest = contest
   @verdict = verdict
+  win
 }
 
 // Moves a contest on to its next turn. No flight can be left behind until it has been judged.

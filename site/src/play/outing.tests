@@ -1,3 +1,5 @@
+import ../rivals/course { Course, Waypoint }
+import ../rivals/pilot { Pilot }
 import ../rules/line { Pass }
 import ../rules/flying { fly_to }
 
@@ -5,7 +7,9 @@ import ../rules/flying { fly_to }
 fn Outing.fly_straight(edit self, flares: Bool) {
   @hurry()
   while @turn.phase != :down {
-    @run(0.02, Controls { pitch: if flares and @turn.flight.glider.z > 52.0 { 1.0 } else { 0.0 } })
+    _ = @run(0.02, Controls {
+      pitch: if flares and @turn.flight.glider.z > 52.0 { 1.0 } else { 0.0 },
+    })
   }
 }
 
@@ -23,7 +27,7 @@ test "a line that's set is the one that the next rival is shown and judged by" (
 
   // However long the result stays on the screen, it costs one letter at most.
   outing.hurry()
-  for _ in 0..10 { outing.run(1.0, Controls {}) }
+  for _ in 0..10 { _ = outing.run(1.0, Controls {}) }
   is_match = outing.turn.flight.line()?.landing == :oak
     and outing.turn.flight.passes.has(Pass { way: :left, tree: :birch })
     and outing.turn.flight.passes.has(Pass { way: :under, tree: :beech })
@@ -33,7 +37,7 @@ test "a line that's set is the one that the next rival is shown and judged by" (
 test "a flight can't be left behind in the air, or before it has been judged" {
   var outing = Outing.contest_in(:bluebell_ride, 0)
   outing.hurry()
-  outing.run(1.0, Controls {})
+  _ = outing.run(1.0, Controls {})
   outing.next_turn(0)
   expect outing.turn.phase == :flying
 
@@ -48,4 +52,78 @@ test "practice is never judged" {
   var outing = Outing.for_fun(:bluebell_ride, :you, Challenge.from(fly_to(:oak, :you)), 0)
   outing.fly_straight(false)
   expect outing.verdict is none and outing.contest is none
+}
+
+// Steers the player straight for the first far tree that it can land on that way.
+fn steady_pilot(wood: Wood) -> Pilot {
+  wood.trees()
+      .filter(tree => tree.z > 45.0)
+      .map(tree => Pilot {
+        course: Course { waypoints: [Waypoint { x: tree.x, z: tree.z }], landing: tree.species },
+      })
+      .first_where(pilot => pilot.fly(wood, :you).line() is not none)
+    else panic("nowhere to land")
+}
+
+// Plays a turn until its result has been shown for a while, and returns each wood that was won.
+fn Outing.play_turn(edit self, steer: fn(Flight) -> Controls) -> List<Wood> {
+  var won = List<Wood>()
+  @hurry()
+  while @turn.phase != :down or @turn.seconds_in_phase < 1.0 {
+    if @run(0.02, steer(@turn.flight)) is some(win) { won.push(win.wood) }
+  }
+
+  won
+}
+
+// Starts the next turn. For a rival, this finds a seed that lands its own line, or gives its
+// attempt this verdict.
+fn Outing.rig_next_turn(edit self, verdict: Verdict) {
+  for seed in 0..5000 {
+    var trial = copy self
+    trial.next_turn(seed)
+    if not trial.turn.is_players() {
+      _ = trial.play_turn(_ => Controls {})
+      if trial.verdict != (if trial.turn.challenge is none { :line_set } else { verdict }) {
+        continue
+      }
+    }
+
+    return @next_turn(seed)
+  }
+
+  panic("no seed gives that verdict")
+}
+
+// The player lands each line of their own, and dives into the ground at everyone else's.
+fn play_contest(wood: Wood, rivals_attempts: Verdict) -> (Outing, List<Wood>) {
+  pilot = steady_pilot(wood)
+  var outing = Outing.contest_in(wood, 0), won = List<Wood>()
+  loop {
+    is_setting = outing.turn.challenge is none
+    won += outing.play_turn(flight => if is_setting {
+      pilot.steer(flight)
+    } else {
+      Controls { pitch: -1.0 }
+    })
+
+    if outing.contest?.is_over() == true { return (outing, won) }
+    expect won.is_empty()
+    outing.rig_next_turn(rivals_attempts)
+  }
+}
+
+test "if the rivals miss every line, the player wins that wood, once" {
+  set_time_limit(120s)
+  wood = each(Wood.bluebell_ride, :amber_hollow, :moth_wood)
+  (outing, won) = play_contest(wood, :missed)
+  expect won == [wood]
+  expect outing.letters() == [3] + List.filled(rivals_in(wood).size, 4)
+}
+
+test "if the rivals match every line, the player loses, and wins nothing" {
+  set_time_limit(120s)
+  (outing, won) = play_contest(each(Wood.bluebell_ride, :amber_hollow, :moth_wood), :matched)
+  expect won.is_empty()
+  expect outing.letters()[0] == 4 and outing.letters().sum() == 4
 }
