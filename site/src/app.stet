@@ -1,10 +1,13 @@
 // Match My Glide. This file lays out the page, and hears its keys.
 import ./play/game
 import ./play/input
+import ./play/luck { Dice, Luck }
 import ./play/saved
 import ./views/menu { Menu }
 import ./views/overlay { Overlay }
 import ./views/stage { Stage }
+
+with Luck = Dice {}
 
 // Nothing else is ever saved, so there's no other way to a trophy.
 claim never uses Storage.set except [saved.award_trophy, saved.set_sound]

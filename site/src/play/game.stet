@@ -3,6 +3,7 @@ import ../rules/challenge { Challenge }
 import ../rules/wood { Wood }
 import ./forecast { cue_for }
 import ./input
+import ./luck { Luck }
 import ./meet { rivals_in }
 import ./outing { Outing }
 import ./saved
@@ -36,12 +37,10 @@ pub live line_to_rehearse = if @is_settled and @contest is none {
   none
 }
 
-fn new_seed() -> Int { Random.below(1_000_000) }
-
 // Behind the menu, the wood's rivals fly for fun.
 fn demonstration(place: Wood) -> Outing {
   rivals = rivals_in(place)
-  Outing.for_fun(place, rivals[Random.below(rivals.size)], none, new_seed())
+  Outing.for_fun(place, rivals[Random.below(rivals.size)], none, Luck.seed())
 }
 
 pub fn show_menu(place: Wood) {
@@ -59,10 +58,12 @@ pub fn start_practice() {
 pub fn start_contest() {
   sound.wake()
   @screen = :playing
-  @outing = Outing.contest_in(@wood, new_seed())
+  @outing = Outing.contest_in(@wood, Luck.seed())
 }
 
-fn practice(challenge: Challenge?) { @outing = Outing.for_fun(@wood, :you, challenge, new_seed()) }
+fn practice(challenge: Challenge?) {
+  @outing = Outing.for_fun(@wood, :you, challenge, Luck.seed())
+}
 
 pub fn rehearse() {
   if @line_to_rehearse is some(challenge) { practice(challenge) }
@@ -86,7 +87,7 @@ pub fn go_on() {
   match @contest?.is_over() {
     none => practice(none)
     some(true) => @screen = :standings
-    some(false) => @outing.next_turn(new_seed())
+    some(false) => @outing.next_turn(Luck.seed())
   }
 }
 

@@ -1,5 +1,8 @@
+import random
 import test_tabs { BrowserTab, css, wait }
+import ../play/luck { Luck }
 import ../playing { follow_map, land_on_oak, open_game, prompt, wait_for_result }
+import ../rivals/pilot { Slips }
 
 with test_tabs
 
@@ -100,12 +103,33 @@ test "giving up in midair leaves nothing of the contest behind" {
   expect prompt(tab)[0] == "Practice" and tab.count(css(".scores")) == 0
 }
 
-test "a player who follows the map can win, and keeps the trophy" {
-  set_time_limit(20m)
+type SameLuck { always: Int }
+
+SameLuck is Luck {
+  fn seed(self) -> Int { @always }
+}
+
+// With this seed, Pip and Bramble both leave the flare so late that they miss every line. The
+// player sets the first line, and so then wins whatever the rivals think up.
+fn fumbling_seed() -> Int {
+  for seed in 0..1_000_000 {
+    var rng = random.new(seed)
+    if Slips.draw(:pip, edit rng).flare < -4.5 { return seed }
+  }
+
+  panic("no seed makes a rival that late")
+}
+
+test "a player who follows the map can win, and keeps the trophy"
+    with Luck = SameLuck { always: fumbling_seed() } {
+  set_time_limit(5m)
   tab = open_game()
+  tab.store(:local, "trophies", `{"woods":["moth_wood"]}`)
   tab.click("Start the contest")
+  tab.resize(320, 480)
   var headlines = List<Text>()
   while not tab.is_visible("See the standings") {
+    expect tab.stored(:local, "trophies") == `{"woods":["moth_wood"]}`
     if not headlines.is_empty() { go_on(tab) }
     if tab.is_visible("Skip") {
       go_on(tab)
@@ -118,6 +142,7 @@ test "a player who follows the map can win, and keeps the trophy" {
     headlines.push(prompt(tab)[0])
   }
 
+  expect headlines.has("You matched it!")
   expect letters(tab)[1..] == ["THUD", "THUD"] and headlines.has("THUD! Pip is out")
   go_on(tab)
   expect tab.is_visible("You won Bluebell Ride!")
@@ -129,5 +154,6 @@ test "a player who follows the map can win, and keeps the trophy" {
 
   tab.click("Choose a wood")
   tab.reload()
-  expect tab.is_visible("Bluebell Ride, won") and tab.count(css(".trophy")) == 1
+  expect tab.is_visible("Bluebell Ride, won") and tab.is_visible("Moth Wood, won")
+  expect tab.count(css(".trophy")) == 2
 }
