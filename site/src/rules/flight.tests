@@ -1,3 +1,4 @@
+import ./energy
 import ./flying { coast, curl_left, fly_to }
 
 type Stick = Int where -2 <= it <= 2
@@ -48,6 +49,38 @@ test "curling round a trunk that has been passed clips it, however slowly" {
   expect flight.passes == [Pass { way: :left, tree: :birch }, Pass { way: :right, tree: :rowan }]
   expect flight.glider.energy.speed < landing_speed
   expect flight.ending == some(:clipped(:rowan))
+}
+
+// The claim about a move excuses a glider that has spent its speed, or has left the wood far
+// behind. This excuses nothing.
+fn expect_fair_moves(flight: Flight) {
+  path = flight.trail + [flight.glider]
+  for i in 1..path.size {
+    moved = (path[i].position() - path[i - 1].position()).length()
+    expect moved <= path[i - 1].speed() / 60.0 + 0.002 and path[i].z < 1000.0
+  }
+}
+
+test "no move is longer than its speed allows" (
+  wood: Wood,
+  squirrel: Squirrel,
+  moves: List<(Stick, Stick)>,
+) {
+  expect_fair_moves(fly_wildly(wood, squirrel, moves))
+}
+
+test "a swoop that spends all of its speed doesn't drop faster than that allows" {
+  var spent = 0
+  for squirrel in Squirrel.all {
+    for dive in 0..8 {
+      moves = List.filled_by(100, i => (Stick(0), Stick(if i < dive { -2 } else { 2 })))
+      flight = fly_wildly(:amber_hollow, squirrel, moves)
+      expect_fair_moves(flight)
+      if flight.trail.any(it => it.energy.speed < energy.spent_speed) { spent += 1 }
+    }
+  }
+
+  expect spent > 0
 }
 
 test "every flight ends, and lists just the passes that its trail shows" (
