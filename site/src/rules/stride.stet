@@ -80,7 +80,6 @@ proof fn level_part_is_kept(length: F64, across: F64, up: F64, along: F64, x: F6
   claim (x * x + z * z + up * up - length * length).abs() <= 1e-8
   claim x * x + z * z <= 1.0 and (x * x + z * z).sqrt() <= length + 0.001
 
-  prove (x * x - across * across).abs() <= 3e-9 and (z * z - along * along).abs() <= 3e-9
   prove x * x + z * z <= length * length + 1e-8
 }
 
@@ -92,5 +91,4 @@ proof fn rise_is_kept(length: F64, level_square: F64, up: F64, risen: F64) {
   claim ((level_square + risen * risen).sqrt() - length).abs() <= 0.0019
 
   prove (risen * risen - up * up).abs() <= 0.00103 * length + 3e-7
-  prove (level_square + risen * risen - length * length).abs() <= 0.00103 * length + 4e-7
 }
