@@ -20,7 +20,7 @@ setting, but a reload ends a contest.
 
     stet run --watch    # serves it at http://127.0.0.1:8080
     stet prove
-    stet test           # takes a few minutes, since it plays whole contests in Chromium
+    stet test           # takes a minute or two, since it plays whole contests in Chromium
 
 It's written in Stet, whose pages are experimental. It has only been tried in Chromium.
 
@@ -41,39 +41,64 @@ Where the brief was silent, these were my choices.
 
 ## What's proved
 
+Each proof is about calls that return, so none rules out a panic or a flight that never ends.
+
 - **Nobody gains height for free.** On every tick of every flight, the energy of height and speed
   together goes down, and any climb costs speed. No flight gets 2 m above the perch.
+- **Nor distance.** Every flight starts on the perch and never goes back, and each tick's move is as
+  long as the speed allows, to within 2 mm. That's for the first kilometer, and the farthest tree is
+  at 90 m. If a swoop leaves a squirrel under 0.15 m/s, it's proved to go no higher and no farther
+  than that, and how far it sinks on that tick is only tested.
 - **Everyone flies under the same air rules.** A flight only moves by one function, which is given
   the controls and the squirrel's weight, and not who it is. How that function turns and slows a
-  squirrel is only tested.
-- **A challenge comes from a completed flight.** Its passes and landing are exactly those that the
-  flight recorded, the flight landed slowly enough, and that same flight would meet it. Noticing
-  each pass, trunk and bough on the way is only tested.
+  squirrel, and so which way a move points, is only tested.
+- **A flight ends as its path shows.** A landing is slow enough, above the ground, and within 1.1 m
+  of the bark of the trunk that it names, which is still ahead. Each crash is real too. No flight
+  goes on once it has met a trunk, a bough, the ground or the thicket, or could have landed. All of
+  this is judged at the end of each tick.
+- **A flight lists just the passes that its path shows,** in the order of the trees. The move that
+  ends it makes none. No line passes a tree twice, or passes one and then lands on it.
+- **A challenge comes from a completed flight.** Its passes and landing are exactly that flight's,
+  and that same flight would meet it.
 - **Any flight that matches the list succeeds,** and no other does. It has to have the same landing,
   and the listed passes in their order.
 - **A miss costs the squirrel who missed one letter,** and nothing else changes anyone's letters.
   Everyone who's still in is given each line in turn, except its setter, and nobody who's out is
-  given a turn.
+  given a turn. A setter gets two tries.
+- **A contest is over just when you have four letters, or all your rivals have,** and is won just in
+  the second case. Everyone starts with none.
+- **The turn that's being played is the one that's judged.** Its squirrel, wood and challenge are
+  those that the contest asked for. Its flight is judged once, and the next turn can't start until
+  it has been. The list for the screen has the challenge's items, and is all ticked just when the
+  flight meets it. That the page draws that turn and that list is only tested.
+- **A trophy takes a win in that wood,** against that wood's own rivals. Each win is reported once,
+  and adding it to the trophies changes no other wood's. Only the functions that award a trophy and
+  switch the sound can save anything. That the page passes a win on, and that the browser keeps it,
+  is only tested.
 
-That the contest is handed a finished flight by the right squirrel is checked on every call.
+That a line being practiced is from the same wood is checked on every call.
 
 ## What's only tested
 
-Besides the above: the rivals' steering and the lines that they invent, when a contest is over and
-who has won, the dots and cues, the words, the map, the controls, and that a trunk and a curtain are
-drawn where the rules have them. One page test wins a whole contest with the keys alone, and another
-loses one. The sounds are played in those tests, but nobody has listened to them, and the difficulty
-was tuned with scripted players.
+Besides the above: that every flight ends, the rivals' steering and the lines that they invent, the
+dots and cues, the words, the map, the controls, and that a trunk and a curtain are drawn where the
+rules have them. Contests are won and lost in each wood without a browser. One page test wins a
+whole contest with the keys alone, and another loses one. The tests that win look for seeds that
+make the rivals miss, so they say nothing of how hard it is to win. The sounds are played in the
+page tests, but nobody has listened to them, and the difficulty was tuned with scripted players.
 
 ## The code
 
 | In site/src | Has |
 |-|-|
-| rules/ | Energy, the air, woods, flights, challenges and the contest, with all the claims |
+| rules/ | Energy, the air, woods, flights, challenges and the contest, with their claims |
 | rivals/ | How a rival plans a course and steers along it |
-| play/ | The game's state, input, sound and words |
+| play/ | The game's state, input, sound and words, with the claims about turns and trophies |
 | scene/ | The camera, and everything that's painted on the canvas |
 | views/ | The menu, and the panels over the canvas |
+
+rules/referee.stet says again what a pass and a landing are, for the claims to check wood.stet
+against, so the two mustn't share code.
 
 The page uses Stet's look, icons and dialogs. It leaves widgets/shortcuts, which runs a command on a
 press, because flying needs to know which keys are held. It leaves extra/data_table, because the
