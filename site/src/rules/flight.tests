@@ -1,5 +1,5 @@
 import ./energy
-import ./flying { coast, curl_left, fly_to }
+import ./flying { coast, curl_left, fly_to, hold_from }
 
 type Stick = Int where -2 <= it <= 2
 
@@ -42,6 +42,14 @@ test "a flight can end on a bough, on the ground or in the thicket" {
   expect any gap in 20..50 {
     fly_to(:oak, :you, flare_gap: F64(gap)).ending == some(:hit_bough(:beech))
   }
+}
+
+test "a bough is in the way from above and from its tip, and not just from in front" {
+  sinking = hold_from(:moth_wood, -0.3, 155, Controls { bank: 1.0, pitch: 1.0 })
+  expect sinking.ending == some(:hit_bough(:birch))
+
+  curling = hold_from(:bluebell_ride, 0.4, 215, Controls { bank: -1.0, pitch: 1.0 })
+  expect curling.ending == some(:hit_bough(:cherry))
 }
 
 test "curling round a trunk that has been passed clips it, however slowly" {

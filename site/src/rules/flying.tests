@@ -38,3 +38,13 @@ pub fn curl_left(flare_from: Int, bank_from: Int) -> Flight {
 
   flight
 }
+
+// Leaps toward `aim`, glides easily until a tick, and then holds these controls to the end.
+pub fn hold_from(wood: Wood, aim: F64, tick: Int, controls: Controls) -> Flight {
+  var flight = Flight(wood, :you, aim)
+  while not flight.is_over() {
+    flight.advance(if flight.trail.size < tick { Controls {} } else { controls })
+  }
+
+  flight
+}
