@@ -44,11 +44,19 @@ spec fn hits_bough(tree: Tree, before: Glider, after: Glider) -> Bool {
   comes_level(tree, before, after) and is_at_bough(tree, after)
 }
 
-// A squirrel here is in the air, with no trunk to hit or to land on.
+// A bough is as solid from above, from below and from behind as it is from in front.
+pub spec fn touches_bough(tree: Tree, glider: Glider) -> Bool {
+  opaque
+  height = bough_in_line(tree, glider) else return false
+  (up, along) = (glider.height() - height, glider.z - tree.z)
+  (up * up + along * along).sqrt() <= 0.45
+}
+
+// A squirrel here is in the air, with nothing to hit or to land on.
 pub spec fn is_clear(wood: Wood, glider: Glider) -> Bool {
-  glider.energy.height > 0
-    and glider.x.abs() <= 27.0
-    and every tree in wood.trees() { not touches(tree, glider) and not can_land_on(tree, glider) }
+  glider.energy.height > 0 and glider.x.abs() <= 27.0 and every tree in wood.trees() {
+    not touches(tree, glider) and not touches_bough(tree, glider) and not can_land_on(tree, glider)
+  }
 }
 
 // Whether this move really ends a flight in the way that's named.
