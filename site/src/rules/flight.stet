@@ -4,8 +4,8 @@ import ./air { Controls, Glider, leap_speed, perch_height }
 import ./energy { gravity, total }
 import ./line { Line, Pass, Species, Way }
 import ./referee {
-  comes_level, depth_of, ends_with, goes, is_at_bough, is_clear, is_fair_path, is_in_order,
-  is_true_list, makes_pass, misses_boughs, misses_every_bough,
+  comes_level, depth_of, ends_with, goes, is_clear, is_fair_path, is_in_order, is_true_list,
+  makes_pass, touches_bough,
 }
 import ./squirrel { Squirrel }
 import ./wood { Tree, Wood, half_width }
@@ -44,19 +44,15 @@ pub type Flight {
   // Nobody lands without slowing down.
   claim if @ending is some(:landed(_)) { @glider.energy.speed <= landing_speed }
 
-  // A flight ends as its last move shows, and doesn't go on once it has met something.
-  claim if @ending is some(ending) {
-    @trail.last() is some(before) and ends_with(@wood, before, @glider, ending)
-  }
-
+  // A flight ends as its last place shows, and doesn't go on once it has met something.
+  claim if @ending is some(ending) { ends_with(@wood, @glider, ending) }
   claim if @ending is none { is_clear(@wood, @glider) }
   claim every earlier in @trail { is_clear(@wood, earlier) }
 
-  // It lists just the passes that its path shows, in order, and doesn't go through a bough.
+  // It lists just the passes that its path shows, in order.
   claim is_true_list(@wood, in_the_air(@trail, @glider, @ending), @passes)
   claim is_in_order(@wood, @passes)
   claim every pass in @passes { 0.0 < depth_of(@wood, pass.tree) <= @glider.z }
-  claim misses_every_bough(@wood, in_the_air(@trail, @glider, @ending))
 
 // The move that ends a flight makes no pass.
 spec fn in_the_air(trail: [Glider], glider: Glider, ending: Ending?) -> [Glider] {
@@ -110,38 +106,40 @@ fn glided(take glider: Glider, controls: Controls, grams: Int) -> Glider {
 // What one tick's move comes to. Trees stand too far apart for a move to meet two of them.
 pub fn meet_wood(wood: Wood, before: Glider, after: Glider) -> (Pass?, Ending?) {
   claim if result.1 is some(:landed(_)) { after.energy.speed <= landing_speed }
-  claim if result.1 is some(ending) { ends_with(wood, before, after, ending) }
+  claim if result.1 is some(ending) { ends_with(wood, after, ending) }
   claim if result.1 is none { is_clear(wood, after) }
   claim if result.0 is some(pass) {
     result.1 is none and before.z < depth_of(wood, pass.tree) <= after.z
   }
 
   claim if result.1 is none and is_short(before, after) {
-    misses_boughs(wood, before, after)
-      and every pass: Pass { makes_pass(wood, before, after, pass) == (result.0 == pass) }
+    every pass: Pass { makes_pass(wood, before, after, pass) == (result.0 == pass) }
   }
 
   place = after.position()
   if after.energy.height <= 0 { return (none, :grounded) }
   if not (place.x.abs() <= half_width) { return (none, :in_thicket) }
   for tree in wood.trees() {
-    if meet_trunk(tree, after) is some(ending) { return (none, ending) }
+    if meet_tree(tree, after) is some(ending) { return (none, ending) }
   }
 
   tree = tree_reached(wood, before, after) else return (none, none)
   proof referee_agrees(tree, after)
-  if tree.is_bough_hit(place) { return (none, :hit_bough(tree.species)) }
   (tree.way_past(place).map(way => Pass { way, tree: tree.species }), none)
 }
 
-fn meet_trunk(tree: Tree, glider: Glider) -> Ending? {
+fn meet_tree(tree: Tree, glider: Glider) -> Ending? {
+  proof bough_agrees(tree, glider)
   place = glider.position()
   if glider.energy.speed <= landing_speed and tree.is_within_grab(place) {
     return :landed(tree.species)
   }
 
-  if not tree.is_hit(place) { return none }
-  if place.z < tree.z { :too_fast(tree.species) } else { :clipped(tree.species) }
+  if tree.is_hit(place) {
+    return if place.z < tree.z { :too_fast(tree.species) } else { :clipped(tree.species) }
+  }
+
+  if tree.is_bough_hit(place) { :hit_bough(tree.species) } else { none }
 }
 
 // The tree that a move comes level with.
@@ -161,12 +159,14 @@ fn tree_reached(wood: Wood, before: Glider, after: Glider) -> Tree? {
   wood.trees().first_where(tree => before.z < tree.z <= after.z)
 }
 
+proof fn bough_agrees(tree: Tree, glider: Glider) {
+  claim touches_bough(tree, glider) == tree.is_bough_hit(glider.position())
+}
+
 proof fn referee_agrees(tree: Tree, glider: Glider) {
   claim every way: Way {
     goes(way, tree, glider) == (tree.way_past(glider.position()) == way)
   }
-
-  claim is_at_bough(tree, glider) == tree.is_bough_hit(glider.position())
 }
 
 // Beyond the last tree, it doesn't matter how long a move is.

@@ -35,15 +35,6 @@ pub spec fn comes_level(tree: Tree, before: Glider, after: Glider) -> Bool {
   before.z < tree.z <= after.z
 }
 
-pub spec fn is_at_bough(tree: Tree, glider: Glider) -> Bool {
-  opaque
-  bough_in_line(tree, glider) is some(height) and (glider.height() - height).abs() <= 0.45
-}
-
-spec fn hits_bough(tree: Tree, before: Glider, after: Glider) -> Bool {
-  comes_level(tree, before, after) and is_at_bough(tree, after)
-}
-
 // A bough is as solid from above, from below and from behind as it is from in front.
 pub spec fn touches_bough(tree: Tree, glider: Glider) -> Bool {
   opaque
@@ -59,22 +50,20 @@ pub spec fn is_clear(wood: Wood, glider: Glider) -> Bool {
   }
 }
 
-// Whether this move really ends a flight in the way that's named.
-pub spec fn ends_with(wood: Wood, before: Glider, after: Glider, ending: Ending) -> Bool {
+// Whether a flight that has got here really ends in the way that's named.
+pub spec fn ends_with(wood: Wood, glider: Glider, ending: Ending) -> Bool {
   trees = wood.trees()
   match ending {
-    :grounded => after.energy.height <= 0
-    :in_thicket => not (after.x.abs() <= 27.0)
-    :landed(name) => any tree in trees { tree.species == name and can_land_on(tree, after) }
+    :grounded => glider.energy.height <= 0
+    :in_thicket => not (glider.x.abs() <= 27.0)
+    :landed(name) => any tree in trees { tree.species == name and can_land_on(tree, glider) }
     :too_fast(name) => any tree in trees {
-      tree.species == name and touches(tree, after) and after.energy.speed > 7000
+      tree.species == name and touches(tree, glider) and glider.energy.speed > 7000
     }
     :clipped(name) => any tree in trees {
-      tree.species == name and touches(tree, after) and after.z >= tree.z
+      tree.species == name and touches(tree, glider) and glider.z >= tree.z
     }
-    :hit_bough(name) => any tree in trees {
-      tree.species == name and hits_bough(tree, before, after)
-    }
+    :hit_bough(name) => any tree in trees { tree.species == name and touches_bough(tree, glider) }
   }
 }
 
@@ -100,14 +89,6 @@ spec fn shows_pass(wood: Wood, path: [Glider], pass: Pass) -> Bool {
 
 pub spec fn is_true_list(wood: Wood, path: [Glider], passes: [Pass]) -> Bool {
   every pass: Pass { passes.has(pass) == shows_pass(wood, path, pass) }
-}
-
-pub spec fn misses_every_bough(wood: Wood, path: [Glider]) -> Bool {
-  every i in 1..path.size { misses_boughs(wood, path[i - 1], path[i]) }
-}
-
-pub spec fn misses_boughs(wood: Wood, before: Glider, after: Glider) -> Bool {
-  every tree in wood.trees() { not hits_bough(tree, before, after) }
 }
 
 // How far down the wood a tree stands, or -1 if this wood hasn't got one.

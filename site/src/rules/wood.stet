@@ -81,12 +81,13 @@ fn Tree.bough_across(self, x: F64) -> F64? {
   if is_on_its_side and across.abs() <= bough_length { height } else { none }
 }
 
-// This and way_past are about a place where a squirrel comes level with the tree.
 pub fn Tree.is_bough_hit(self, place: Point) -> Bool {
   height = @bough_across(place.x) else return false
-  (place.y - height).abs() <= bough_radius + body_radius
+  (up, along) = (place.y - height, place.z - @z)
+  (up * up + along * along).sqrt() <= bough_radius + body_radius
 }
 
+// This is about a place where a squirrel comes level with the tree.
 pub fn Tree.way_past(self, place: Point) -> Way? {
   if @bough_across(place.x) is some(height) {
     return if place.y > height { :over } else { :under }

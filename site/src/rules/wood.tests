@@ -15,6 +15,8 @@ test "a bough is only in the way where it grows" {
   expect not beech.is_bough_hit(level_with_beech(13.0, 15.5))
   expect not beech.is_bough_hit(level_with_beech(7.0, 15.0))
   expect not beech.is_bough_hit(level_with_beech(17.1, 15.0))
+  expect beech.is_bough_hit(point(13.0, 15.0, 40.4))
+  expect not beech.is_bough_hit(point(13.0, 15.0, 39.5))
 }
 
 test "a trunk can be grabbed from in front, but not from behind" {
