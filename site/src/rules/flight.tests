@@ -52,6 +52,12 @@ test "a bough is in the way from above and from its tip, and not just from in fr
   expect curling.ending == some(:hit_bough(:cherry))
 }
 
+test "a flight that goes through the edge of a curtain on its way out has made that pass" {
+  // This comes level with the birch 4.93 m from its middle, and ends that tick 5.05 m from it.
+  flight = hold_from(:bluebell_ride, -0.5, 75, Controls { bank: 1.0 })
+  expect flight.passes.has(Pass { way: :right, tree: :birch })
+}
+
 test "curling round a trunk that has been passed clips it, however slowly" {
   flight = curl_left(140, 175)
   expect flight.passes == [Pass { way: :left, tree: :birch }, Pass { way: :right, tree: :rowan }]
