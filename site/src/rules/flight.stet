@@ -124,7 +124,7 @@ pub fn meet_wood(wood: Wood, before: Glider, after: Glider) -> (Pass?, Ending?) 
   }
 
   tree = tree_reached(wood, before, after) else return (none, none)
-  proof referee_agrees(tree, after)
+  proof referee_agrees(tree, before, after)
   (tree.way_past(place).map(way => Pass { way, tree: tree.species }), none)
 }
 
@@ -163,9 +163,10 @@ proof fn bough_agrees(tree: Tree, glider: Glider) {
   claim touches_bough(tree, glider) == tree.is_bough_hit(glider.position())
 }
 
-proof fn referee_agrees(tree: Tree, glider: Glider) {
+proof fn referee_agrees(tree: Tree, before: Glider, after: Glider) {
+  require comes_level(tree, before, after)
   claim every way: Way {
-    goes(way, tree, glider) == (tree.way_past(glider.position()) == way)
+    goes(way, tree, before, after) == (tree.way_past(after.position()) == way)
   }
 }
 

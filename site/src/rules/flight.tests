@@ -97,6 +97,12 @@ test "a swoop that spends all of its speed doesn't drop faster than that allows"
   expect spent > 0
 }
 
+// No flight slips through a bough between one tick and the next.
+fn way_by_bough(above: F64) -> Text {
+  expect above.abs() > 0.25
+  if above > 0.0 { "over" } else { "under" }
+}
+
 test "every flight ends, and lists just the passes that its trail shows" (
   wood: Wood,
   squirrel: Squirrel,
@@ -107,19 +113,13 @@ test "every flight ends, and lists just the passes that its trail shows" (
 
   var seen = List<Pass>()
   for tree in wood.trees() {
-    level = flight.trail.first_where(glider => glider.z >= tree.z) else break
+    tick = flight.trail.find_where(glider => glider.z >= tree.z) else break
+    (from, to) = (flight.trail[tick - 1].position(), flight.trail[tick].position())
+    level = to.mix(from, (to.z - tree.z) / (to.z - from.z))
     across = level.x - tree.x
     way = match tree.bough {
-      :to_left(height) if -7.0 <= across < 0.0 => if level.height() > height {
-        "over"
-      } else {
-        "under"
-      }
-      :to_right(height) if 0.0 < across <= 7.0 => if level.height() > height {
-        "over"
-      } else {
-        "under"
-      }
+      :to_left(height) if -7.0 <= across < 0.0 => way_by_bough(level.y - height)
+      :to_right(height) if 0.0 < across <= 7.0 => way_by_bough(level.y - height)
       _ if across.abs() > 5.0 => continue
       else => if across < 0.0 { "left" } else { "right" }
     }

@@ -21,9 +21,9 @@ spec fn can_land_on(tree: Tree, glider: Glider) -> Bool {
     and glider.energy.height > 0
 }
 
-// The height of a tree's bough, if the squirrel is in line with it.
-spec fn bough_in_line(tree: Tree, glider: Glider) -> F64? {
-  across = glider.x - tree.x
+// The height of a tree's bough, if a squirrel at this x is in line with it.
+spec fn bough_in_line(tree: Tree, x: F64) -> F64? {
+  across = x - tree.x
   match tree.bough {
     :to_left(height) if -7.0 <= across < 0.0 => height
     :to_right(height) if 0.0 < across <= 7.0 => height
@@ -38,7 +38,7 @@ pub spec fn comes_level(tree: Tree, before: Glider, after: Glider) -> Bool {
 // A bough is as solid from above, from below and from behind as it is from in front.
 pub spec fn touches_bough(tree: Tree, glider: Glider) -> Bool {
   opaque
-  height = bough_in_line(tree, glider) else return false
+  height = bough_in_line(tree, glider.x) else return false
   (up, along) = (glider.height() - height, glider.z - tree.z)
   (up * up + along * along).sqrt() <= 0.45
 }
@@ -67,19 +67,25 @@ pub spec fn ends_with(wood: Wood, glider: Glider, ending: Ending) -> Bool {
   }
 }
 
-// Whether a squirrel that has just come level with a tree is going by it this way.
-pub spec fn goes(way: Way, tree: Tree, glider: Glider) -> Bool {
+// Whether a move that comes level with a tree goes by it this way. What counts is where the move
+// crosses the tree's curtain, and not where it happens to end.
+pub spec fn goes(way: Way, tree: Tree, before: Glider, after: Glider) -> Bool {
   opaque
-  if bough_in_line(tree, glider) is some(height) {
-    return way == (if glider.height() > height { Way.over } else { Way.under })
+  share = (tree.z - before.z) / (after.z - before.z)
+  x = before.x + (after.x - before.x) * share
+  y = before.height() + (after.height() - before.height()) * share
+  if bough_in_line(tree, x) is some(height) {
+    return way == (if y > height { Way.over } else { Way.under })
   }
 
-  (glider.x - tree.x).abs() <= 5.0 and way == (if glider.x < tree.x { Way.left } else { Way.right })
+  (x - tree.x).abs() <= 5.0 and way == (if x < tree.x { Way.left } else { Way.right })
 }
 
 pub spec fn makes_pass(wood: Wood, before: Glider, after: Glider, pass: Pass) -> Bool {
   any tree in wood.trees() {
-    tree.species == pass.tree and comes_level(tree, before, after) and goes(pass.way, tree, after)
+    tree.species == pass.tree
+      and comes_level(tree, before, after)
+      and goes(pass.way, tree, before, after)
   }
 }
 
