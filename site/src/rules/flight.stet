@@ -116,16 +116,14 @@ pub fn meet_wood(wood: Wood, before: Glider, after: Glider) -> (Pass?, Ending?) 
     every pass: Pass { makes_pass(wood, before, after, pass) == (result.0 == pass) }
   }
 
-  place = after.position()
   if after.energy.height <= 0 { return (none, :grounded) }
-  if not (place.x.abs() <= half_width) { return (none, :in_thicket) }
+  if not (after.x.abs() <= half_width) { return (none, :in_thicket) }
   for tree in wood.trees() {
     if meet_tree(tree, after) is some(ending) { return (none, ending) }
   }
 
   tree = tree_reached(wood, before, after) else return (none, none)
-  proof referee_agrees(tree, before, after)
-  (tree.way_past(place).map(way => Pass { way, tree: tree.species }), none)
+  (way_by(tree, before, after).map(way => Pass { way, tree: tree.species }), none)
 }
 
 fn meet_tree(tree: Tree, glider: Glider) -> Ending? {
@@ -140,6 +138,12 @@ fn meet_tree(tree: Tree, glider: Glider) -> Ending? {
   }
 
   if tree.is_bough_hit(place) { :hit_bough(tree.species) } else { none }
+}
+
+fn way_by(tree: Tree, before: Glider, after: Glider) -> Way? {
+  claim every way: Way { goes(way, tree, before, after) == (result == way) }
+
+  tree.way_past(tree.crossing(before.position(), after.position()))
 }
 
 // The tree that a move comes level with.
@@ -161,13 +165,6 @@ fn tree_reached(wood: Wood, before: Glider, after: Glider) -> Tree? {
 
 proof fn bough_agrees(tree: Tree, glider: Glider) {
   claim touches_bough(tree, glider) == tree.is_bough_hit(glider.position())
-}
-
-proof fn referee_agrees(tree: Tree, before: Glider, after: Glider) {
-  require comes_level(tree, before, after)
-  claim every way: Way {
-    goes(way, tree, before, after) == (tree.way_past(after.position()) == way)
-  }
 }
 
 // Beyond the last tree, it doesn't matter how long a move is.

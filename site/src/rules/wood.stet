@@ -1,7 +1,7 @@
 // The three woods, and what it means to pass a tree or to hit one.
 import json { Json }
 import ./line { Species, Way }
-import ./space { Point, point }
+import ./space { Point, mix, point }
 
 // A squirrel passes a tree if it goes by within this many meters of the middle of its trunk.
 pub const pass_reach = 5.0
@@ -85,6 +85,12 @@ pub fn Tree.is_bough_hit(self, place: Point) -> Bool {
   height = @bough_across(place.x) else return false
   (up, along) = (place.y - height, place.z - @z)
   (up * up + along * along).sqrt() <= bough_radius + body_radius
+}
+
+// Where a straight move comes level with the tree.
+pub fn Tree.crossing(self, from: Point, to: Point) -> Point {
+  share = (@z - from.z) / (to.z - from.z)
+  point(mix(from.x, to.x, share), mix(from.y, to.y, share), @z)
 }
 
 // This is about a place where a squirrel comes level with the tree.
