@@ -1,4 +1,5 @@
 import ../rules/flying { fly_to }
+import ../rules/line { Pass }
 
 fn set_line(rival: Rival, wood: Wood, seed: Int) -> Challenge? {
   Challenge.from(pilot_for(rival, wood, none, seed).fly(wood, rival.squirrel))
@@ -57,6 +58,14 @@ test "a squirrel of the player's weight can follow most of the hardest lines" {
   })
 
   expect followed >= challenges.size * 3 / 4
+}
+
+test "a light rival doesn't set a line over a bough that's too high for the player" {
+  set_time_limit(120s)
+  for seed in 0..60 {
+    challenge = set_line(:pip, :bluebell_ride, seed) else continue
+    expect not challenge.line.passes.has(Pass { way: :over, tree: :beech })
+  }
 }
 
 test "a good rival can match a player's line to any tree, near or far" {
