@@ -33,4 +33,7 @@ test "a rival's flight is the same at any frame rate, skipped, or with the playe
   expect played_out(turn, 0.1, Controls { bank: 1.0, pitch: -1.0 }) == watched
   turn.skip()
   expect turn.flight == watched
+
+  // It's also the flight that the rival's plan was checked against.
+  expect watched == pilot_for(rival, :amber_hollow, none, seed).fly(:amber_hollow, rival.squirrel)
 }

@@ -60,6 +60,8 @@ fn Pilot.pitch(self, glider: Glider) -> F64 {
 
 // Flies from the leap to the ending, all at once.
 pub fn Pilot.fly(self, wood: Wood, squirrel: Squirrel) -> Flight {
+  claim result.wood == wood and result.squirrel == squirrel
+
   var flight = Flight(wood, squirrel, @aim())
   while not flight.is_over() { flight.advance(@steer(flight)) }
   flight

@@ -8,18 +8,41 @@ import ./pilot { Pilot, Slips }
 import ./rival { Rival }
 
 const daydreams = 24
+const stand_in_tries = 20
 
 // A rival follows the challenge if there is one, and otherwise thinks up a line of its own.
 pub fn pilot_for(rival: Rival, wood: Wood, challenge: Challenge?, seed: Int) -> Pilot {
-  var rng = random.new(seed)
-  if challenge is some(set) {
-    return Pilot { course: Course.watched(set), slips: Slips.draw(rival, edit rng) }
+  // Weight never puts a rival's line out of the player's reach.
+  claim if challenge is none and Challenge.from(result.fly(wood, rival.squirrel)) is some(set) {
+    match_at_players_weight(set) is not none
   }
 
+  if challenge is some(set) { return follower(rival, set, seed) }
+
   // One's own idea is easier to fly than someone else's.
+  var rng = random.new(seed)
   course = invent(rival, wood, edit rng)
   slips = Slips.draw(rival, edit rng)
   Pilot { course, slips: Slips { drift: slips.drift / 3.0, flare: slips.flare / 3.0 } }
+}
+
+fn follower(rival: Rival, challenge: Challenge, seed: Int) -> Pilot {
+  var rng = random.new(seed)
+  Pilot { course: Course.watched(challenge), slips: Slips.draw(rival, edit rng) }
+}
+
+// Looks for a flight which shows that the player could meet a challenge.
+fn match_at_players_weight(challenge: Challenge) -> Flight? {
+  claim if result is some(flight) {
+    flight.squirrel == :you and flight.wood == challenge.flight.wood and challenge.is_met_by(flight)
+  }
+
+  for seed in 0..stand_in_tries {
+    flight = follower(:sorrel, challenge, seed).fly(challenge.flight.wood, :you)
+    if challenge.is_met_by(flight) { return flight }
+  }
+
+  none
 }
 
 // Imagines flying several courses, and keeps the one that best suits the rival's daring.
