@@ -19,8 +19,16 @@ pub fn pilot_for(rival: Rival, wood: Wood, challenge: Challenge?, seed: Int) -> 
 
   if challenge is some(set) { return follower(rival, set, seed) }
 
-  // One's own idea is easier to fly than someone else's.
   var rng = random.new(seed)
+  loop {
+    pilot = setter(rival, wood, edit rng)
+    planned = Challenge.from(pilot.fly(wood, rival.squirrel)) else return pilot
+    if match_at_players_weight(planned) is not none { return pilot }
+  }
+}
+
+// One's own idea is easier to fly than someone else's.
+fn setter(rival: Rival, wood: Wood, edit rng: random.Rng) -> Pilot {
   course = invent(rival, wood, edit rng)
   slips = Slips.draw(rival, edit rng)
   Pilot { course, slips: Slips { drift: slips.drift / 3.0, flare: slips.flare / 3.0 } }

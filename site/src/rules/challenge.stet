@@ -25,7 +25,7 @@ pub fn Challenge.is_met_by(self, attempt: Flight) -> Bool {
   @line.is_matched_by(flown)
 }
 
-// No challenge is impossible, since the flight that set it would meet it.
+// The flight that set a challenge would meet it. That doesn't say that a heavier squirrel could.
 pub proof fn can_be_met(challenge: Challenge) { claim challenge.is_met_by(challenge.flight) }
 
 // Trees can only be passed in one order, so making each pass is the same as making them in order.
