@@ -1,3 +1,5 @@
+import ../rules/challenge { Challenge }
+
 fn coasted_to(z: F64) -> Flight {
   var flight = Flight(:bluebell_ride, :you, 0.0)
   while flight.glider.z < z { flight.advance(Controls {}) }
@@ -24,4 +26,23 @@ test "the cue to flare comes with most of a second to spare, and goes when it's 
 
 test "the player is never told to land on a tree that would miss the challenge" {
   expect cue_for(coasted_to(52.0), 0.0, :elm) == some(:trunk_ahead(:oak))
+}
+
+// Holds each bank and pitch for its number of ticks.
+fn steered(take flight: Flight, moves: [(Int, F64, F64)]) -> Flight {
+  for (ticks, bank, pitch) in moves {
+    for _ in 0..ticks { flight.advance(Controls { bank, pitch }) }
+  }
+
+  flight
+}
+
+test "the player isn't told to flare while that would leave out a pass" {
+  so_far =
+    steered(Flight(:moth_wood, :you, 0.05), [(60, 0.0, 0.0), (30, -1.0, 0.0), (50, 0.0, 0.0)])
+  swerved = steered(so_far, [(15, 1.0, 0.0), (30, -1.0, 1.0), (300, 0.0, 1.0)])
+  challenge = Challenge.from(swerved) else panic("it didn't land")
+  expect challenge.line.words() == "left of the spruce and onto the birch"
+  expect steered(so_far, [(300, 0.0, 1.0)]).line()?.words() == "straight onto the birch"
+  expect cue_for(so_far, 0.0, :birch) is not some(:flare(_))
 }
