@@ -1,8 +1,11 @@
 // Looks a moment ahead for the player, by the same rules that the flight itself will follow.
 import ../rules/air { Controls }
+import ../rules/challenge { Challenge }
 import ../rules/flight { Ending, Flight, meet_wood }
 import ../rules/line { Species }
 import ../rules/space { Point }
+
+const flare_ticks = 130
 
 pub data Forecast { path: List<Point>, ending: Ending? }
 
@@ -21,10 +24,21 @@ pub fn forecast(flight: Flight, pitch: F64, ticks: Int = 100) -> Forecast {
 
 pub type Cue = flare(Species) | trunk_ahead(Species) | bough_ahead | ground_ahead | thicket_ahead
 
-// With a challenge to match, only its landing tree is `wanted`.
-pub fn cue_for(flight: Flight, pitch: F64, wanted: Species?) -> Cue? {
-  if forecast(flight, 1.0, ticks: 130).ending is some(:landed(tree))
-      and tree == (wanted else tree) {
+// The flight as it will be if the player levels out now, and holds this pitch.
+fn flown_on(take flight: Flight, pitch: F64, ticks: Int) -> Flight {
+  for _ in 0..ticks { flight.advance(Controls { pitch }) }
+  flight
+}
+
+pub fn cue_for(flight: Flight, pitch: F64, challenge: Challenge?) -> Cue? {
+  // A player who flares on cue lands on the tree that it names, and matches the line.
+  claim if result is some(:flare(tree)) {
+    flared = flown_on(flight, 1.0, flare_ticks)
+    flared.ending == some(:landed(tree)) and if challenge is some(set) { set.is_met_by(flared) }
+  }
+
+  if flown_on(flight, 1.0, flare_ticks).ending is some(:landed(tree))
+      and tree == (challenge?.line.landing else tree) {
     return :flare(tree)
   }
 

@@ -1,4 +1,8 @@
-import ../rules/challenge { Challenge }
+import ../rules/flying { fly_to }
+
+fn line_to(tree: Species) -> Challenge {
+  Challenge.from(fly_to(tree, :you)) else panic("it didn't land")
+}
 
 fn coasted_to(z: F64) -> Flight {
   var flight = Flight(:bluebell_ride, :you, 0.0)
@@ -20,12 +24,12 @@ test "a forecast comes true" {
 test "the cue to flare comes with most of a second to spare, and goes when it's too late" {
   expect cue_for(coasted_to(44.0), 0.0, none) is none
   expect cue_for(coasted_to(48.0), 0.0, none) == some(:flare(:oak))
-  expect cue_for(coasted_to(54.0), 0.0, :oak) == some(:flare(:oak))
-  expect cue_for(coasted_to(56.0), 0.0, :oak) == some(:trunk_ahead(:oak))
+  expect cue_for(coasted_to(54.0), 0.0, line_to(:oak)) == some(:flare(:oak))
+  expect cue_for(coasted_to(56.0), 0.0, line_to(:oak)) == some(:trunk_ahead(:oak))
 }
 
 test "the player is never told to land on a tree that would miss the challenge" {
-  expect cue_for(coasted_to(52.0), 0.0, :elm) == some(:trunk_ahead(:oak))
+  expect cue_for(coasted_to(52.0), 0.0, line_to(:elm)) == some(:trunk_ahead(:oak))
 }
 
 // Holds each bank and pitch for its number of ticks.
@@ -44,5 +48,5 @@ test "the player isn't told to flare while that would leave out a pass" {
   challenge = Challenge.from(swerved) else panic("it didn't land")
   expect challenge.line.words() == "left of the spruce and onto the birch"
   expect steered(so_far, [(300, 0.0, 1.0)]).line()?.words() == "straight onto the birch"
-  expect cue_for(so_far, 0.0, :birch) is not some(:flare(_))
+  expect cue_for(so_far, 0.0, challenge) is not some(:flare(_))
 }
