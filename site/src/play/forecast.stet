@@ -1,34 +1,26 @@
 // Looks a moment ahead for the player, by the same rules that the flight itself will follow.
 import ../rules/air { Controls }
 import ../rules/challenge { Challenge }
-import ../rules/flight { Ending, Flight, meet_wood }
+import ../rules/flight { Flight }
 import ../rules/line { Species }
 import ../rules/space { Point }
 
 const flare_ticks = 130
-
-pub data Forecast { path: List<Point>, ending: Ending? }
-
-// What will happen if the player levels out now, and holds this pitch.
-pub fn forecast(flight: Flight, pitch: F64, ticks: Int = 100) -> Forecast {
-  var glider = flight.glider, path = List<Point>()
-  for _ in 0..ticks {
-    before = copy glider
-    glider.glide(Controls { pitch }, flight.squirrel.grams)
-    path.push(glider.position())
-    if meet_wood(flight.wood, before, glider).1 is some(ending) { return Forecast { path, ending } }
-  }
-
-  Forecast { path, ending: none }
-}
-
-pub type Cue = flare(Species) | trunk_ahead(Species) | bough_ahead | ground_ahead | thicket_ahead
 
 // The flight as it will be if the player levels out now, and holds this pitch.
 fn flown_on(take flight: Flight, pitch: F64, ticks: Int) -> Flight {
   for _ in 0..ticks { flight.advance(Controls { pitch }) }
   flight
 }
+
+// Where that will take the player, a tick at a time.
+pub fn forecast(flight: Flight, pitch: F64, ticks: Int = 100) -> List<Point> {
+  ahead = flown_on(flight, pitch, ticks)
+  from_now = ahead.trail[flight.trail.size..] + [ahead.glider]
+  from_now[1..].map(glider => glider.position())
+}
+
+pub type Cue = flare(Species) | trunk_ahead(Species) | bough_ahead | ground_ahead | thicket_ahead
 
 pub fn cue_for(flight: Flight, pitch: F64, challenge: Challenge?) -> Cue? {
   // A player who flares on cue lands on the tree that it names, and matches the line.
@@ -37,12 +29,12 @@ pub fn cue_for(flight: Flight, pitch: F64, challenge: Challenge?) -> Cue? {
     flared.ending == some(:landed(tree)) and if challenge is some(set) { set.is_met_by(flared) }
   }
 
-  if flown_on(flight, 1.0, flare_ticks).ending is some(:landed(tree))
-      and tree == (challenge?.line.landing else tree) {
+  flaring = flown_on(flight, 1.0, flare_ticks)
+  if flaring.ending is some(:landed(tree)) and (challenge?.is_met_by(flaring) else true) {
     return :flare(tree)
   }
 
-  match try forecast(flight, pitch, ticks: 65).ending {
+  match try flown_on(flight, pitch, 65).ending {
     :landed(tree) | :too_fast(tree) | :clipped(tree) => :trunk_ahead(tree)
     :hit_bough(_) => :bough_ahead
     :grounded => :ground_ahead

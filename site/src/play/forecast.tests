@@ -12,13 +12,13 @@ fn coasted_to(z: F64) -> Flight {
 
 test "a forecast comes true" {
   var flight = coasted_to(51.0)
-  foreseen = forecast(flight, 1.0, ticks: 130)
-  for place in foreseen.path {
+  for place in forecast(flight, 1.0, ticks: 130) {
+    expect not flight.is_over()
     flight.advance(Controls { pitch: 1.0 })
     expect flight.glider.position() == place
   }
 
-  expect flight.ending == foreseen.ending and flight.ending == some(:landed(:oak))
+  expect flight.ending == some(:landed(:oak))
 }
 
 test "the cue to flare comes with most of a second to spare, and goes when it's too late" {

@@ -104,7 +104,7 @@ fn glided(take glider: Glider, controls: Controls, grams: Int) -> Glider {
 }
 
 // What one tick's move comes to. Trees stand too far apart for a move to meet two of them.
-pub fn meet_wood(wood: Wood, before: Glider, after: Glider) -> (Pass?, Ending?) {
+fn meet_wood(wood: Wood, before: Glider, after: Glider) -> (Pass?, Ending?) {
   claim if result.1 is some(:landed(_)) { after.energy.speed <= landing_speed }
   claim if result.1 is some(ending) { ends_with(wood, after, ending) }
   claim if result.1 is none { is_clear(wood, after) }

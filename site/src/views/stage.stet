@@ -50,10 +50,10 @@ fn guide() -> Guide? {
   if not turn.is_players() { return none }
   match turn.phase {
     :perched => Guide {
-      path: forecast(Flight(game.wood, :you, turn.aim), 0.0, ticks: 170).path,
+      path: forecast(Flight(game.wood, :you, turn.aim), 0.0, ticks: 170),
       cue: none,
     }
-    :flying => Guide { path: forecast(turn.flight, input.controls.pitch).path, cue: game.cue }
+    :flying => Guide { path: forecast(turn.flight, input.controls.pitch), cue: game.cue }
     :down => none
   }
 }
