@@ -77,6 +77,16 @@ test "a pause stops the flight, and lets go of the keys" {
   wait_for_cue(tab, "oak")
 }
 
+test "an Escape that's held down stays paused" {
+  tab = open_practice()
+  tab.click("Leap")
+  tab.key_down("escape")
+  wait(500ms)
+  tab.key_repeat("escape")
+  tab.key_up("escape")
+  expect tab.is_visible("Paused")
+}
+
 test "dragging upward flares" {
   set_time_limit(120s)
   tab = open_practice()

@@ -83,7 +83,11 @@ test "a player who never lands spells THUD a letter at a time, and can play agai
     "THUD! You’re out: THUD",
   ]
 
-  go_on(tab)
+  // A space bar that's held down mustn't go on to press "Play again".
+  tab.key_down("space")
+  wait(600ms)
+  tab.key_repeat("space")
+  tab.key_up("space")
   expect tab.is_visible("Outflown, this time")
   expect tab.texts(css(".standings li:last-child :is(b, small)")) == ["You", "matched 0 lines"]
   tab.click("Play again")
