@@ -22,8 +22,8 @@ view Page() {
 fn press(event: KeyEvent) {
   if event.ctrl or event.meta or event.alt or game.screen != :playing { return }
   match event.code {
-    // A press that begins on the perch is a leap, and doesn't become a flare by being held.
-    "Space" if event.repeat => {}
+    // A press only counts once, so one that begins as a leap doesn't become a flare by being held.
+    "Space" | "Escape" | "KeyP" if event.repeat => {}
     "Space" => if game.is_player_flying { input.hold_key("Space") } else { game.go_on() }
     "Escape" | "KeyP" => game.pause()
     _ if input.is_steering_key(event.code) => input.hold_key(event.code)

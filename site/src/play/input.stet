@@ -41,6 +41,11 @@ pub fn is_steering_key(code: Str) -> Bool {
   code is "ArrowLeft" | "ArrowRight" | "ArrowUp" | "ArrowDown" | "KeyA" | "KeyD" | "KeyW" | "KeyS"
 }
 
+// The press that opened a dialog may still be down, and mustn't go on to close it.
+pub fn ignore_held_command(event: KeyEvent) {
+  if event.repeat and event.code is "Space" | "Escape" { event.prevent_default() }
+}
+
 pub fn hold_key(code: Str) { @held_keys.add(code) }
 
 pub fn release_key(code: Str) { @held_keys.swap_remove(code) }

@@ -2,6 +2,7 @@
 import icons { Icon }
 import widgets/dialog
 import ../play/game
+import ../play/input
 import ./gauges { Coach, FlareButton, Stick }
 import ./help { Help }
 import ./line_list { LineList }
@@ -33,7 +34,7 @@ pub view Overlay() {
 }
 
 view Paused() {
-  <dialog.Dialog aria-label="Paused" on.close={game.resume()}>
+  <dialog.Dialog aria-label="Paused" on.close={game.resume()} on.keydown={input.ignore_held_command(event)}>
     <div class="stack">
       <h2>"Paused"</h2>
       <Help/>

@@ -1,6 +1,7 @@
 // Who has which letters, during a contest and at its end.
 import widgets/dialog
 import ../play/game
+import ../play/input
 import ../play/meet { meet_in }
 import ../rules/contest { Contest, Entrant, letters_to_lose, penalty_word }
 import ./portrait { Portrait }
@@ -29,7 +30,11 @@ view Letters(count: Int) {
 }
 
 pub view Standings(contest: Contest) {
-  <dialog.AlertDialog aria-label="Standings" on.close={game.show_menu(contest.wood)}>
+  <dialog.AlertDialog
+    aria-label="Standings"
+    on.close={game.show_menu(contest.wood)}
+    on.keydown={input.ignore_held_command(event)}
+  >
     <div class="standings stack">
       <h2>
         if contest.is_won() {
