@@ -39,6 +39,15 @@ test "a line can be matched in practice, and a miss is marked as soon as it happ
   expect prompt(tab) == ["Missed!", "Went right of the birch, and not left of the birch."]
 }
 
+test "the space bar on Match this line doesn't throw the line away" {
+  set_time_limit(120s)
+  tab = open_practice()
+  land_on_oak(tab)
+  tab.press_in("Match this line", "space")
+  expect steps(tab, "ahead") == ["left of the birch", "under the beech bough", "onto the oak"]
+  expect tab.is_visible("Leap")
+}
+
 test "a trunk that isn't the line's landing is warned of, and not offered" {
   set_time_limit(120s)
   tab = open_practice()
