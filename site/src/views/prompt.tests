@@ -1,0 +1,19 @@
+import test_tabs { css, wait }
+import ../playing { land_on_oak, open_practice, prompt }
+
+test "Space does what Enter does, on each button of a result's card" with test_tabs {
+  set_time_limit(120s)
+  tab = open_practice()
+  land_on_oak(tab)
+  for label in tab.texts(css(".prompt button")) {
+    var prompts = List<List<Text>>()
+    for key in ["enter", "space"] {
+      if tab.is_visible("Leap") { land_on_oak(tab) }
+      tab.press_in(label, key)
+      prompts.push(prompt(tab))
+      expect tab.is_visible("Leap")
+    }
+
+    expect prompts[1] == prompts[0]
+  }
+}
