@@ -36,7 +36,16 @@ view Card(remark: Remark, next: Str) {
     </div>
     <div class="choices">
       if game.line_to_rehearse is not none {
-        <button on.click={game.rehearse()}>"Match this line"</button>
+        <button
+          on.click={game.rehearse()}
+          on.keydown.space.prevent={
+            // The page would take this press for the main button, which drops the line.
+            event.stop_propagation()
+            game.rehearse()
+          }
+        >
+          "Match this line"
+        </button>
       }
       <button class="primary" aria-describedby="remark" autofocus on.click={game.go_on()}>
         {next}
