@@ -83,6 +83,13 @@ pub fn Outing.hurry(edit self) {
   claim identical(@contest, old @contest) and @verdict == old @verdict
   claim follows(@turn, old @turn)
 
+  // It never flies the player's turn for them.
+  claim if @turn.flight.squirrel == :you {
+    @turn.phase != :perched and @turn.flight.trail.size == old @turn.flight.trail.size
+  } else {
+    @turn.phase == :down
+  }
+
   if @turn.is_players() { @turn.leap() } else { @turn.skip() }
 }
 

@@ -37,6 +37,7 @@ pub spec fn follows(after: Turn, before: Turn) -> Bool {
     and after.flight.wood == before.flight.wood
     and identical(after.challenge, before.challenge)
     and after.flight.trail.size >= before.flight.trail.size
+    and (every i, glider in before.flight.trail { identical(after.flight.trail[i], glider) })
     and (before.phase != :down or identical(after.flight, before.flight))
 }
 
@@ -53,6 +54,7 @@ pub fn Turn.is_players(self) -> Bool { @pilot is none }
 
 pub fn Turn.leap(edit self) {
   claim follows(self, old self)
+  claim if old @phase == :perched { @phase == :flying } else { identical(self, old self) }
 
   if @phase != :perched { return }
   if @pilot is some(pilot) { @aim = pilot.aim() }
@@ -64,6 +66,9 @@ pub fn Turn.leap(edit self) {
 // Lets time pass. A rival takes no notice of the player's controls.
 pub fn Turn.run(edit self, seconds: F64, controls: Controls) {
   claim follows(self, old self)
+
+  // The player is never pushed off the perch.
+  claim if @flight.squirrel == :you and old @phase == :perched { @phase == :perched }
 
   @seconds_in_phase += seconds
   match @phase {
@@ -82,6 +87,7 @@ pub fn Turn.run(edit self, seconds: F64, controls: Controls) {
 // Flies the rest of a rival's turn at once. It ends just as it would have if it were watched.
 pub fn Turn.skip(edit self) {
   claim follows(self, old self)
+  claim if @flight.squirrel == :you { identical(self, old self) } else { @phase == :down }
 
   if @is_players() { return }
   @leap()

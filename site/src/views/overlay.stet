@@ -34,7 +34,11 @@ pub view Overlay() {
 }
 
 view Paused() {
-  <dialog.Dialog aria-label="Paused" on.close={game.resume()} on.keydown={input.ignore_held_command(event)}>
+  <dialog.Dialog
+    aria-label="Paused"
+    on.close={game.resume()}
+    on.keydown={input.ignore_held_command(event)}
+  >
     <div class="stack">
       <h2>"Paused"</h2>
       <Help/>
