@@ -15,8 +15,11 @@ There are three woods and six rivals. Practice lets you fly freely, and attempt 
 | Leap, skip a rival's flight, or go on | Space | The card's button |
 | Pause | Escape or P | The pause button |
 
-The white dots show where you'll go if you level out. The browser keeps your trophies and the sound
-setting, but a reload ends a contest.
+The white dots show where you'll go if you level out. The cue to flare only shows if that would land
+you, and match the line if there is one. The browser keeps your trophies and the sound setting, but a
+reload ends a contest.
+
+Enter presses whichever button has the focus. On the sound and pause buttons, Space still flies.
 
     stet run --watch    # serves it at http://127.0.0.1:8080
     stet prove
@@ -24,13 +27,24 @@ setting, but a reload ends a contest.
 
 It's written in Stet, whose pages are experimental. It has only been tried in Chromium.
 
+## Open questions
+
+- **Should a rival be held to lines that the player can fly?** It is, since a light rival can clear
+  boughs that the player all but can't. The alternative is to let weight be a weapon.
+- **Should the player be held to lines that a rival can fly?** Any line that lands counts, and no
+  rival of the wood matches about 1 in 100 of those flown at random. Repeating one is an easy way to
+  give out letters. The alternatives are better pilots, or refusing a line that's been set before.
+- **Should a contest outlast a reload?** It doesn't, and there's no warning. One can take 90 turns.
+
 ## The rules
 
 Where the brief was silent, these were my choices.
 
 - **A pass** is going by a tree within 5 m of its middle, at any height. On a side that has a bough,
-  it's going over or under that, within 7 m. Everyone leaps from the same trunk, and nobody can turn
-  back, so left and right mean the same for all.
+  it's going over or under that, within 7 m. Both are measured sideways, where the path comes level
+  with the tree. Everyone leaps from the same trunk, and nobody can turn back, so left and right
+  mean the same for all.
+- **A bough** is solid from every side. Coming within 0.45 m of its middle is a crash.
 - **A landing** is reaching a trunk at 7 m/s or less, at any height. A glide is faster than that.
   The trunk has to be ahead: hitting one that you've come level with is a crash at any speed.
 - **A challenge** is every pass of a flight that landed, and its landing. An attempt may make other
@@ -38,6 +52,7 @@ Where the brief was silent, these were my choices.
 - **Turns** go round. A setter has two tries to land, and then loses the turn without a letter.
   Everyone else gets one attempt. The contest ends when you're out, or all your rivals are.
 - **Rivals** differ in weight, which the air knows, and in skill, which only affects their steering.
+  A rival only sets a line that a good pilot of the player's weight matches within 20 tries.
 
 ## What's proved
 
@@ -59,9 +74,11 @@ Each proof is about calls that return, so none rules out a panic or a flight tha
 - **A flight lists just the passes that its path shows,** in the order of the trees. The move that
   ends it makes none. No line passes a tree twice, or passes one and then lands on it.
 - **A challenge comes from a completed flight.** Its passes and landing are exactly that flight's,
-  and that same flight would meet it.
+  and that same flight would meet it. That says nothing of a squirrel of another weight.
 - **Any flight that matches the list succeeds,** and no other does. It has to have the same landing,
   and the listed passes in their order.
+- **A flare on cue lands,** on the tree that the cue names, and matches the line. That's if you level
+  out and hold it from that tick. When the cue does show is only tested.
 - **A miss costs the squirrel who missed one letter,** and nothing else changes anyone's letters.
   Everyone who's still in is given each line in turn, except its setter, and nobody who's out is
   given a turn. A setter gets two tries.
@@ -69,23 +86,27 @@ Each proof is about calls that return, so none rules out a panic or a flight tha
   the second case. Everyone starts with none.
 - **The turn that's being played is the one that's judged.** Its squirrel, wood and challenge are
   those that the contest asked for. Its flight is judged once, and the next turn can't start until
-  it has been. The list for the screen has the challenge's items, and is all ticked just when the
-  flight meets it. That the page draws that turn and that list is only tested.
+  it has been. Your own turn can't be skipped, and time alone never starts it. The list for the
+  screen has the challenge's items, and is all ticked just when the flight meets it. That the page
+  draws that turn and that list is only tested.
 - **A trophy takes a win in that wood,** against that wood's own rivals. Each win is reported once,
   and adding it to the trophies changes no other wood's. Only the functions that award a trophy and
   switch the sound can save anything. That the page passes a win on, and that the browser keeps it,
   is only tested.
 
-That a line being practiced is from the same wood is checked on every call.
+Two rules are checked on every call: that a line being practiced is from the same wood, and that the
+line a rival plans has been matched at the player's weight. That its turn then flies just as it
+planned is only tested.
 
 ## What's only tested
 
 Besides the above: that every flight ends, the rivals' steering and the lines that they invent, the
-dots and cues, the words, the map, the controls, and that a trunk and a curtain are drawn where the
+dots and warnings, the words, the map, the controls, and that a trunk and a curtain are drawn where the
 rules have them. Contests are won and lost in each wood without a browser. One page test wins a
-whole contest with the keys alone, and another loses one. The tests that win look for seeds that
-make the rivals miss, so they say nothing of how hard it is to win. The sounds are played in the
-page tests, but nobody has listened to them, and the difficulty was tuned with scripted players.
+whole contest with the keys alone, and another loses one. Those look for seeds that make the rivals
+miss, and others play ten contests at a time with ordinary luck, for a player who steers like one of
+the rivals. The sounds are played in the page tests, but nobody has listened to them, and the
+difficulty was tuned with scripted players.
 
 ## The code
 
