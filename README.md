@@ -16,8 +16,8 @@ There are three woods and six rivals. Practice lets you fly freely, and attempt 
 | Pause | Escape or P | The pause button |
 
 The white dots show where you'll go if you level out. The cue to flare only shows if that would land
-you, and match the line if there is one. The browser keeps your trophies and the sound setting, but a
-reload ends a contest.
+you, and match the line if there is one. The browser keeps your trophies and the sound setting, but
+a reload ends a contest.
 
 Enter presses whichever button has the focus. On the sound and pause buttons, Space still flies.
 
@@ -77,8 +77,6 @@ Each proof is about calls that return, so none rules out a panic or a flight tha
   and that same flight would meet it. That says nothing of a squirrel of another weight.
 - **Any flight that matches the list succeeds,** and no other does. It has to have the same landing,
   and the listed passes in their order.
-- **A flare on cue lands,** on the tree that the cue names, and matches the line. That's if you level
-  out and hold it from that tick. When the cue does show is only tested.
 - **A miss costs the squirrel who missed one letter,** and nothing else changes anyone's letters.
   Everyone who's still in is given each line in turn, except its setter, and nobody who's out is
   given a turn. A setter gets two tries.
@@ -94,15 +92,16 @@ Each proof is about calls that return, so none rules out a panic or a flight tha
   switch the sound can save anything. That the page passes a win on, and that the browser keeps it,
   is only tested.
 
-Two rules are checked on every call: that a line being practiced is from the same wood, and that the
-line a rival plans has been matched at the player's weight. That its turn then flies just as it
-planned is only tested.
+Three rules are checked on every call. A line being practiced is from the same wood. The line that a
+rival plans has been matched at the player's weight. The cue to flare has been tried on a copy of
+the flight, which landed on that tree and matched the line. The last two have claims that the check
+is never skipped, but that the real turn then flies as the plan or the copy did is only tested.
 
 ## What's only tested
 
 Besides the above: that every flight ends, the rivals' steering and the lines that they invent, the
-dots and warnings, the words, the map, the controls, and that a trunk and a curtain are drawn where the
-rules have them. Contests are won and lost in each wood without a browser. One page test wins a
+dots and warnings, the words, the map, the controls, and that a trunk and a curtain are drawn where
+the rules have them. Contests are won and lost in each wood without a browser. One page test wins a
 whole contest with the keys alone, and another loses one. Those look for seeds that make the rivals
 miss, and others play ten contests at a time with ordinary luck, for a player who steers like one of
 the rivals. The sounds are played in the page tests, but nobody has listened to them, and the
