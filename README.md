@@ -16,8 +16,9 @@ There are three woods and six rivals. Practice lets you fly freely, and attempt 
 | Pause | Escape or P | The pause button |
 
 The white dots show where you'll go if you level out. The cue to flare only shows if that would land
-you, and match the line if there is one. The browser keeps your trophies and the sound setting, but
-a reload ends a contest.
+you, and match the line if there is one. If you're setting, and a flare would repeat a line, you get
+a warning in its place. The pause dialog lists the contest's lines so far. The browser keeps your
+trophies, the sound setting and one unfinished contest.
 
 Enter presses whichever button has the focus. On the sound and pause buttons, Space still flies.
 
@@ -26,15 +27,6 @@ Enter presses whichever button has the focus. On the sound and pause buttons, Sp
     stet test           # takes a minute or two, since it plays whole contests in Chromium
 
 It's written in Stet, whose pages are experimental. It has only been tried in Chromium.
-
-## Open questions
-
-- **Should a rival be held to lines that the player can fly?** It is, since a light rival can clear
-  boughs that the player all but can't. The alternative is to let weight be a weapon.
-- **Should the player be held to lines that a rival can fly?** Any line that lands counts, and no
-  rival of the wood matches about 1 in 100 of those flown at random. Repeating one is an easy way to
-  give out letters. The alternatives are better pilots, or refusing a line that's been set before.
-- **Should a contest outlast a reload?** It doesn't, and there's no warning. One can take 90 turns.
 
 ## The rules
 
@@ -49,10 +41,20 @@ Where the brief was silent, these were my choices.
   The trunk has to be ahead: hitting one that you've come level with is a crash at any speed.
 - **A challenge** is every pass of a flight that landed, and its landing. An attempt may make other
   passes too.
-- **Turns** go round. A setter has two tries to land, and then loses the turn without a letter.
-  Everyone else gets one attempt. The contest ends when you're out, or all your rivals are.
+- **A line can be set only once in a contest,** whoever set it. Two lines are the same if they have
+  the same passes, in order, and the same landing. Any other line that lands counts, however hard.
+- **Turns** go round. A setter has two tries to land a new line, and then loses the turn without a
+  letter. Everyone else gets one attempt. The contest ends when you're out, or all your rivals are.
 - **Rivals** differ in weight, which the air knows, and in skill, which only affects their steering.
-  A rival only sets a line that a good pilot of the player's weight matches within 20 tries.
+  A rival only sets a line that a good pilot of the player's weight matches within 20 tries. It
+  looks for one that's new, and loses the try if it can't think of one.
+- **A contest outlasts a reload,** and the menu offers to carry it on. Winning, losing or giving up
+  removes it, starting another asks first, and practice leaves it alone. One that's damaged, or
+  whose line to match wasn't really flown, is dropped with a notice.
+- **A reload** costs nothing on the perch. Once you've leapt, it counts as a flight that didn't
+  land, even while paused. A rival's turn starts again, and comes out the same.
+- **If the browser won't save,** you're told, and play goes on. With two tabs open, the later save
+  stands, so one tab can undo what was played in the other.
 
 ## What's proved
 
