@@ -42,6 +42,11 @@ pub fn follow_map(tab: BrowserTab) {
   path = numbers(tab.attribute(css(".guide"), "points") else "")
     .chunks(2)
     .map(pair => (pair[0], pair[1]))
+  fly_along(tab, path)
+}
+
+// Steers for each (x, z) in turn, and flares near the last one if the page says to.
+pub fn fly_along(tab: BrowserTab, path: [(F64, F64)]) {
   tab.click("Leap")
   var held: Text? = none
   while tab.count(css(".prompt")) == 0 {

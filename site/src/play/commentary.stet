@@ -3,6 +3,7 @@ import ../rules/flight { Flight, landing_speed }
 import ../rules/challenge { Challenge }
 import ../rules/contest { Contest, Verdict, letters_to_lose, penalty_word }
 import ../rules/squirrel { Squirrel }
+import ../rules/used { setter_of }
 import ./turn { Turn }
 
 pub data Remark { headline: Text, detail: Text }
@@ -115,8 +116,14 @@ pub fn after_turn(turn: Turn, verdict: Verdict, contest: Contest) -> Remark {
   name = flight.squirrel.title
   match verdict {
     :line_set => Remark { headline: "{name} set a line", detail: ending_words(flight) }
-    :try_again => Remark { headline: "No landing, so one more try", detail: ending_words(flight) }
-    :turn_lost => Remark { headline: "{name} lost the turn", detail: ending_words(flight) }
+    :try_again => Remark {
+      headline: "{if flight.line() is none { "No landing" } else { "Not new" }}, so one more try",
+      detail: failed_try_words(flight, contest),
+    }
+    :turn_lost => Remark {
+      headline: "{name} lost the turn",
+      detail: failed_try_words(flight, contest),
+    }
     :matched => Remark { headline: "{name} matched it!", detail: "Every pass, and the landing." }
     :missed => {
       challenge = turn.challenge else panic("only a challenge can be missed")
@@ -126,6 +133,13 @@ pub fn after_turn(turn: Turn, verdict: Verdict, contest: Contest) -> Remark {
       }
     }
   }
+}
+
+fn failed_try_words(flight: Flight, contest: Contest) -> Text {
+  line = flight.line() else return ending_words(flight)
+  setter = setter_of(contest.used, line) else panic("a new line is never refused")
+  who = if setter == :you { "You’ve" } else { "{setter.title} has" }
+  "{who} set that line already: {line.words()}."
 }
 
 fn penalty_words(squirrel: Squirrel, contest: Contest) -> Text {

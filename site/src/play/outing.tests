@@ -2,6 +2,7 @@ import ../rivals/course { Course, Waypoint }
 import ../rivals/pilot { Pilot }
 import ../rules/line { Pass }
 import ../rules/flying { fly_to }
+import ../rules/used { setter_of }
 
 // Flies the player's turn straight ahead, with a flare if it's to land on the oak.
 fn Outing.fly_straight(edit self, flares: Bool) {
@@ -54,15 +55,25 @@ test "practice is never judged" {
   expect outing.verdict is none and outing.contest is none
 }
 
-// Steers the player straight for the first far tree that it can land on that way.
-fn steady_pilot(wood: Wood) -> Pilot {
-  wood.trees()
-      .filter(tree => tree.z > 45.0)
-      .map(tree => Pilot {
-        course: Course { waypoints: [Waypoint { x: tree.x, z: tree.z }], landing: tree.species },
-      })
-      .first_where(pilot => pilot.fly(wood, :you).line() is not none)
-    else panic("nowhere to land")
+// A line may be too high or too tight for a heavy rival, whatever the seed.
+fn suits_every_rival(set: Challenge) -> Bool {
+  (wood, follower) = (set.flight.wood, Pilot { course: Course.watched(set) })
+  rivals_in(wood).all(rival => set.is_met_by(follower.fly(wood, rival)))
+}
+
+// Steers the player straight for a far tree, by a new line that each rival could match.
+fn steady_pilot(contest: Contest) -> Pilot {
+  wood = contest.wood
+  for tree in wood.trees().filter(tree => tree.z > 45.0) {
+    pilot = Pilot {
+      course: Course { waypoints: [Waypoint { x: tree.x, z: tree.z }], landing: tree.species },
+    }
+
+    set = Challenge.from(pilot.fly(wood, :you)) else continue
+    if suits_every_rival(set) and setter_of(contest.used, set.line) is none { return pilot }
+  }
+
+  panic("nowhere to land")
 }
 
 // Plays a turn until its result has been shown for a while, and returns each wood that was won.
@@ -87,6 +98,9 @@ fn Outing.rig_next_turn(edit self, verdict: Verdict) {
       if trial.verdict != (if trial.turn.challenge is none { :line_set } else { verdict }) {
         continue
       }
+
+      is_hard = trial.contest?.challenge is some(set) and not suits_every_rival(set)
+      if is_hard and verdict == :matched { continue }
     }
 
     return @next_turn(seed)
@@ -97,10 +111,10 @@ fn Outing.rig_next_turn(edit self, verdict: Verdict) {
 
 // The player lands each line of their own, and dives into the ground at everyone else's.
 fn play_contest(wood: Wood, rivals_attempts: Verdict) -> (Outing, List<Wood>) {
-  pilot = steady_pilot(wood)
   var outing = Outing.contest_in(wood, 0), won = List<Wood>()
   loop {
     is_setting = outing.turn.challenge is none
+    pilot = steady_pilot(outing.contest else panic("it's a contest"))
     won += outing.play_turn(flight => if is_setting {
       pilot.steer(flight)
     } else {

@@ -5,6 +5,7 @@
 import ./challenge { Challenge }
 import ./flight { Flight }
 import ./squirrel { Squirrel }
+import ./used { UsedLine, setter_of }
 import ./wood { Wood }
 
 pub const penalty_word = "THUD"
@@ -14,7 +15,7 @@ pub data Entrant { key squirrel: Squirrel, letters: Int = 0, lines_matched: Int 
 
 pub fn Entrant.is_in(self) -> Bool { @letters < letters_to_lose }
 
-// A setter who doesn't land gets a second try, and then loses the turn.
+// A setter who doesn't land a new line gets a second try, and then loses the turn.
 pub type Verdict = line_set | try_again | turn_lost | matched | missed
 
 // The player is the first entrant. The setter and the flyer are positions in that list.
@@ -25,6 +26,7 @@ pub type Contest {
   pub readonly flyer: Int = 0,
   pub readonly challenge: Challenge? = none,
   pub readonly is_second_try: Bool = false,
+  pub readonly used: List<UsedLine> = [],
 }
   claim every entrant in @entrants { 0 <= entrant.letters <= letters_to_lose }
 
@@ -42,6 +44,15 @@ pub type Contest {
     set.flight.wood == @wood and set.flight.squirrel == @entrants[@setter].squirrel
   }
 
+  // No line is set twice, and the line to match is the latest.
+  claim every later in 0..@used.size {
+    every earlier in 0..later { @used[earlier].line != @used[later].line }
+  }
+
+  claim if @challenge is some(set) {
+    @used.last() == some(UsedLine { line: set.line, setter: set.flight.squirrel })
+  }
+
 pub fn Contest.new(wood: Wood, rivals: [Squirrel]) -> Contest {
   require not rivals.is_empty(), not rivals.has(:you)
 
@@ -49,7 +60,7 @@ pub fn Contest.new(wood: Wood, rivals: [Squirrel]) -> Contest {
   claim result.wood == wood and result.has_rivals(rivals)
   claim every entrant in result.entrants { entrant.letters == 0 and entrant.lines_matched == 0 }
   claim result.flyer == 0 and result.challenge is none and not result.is_second_try
-  claim not result.is_over()
+  claim result.used.is_empty() and not result.is_over()
 
   var entrants: List<Entrant> = [Entrant { squirrel: :you }]
   for squirrel in rivals { entrants.push(Entrant { squirrel }) }
@@ -91,7 +102,16 @@ pub fn Contest.judge(edit self, flight: Flight) -> Verdict {
   } else {
     result != :matched
       and result != :missed
-      and (result == :line_set) == (flight.ending is some(:landed(_)))
+      and (result == :line_set)
+        == (flight.line() is some(line) and every it in old @used { it.line != line })
+  }
+
+  // A line that's set is remembered with its setter, and none is ever forgotten.
+  claim if result == :line_set {
+    flight.line() is some(line)
+      and @used == old @used + [UsedLine { line, setter: flight.squirrel }]
+  } else {
+    @used == old @used
   }
 
   // A setter gets two tries, and no more.
@@ -134,7 +154,8 @@ pub fn Contest.judge(edit self, flight: Flight) -> Verdict {
   }
 
   if @challenge is some(set) { return @settle_attempt(set.is_met_by(flight)) }
-  if Challenge.from(flight) is some(set) {
+  if Challenge.from(flight) is some(set) and setter_of(@used, set.line) is none {
+    @used.push(UsedLine { line: set.line, setter: flight.squirrel })
     @challenge = set
     @flyer = next_in(@entrants, @flyer)
     return :line_set

@@ -1,8 +1,20 @@
-import ./flying { coast, fly_to }
+import ../rivals/plan { pilot_for }
+import ./flying { coast, fly_to, round_the_birch }
 
 fn trio() -> Contest { Contest(:bluebell_ride, [:pip, :bramble]) }
 
-fn Contest.land(edit self) -> Verdict { @judge(fly_to(:oak, @up_next())) }
+// Matches the line if there is one, and otherwise sets a new one.
+fn Contest.land(edit self) -> Verdict {
+  for seed in 0..100 {
+    flight = pilot_for(:conker, @wood, @challenge, seed).fly(@wood, @up_next())
+    line = flight.line() else continue
+    if @challenge?.is_met_by(flight) else @used.all(it => it.line != line) { return @judge(flight) }
+  }
+
+  panic("there's no such line")
+}
+
+fn Contest.land_on_oak(edit self) -> Verdict { @judge(fly_to(:oak, @up_next())) }
 
 fn Contest.crash(edit self) -> Verdict { @judge(coast(@up_next())) }
 
@@ -20,7 +32,7 @@ test "everyone attempts the player's line, and then the first rival sets one" {
 
 test "a fine landing on the wrong tree is a miss" {
   var contest = trio()
-  _ = contest.land()
+  _ = contest.land_on_oak()
   elsewhere = fly_to(:aspen, :pip, aim: 0.16)
   expect elsewhere.line() is not none
   expect contest.judge(elsewhere) == :missed
@@ -56,6 +68,40 @@ test "the contest is lost as soon as the player is out" {
   }
 
   expect contest.letters() == [4, 0, 0] and not contest.is_won()
+}
+
+// Everyone who's left matches the line with this flight, or else loses their turn to set.
+fn Contest.go_round_to_player(edit self, matching: fn(Squirrel) -> Flight) {
+  while @up_next() != :you {
+    _ = if @challenge is none { @crash() } else { @judge(matching(@up_next())) }
+  }
+}
+
+fn after_straight_line() -> Contest {
+  var contest = trio()
+  expect contest.land_on_oak() == :line_set
+  contest.go_round_to_player(rival => fly_to(:oak, rival, flare_gap: 8.0))
+  contest
+}
+
+test "a setter who repeats a line twice loses the turn, and takes no letter" {
+  var contest = after_straight_line()
+  expect contest.land_on_oak() == :try_again and contest.up_next() == :you
+  expect contest.land_on_oak() == :turn_lost and contest.up_next() == :pip
+  expect contest.letters() == [0, 0, 0] and contest.challenge is none and contest.used.size == 1
+
+  // It doesn't matter who set it.
+  expect contest.land_on_oak() == :try_again
+}
+
+test "one different pass makes a new line" {
+  var contest = after_straight_line()
+  expect contest.land_on_oak() == :try_again
+  expect contest.judge(round_the_birch(:you)) == :line_set and contest.up_next() == :pip
+  expect contest.used.map(it => it.line.words()) == [
+    "left of the birch, under the beech bough and onto the oak",
+    "right of the birch, under the beech bough and onto the oak",
+  ]
 }
 
 expect penalty_word.size == letters_to_lose

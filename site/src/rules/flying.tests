@@ -2,7 +2,7 @@
 import ./air { Controls }
 import ./flight { Flight }
 import ./line { Species }
-import ./space { bearing }
+import ./space { bearing, point }
 import ./squirrel { Squirrel }
 import ./wood { Wood }
 
@@ -20,6 +20,20 @@ pub fn fly_to(target: Species, squirrel: Squirrel, aim: F64 = 0.0, flare_gap: F6
     place = flight.glider.position()
     bank = 3.0 * (bearing(place, tree.at_height(0.0)) - flight.glider.heading)
     flight.advance(Controls { bank, pitch: if tree.gap(place) < flare_gap { 1.0 } else { 0.0 } })
+  }
+
+  flight
+}
+
+// Flies as `fly_to` does to the oak, but right of the birch.
+pub fn round_the_birch(squirrel: Squirrel) -> Flight {
+  oak = Wood.bluebell_ride.tree(:oak)
+  var flight = Flight(:bluebell_ride, squirrel, 0.2)
+  while not flight.is_over() {
+    place = flight.glider.position()
+    goal = if place.z < 19.0 { point(4.5, 0.0, 23.0) } else { point(-0.5, 0.0, place.z + 15.0) }
+    bank = 3.0 * (bearing(place, goal) - flight.glider.heading)
+    flight.advance(Controls { bank, pitch: if oak.gap(place) < 6.0 { 1.0 } else { 0.0 } })
   }
 
   flight

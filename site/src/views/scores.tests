@@ -1,8 +1,9 @@
 import random
 import test_tabs { BrowserTab, css, wait }
 import ../play/luck { Luck }
-import ../playing { follow_map, land_on_oak, open_game, prompt, wait_for_result }
+import ../playing { fly_along, follow_map, land_on_oak, open_game, prompt, wait_for_result }
 import ../rivals/pilot { Slips }
+import ../rules/wood { Wood }
 
 with test_tabs
 
@@ -131,7 +132,7 @@ test "a player who follows the map can win, and keeps the trophy"
   tab.store(:local, "trophies", `{"woods":["moth_wood"]}`)
   tab.click("Start the contest")
   tab.resize(320, 480)
-  var headlines = List<Text>()
+  var headlines = List<Text>(), landings = Wood.bluebell_ride.trees().reversed()
   while not tab.is_visible("See the standings") {
     expect tab.stored(:local, "trophies") == `{"woods":["moth_wood"]}`
     if not headlines.is_empty() { go_on(tab) }
@@ -140,7 +141,12 @@ test "a player who follows the map can win, and keeps the trophy"
       wait_for_result(tab)
     } else {
       wait(600ms)
-      if tab.count(css(".guide")) == 1 { follow_map(tab) } else { land_on_oak(tab) }
+      if tab.count(css(".guide")) == 1 {
+        follow_map(tab)
+      } else {
+        tree = landings.pop() else panic("the player has run out of lines")
+        fly_along(tab, [(tree.x, tree.z)])
+      }
     }
 
     headlines.push(prompt(tab)[0])

@@ -1,0 +1,16 @@
+// The lines that have been set in a contest, none of which can be set again.
+import ./line { Line }
+import ./squirrel { Squirrel }
+
+pub data UsedLine { line: Line, setter: Squirrel }
+
+// This is none for a line that's new. Unlike a match, a repeat has to have just the same passes.
+pub fn setter_of(used: [UsedLine], line: Line) -> Squirrel? {
+  claim (result is none) == every it in used {
+    it.line.passes != line.passes or it.line.landing != line.landing
+  }
+
+  claim if result is some(setter) { used.has(UsedLine { line, setter }) }
+
+  used.first_where(it => it.line == line)?.setter
+}
