@@ -74,7 +74,7 @@ pub fn Outing.contest_in(wood: Wood, seed: Int) -> Outing {
 fn next_in(take contest: Contest, seed: Int) -> Outing {
   proved require not contest.is_over(), contest.has_rivals(rivals_in(contest.wood))
 
-  turn = Turn(contest.wood, contest.up_next(), contest.challenge, seed)
+  turn = Turn(contest.wood, contest.up_next(), contest.challenge, seed, used: contest.used)
   Outing { turn, opening: proof_only(some(contest)), contest }
 }
 

@@ -6,6 +6,7 @@ import ../rules/air { Controls, tick_seconds, widest_aim }
 import ../rules/challenge { Challenge }
 import ../rules/flight { Flight }
 import ../rules/squirrel { Squirrel }
+import ../rules/used { UsedLine }
 import ../rules/wood { Wood }
 
 // Flights are shown a little slower than life, to give the player time to think.
@@ -41,12 +42,18 @@ pub spec fn follows(after: Turn, before: Turn) -> Bool {
     and (before.phase != :down or identical(after.flight, before.flight))
 }
 
-pub fn Turn.new(wood: Wood, squirrel: Squirrel, challenge: Challenge?, seed: Int) -> Turn {
+pub fn Turn.new(
+  wood: Wood,
+  squirrel: Squirrel,
+  challenge: Challenge?,
+  seed: Int,
+  used: [UsedLine] = [],
+) -> Turn {
   require if challenge is some(set) { set.flight.wood == wood }
   claim result.flight.wood == wood and result.flight.squirrel == squirrel
   claim identical(result.challenge, challenge) and result.phase == :perched
 
-  pilot = Rival.of(squirrel).map(rival => pilot_for(rival, wood, challenge, seed))
+  pilot = Rival.of(squirrel).map(rival => pilot_for(rival, wood, challenge, seed, used: used))
   Turn { flight: Flight(wood, squirrel, 0.0), challenge, pilot }
 }
 

@@ -2,34 +2,59 @@
 import random
 import ../rules/challenge { Challenge }
 import ../rules/flight { Flight }
+import ../rules/used { UsedLine, setter_of }
 import ../rules/wood { Tree, Wood }
 import ./course { Course, Waypoint }
 import ./pilot { Pilot, Slips }
 import ./rival { Rival }
 
+const ideas = 6
 const daydreams = 24
 const stand_in_tries = 20
 
 // A rival follows the challenge if there is one, and otherwise thinks up a line of its own.
-pub fn pilot_for(rival: Rival, wood: Wood, challenge: Challenge?, seed: Int) -> Pilot {
-  // Weight never puts a rival's line out of the player's reach.
+pub fn pilot_for(
+  rival: Rival,
+  wood: Wood,
+  challenge: Challenge?,
+  seed: Int,
+  used: [UsedLine] = [],
+) -> Pilot {
+  // A rival's line is new, and weight never puts it out of the player's reach.
   claim if challenge is none and Challenge.from(result.fly(wood, rival.squirrel)) is some(set) {
-    match_at_players_weight(set) is not none
+    setter_of(used, set.line) is none and match_at_players_weight(set) is not none
   }
 
   if challenge is some(set) { return follower(rival, set, seed) }
 
   var rng = random.new(seed)
-  loop {
-    pilot = setter(rival, wood, edit rng)
+  for _ in 0..ideas {
+    pilot = setter(rival, wood, used, edit rng)
     planned = Challenge.from(pilot.fly(wood, rival.squirrel)) else return pilot
-    if match_at_players_weight(planned) is not none { return pilot }
+    is_new = setter_of(used, planned.line) is none
+    if is_new and match_at_players_weight(planned) is not none { return pilot }
   }
+
+  out_of_ideas(rival, wood)
+}
+
+// A rival with no line to set glides straight ahead and never flares, which loses the try.
+fn out_of_ideas(rival: Rival, wood: Wood) -> Pilot {
+  claim result.fly(wood, rival.squirrel).line() is none
+
+  farthest = wood.trees().last() else panic("a wood has trees")
+  pilot = Pilot {
+    course: Course { waypoints: [], landing: farthest.species },
+    slips: Slips { flare: -F64.infinity() },
+  }
+
+  if pilot.fly(wood, rival.squirrel).line() is not none { panic("nobody lands without a flare") }
+  pilot
 }
 
 // One's own idea is easier to fly than someone else's.
-fn setter(rival: Rival, wood: Wood, edit rng: random.Rng) -> Pilot {
-  course = invent(rival, wood, edit rng)
+fn setter(rival: Rival, wood: Wood, used: [UsedLine], edit rng: random.Rng) -> Pilot {
+  course = invent(rival, wood, used, edit rng)
   slips = Slips.draw(rival, edit rng)
   Pilot { course, slips: Slips { drift: slips.drift / 3.0, flare: slips.flare / 3.0 } }
 }
@@ -53,14 +78,16 @@ fn match_at_players_weight(challenge: Challenge) -> Flight? {
   none
 }
 
-// Imagines flying several courses, and keeps the one that best suits the rival's daring.
-fn invent(rival: Rival, wood: Wood, edit rng: random.Rng) -> Course {
+// Imagines flying several courses, and keeps the new one that best suits the rival's daring.
+fn invent(rival: Rival, wood: Wood, used: [UsedLine], edit rng: random.Rng) -> Course {
   var courses = List<Course>()
   for _ in 0..daydreams { courses.push(sketch(wood, edit rng)) }
   courses.min_by(course => {
     rehearsal = Pilot { course }.fly(wood, rival.squirrel)
-    is_landed = rehearsal.ending == some(:landed(course.landing))
-    if is_landed { (difficulty(rehearsal) - rival.daring).abs() } else { F64.infinity() }
+    would_count = rehearsal.line() is some(line)
+      and line.landing == course.landing
+      and setter_of(used, line) is none
+    if would_count { (difficulty(rehearsal) - rival.daring).abs() } else { F64.infinity() }
   }) else panic("there is always a daydream")
 }
 

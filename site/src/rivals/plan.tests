@@ -79,3 +79,25 @@ test "a good rival can match a player's line to any tree, near or far" {
     expect count_matches(:sorrel, challenges) * 2 >= challenges.size
   }
 }
+
+test "a rival that can't think of a new line stops thinking, and loses the try" {
+  set_time_limit(120s)
+  var used = List<UsedLine>(), times_stumped = 0
+  for seed in 0..400 {
+    pilot = pilot_for(:bramble, :bluebell_ride, none, seed, used: used)
+    if pilot == out_of_ideas(:bramble, :bluebell_ride) { times_stumped += 1 }
+    line = pilot.fly(:bluebell_ride, :bramble).line() else continue
+    expect not used.any(it => it.line == line)
+    used.push(UsedLine { line, setter: :bramble })
+  }
+
+  expect used.size >= 40 and times_stumped > 0
+}
+
+test "no rival lands when it's out of ideas" {
+  for wood in Wood.all {
+    for rival in Rival.all {
+      expect out_of_ideas(rival, wood).fly(wood, rival.squirrel).line() is none
+    }
+  }
+}
