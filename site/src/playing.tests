@@ -1,5 +1,12 @@
 // Steps for the page tests, which play as a person would: by watching the page and pressing keys.
 import test_tabs { BrowserTab, becomes_true, css, open_blank_tab, wait }
+import ./play/luck { Luck }
+
+pub data SameLuck { always: Int }
+
+pub SameLuck is Luck {
+  fn seed(self) -> Int { @always }
+}
 
 // A small window and few frames keep the tests quick.
 pub fn open_game(has_touch: Bool = false) -> BrowserTab {
@@ -19,6 +26,20 @@ pub fn open_practice(has_touch: Bool = false) -> BrowserTab {
 
 pub fn prompt(tab: BrowserTab) -> List<Text> { tab.texts(css(".prompt h2, .prompt p")) }
 
+pub fn letters(tab: BrowserTab) -> List<Text> {
+  List.filled_by(tab.count(css(".scores li")), i => {
+    tab.texts(css(".scores li:nth-child({i + 1}) .taken")).join("")
+  })
+}
+
+// What the pause dialog lists.
+pub fn used_lines(tab: BrowserTab) -> List<Text> {
+  tab.click("Pause")
+  lines = tab.texts(css(".used li"))
+  tab.click("Carry on")
+  lines
+}
+
 pub fn wait_for_cue(tab: BrowserTab, tree: Str) {
   expect becomes_true(15s, () => tab.texts(css(".cue")) == ["Flare to land on the {tree}!"])
 }
@@ -35,6 +56,27 @@ pub fn land_on_oak(tab: BrowserTab) {
   tab.key_down("up")
   wait_for_result(tab)
   tab.key_up("up")
+}
+
+// Leaps, and dives into the ground.
+pub fn crash(tab: BrowserTab) {
+  tab.click("Leap")
+  tab.key_down("down")
+  wait_for_result(tab)
+  tab.key_up("down")
+}
+
+// Goes on from a result's card, and skips each rival's flight, until the player is on the perch.
+pub fn skip_to_player(tab: BrowserTab) {
+  tab.press("space")
+  while not tab.is_visible("Leap") {
+    tab.press("space")
+    wait_for_result(tab)
+    tab.press("space")
+  }
+
+  // A click in the same place any sooner would be taken for a double press.
+  wait(600ms)
 }
 
 // Attempts a challenge with the keys alone, by following the dotted path on the map.

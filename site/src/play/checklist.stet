@@ -1,6 +1,7 @@
 // The line as the page lists it: the challenge being ticked off, or a new line as it's flown.
 import ../rules/challenge { Challenge, Mark, is_met_by_every_pass, mark_landing, mark_pass }
 import ../rules/line { Line }
+import ../rules/used { setter_of }
 import ./turn { Turn }
 
 pub data Step { words: Text, mark: Mark }
@@ -28,7 +29,8 @@ pub fn checklist(turn: Turn) -> List<Step> {
 
   var steps = flight.passes.map(pass => Step { words: pass.words(), mark: :made })
   if flight.line() is some(line) {
-    steps.push(Step { words: "onto the {line.landing.name}", mark: :made })
+    mark: Mark = if setter_of(turn.used, line) is none { :made } else { :missed }
+    steps.push(Step { words: "onto the {line.landing.name}", mark })
   } else if flight.is_over() {
     steps.push(Step { words: "no landing", mark: :missed })
   }

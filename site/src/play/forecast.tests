@@ -50,3 +50,14 @@ test "the player isn't told to flare while that would leave out a pass" {
   expect steered(so_far, [(300, 0.0, 1.0)]).line()?.words() == "straight onto the birch"
   expect cue_for(so_far, 0.0, challenge) is not some(:flare(_))
 }
+
+test "a used line is only warned of when it's being set, and not when it's being matched" {
+  challenge = line_to(:oak)
+  used = [UsedLine { line: challenge.line, setter: :pip }]
+  expect cue_for(coasted_to(44.0), 0.0, none, used: used) is none
+  expect cue_for(coasted_to(52.0), 0.0, none, used: used) == some(:used_line)
+  expect cue_for(coasted_to(52.0), 0.0, challenge, used: used) == some(:flare(:oak))
+
+  others = [UsedLine { line: line_to(:elm).line, setter: :pip }]
+  expect cue_for(coasted_to(52.0), 0.0, none, used: others) == some(:flare(:oak))
+}

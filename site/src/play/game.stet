@@ -25,7 +25,7 @@ pub live is_player_flying = @turn.is_players() and @turn.phase == :flying
 pub live is_settled = @turn.phase == :down and @turn.seconds_in_phase >= settling_seconds
 
 pub live cue = if @is_player_flying {
-  cue_for(@turn.flight, input.controls.pitch, @turn.challenge)
+  cue_for(@turn.flight, input.controls.pitch, @turn.challenge, used: @turn.used)
 } else {
   none
 }

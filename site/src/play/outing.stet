@@ -19,7 +19,7 @@ pub type Outing {
   // The contest as it stood when this turn began.
   opening: ProofOnly<Contest?>,
 }
-  // The squirrel and the challenge on the screen are those that the contest asked for.
+  // The squirrel and the lines on the screen are those that the contest asked for.
   claim if @opening is some(opening) { is_turn_in(@turn, opening) }
 
   // The contest is as the turn found it, or else has judged the flight on the screen just once.
@@ -47,6 +47,7 @@ spec fn is_turn_in(turn: Turn, contest: Contest) -> Bool {
     and turn.flight.wood == contest.wood
     and turn.flight.squirrel == contest.up_next()
     and identical(turn.challenge, contest.challenge)
+    and turn.used == contest.used
 }
 
 fn judged(take contest: Contest, flight: Flight) -> (Contest, Verdict) {

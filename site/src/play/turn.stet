@@ -19,6 +19,8 @@ pub type Phase = perched | flying | down
 pub type Turn {
   pub readonly flight: Flight,
   pub readonly challenge: Challenge?,
+  // The lines that had been set when this turn began.
+  pub readonly used: List<UsedLine>,
   // The player's turn has no pilot.
   pilot: Pilot?,
   pub readonly phase: Phase = :perched,
@@ -32,11 +34,12 @@ pub type Turn {
   claim (@phase == :down) == @flight.is_over()
   claim if @phase == :perched { @flight.trail.is_empty() }
 
-// A turn keeps its squirrel, its wood and its challenge, and what has been flown stays flown.
+// A turn keeps its squirrel, its wood and its lines, and what has been flown stays flown.
 pub spec fn follows(after: Turn, before: Turn) -> Bool {
   after.flight.squirrel == before.flight.squirrel
     and after.flight.wood == before.flight.wood
     and identical(after.challenge, before.challenge)
+    and after.used == before.used
     and after.flight.trail.size >= before.flight.trail.size
     and (every i, glider in before.flight.trail { identical(after.flight.trail[i], glider) })
     and (before.phase != :down or identical(after.flight, before.flight))
@@ -51,10 +54,11 @@ pub fn Turn.new(
 ) -> Turn {
   require if challenge is some(set) { set.flight.wood == wood }
   claim result.flight.wood == wood and result.flight.squirrel == squirrel
-  claim identical(result.challenge, challenge) and result.phase == :perched
+  claim identical(result.challenge, challenge) and result.used == used
+  claim result.phase == :perched
 
   pilot = Rival.of(squirrel).map(rival => pilot_for(rival, wood, challenge, seed, used: used))
-  Turn { flight: Flight(wood, squirrel, 0.0), challenge, pilot }
+  Turn { flight: Flight(wood, squirrel, 0.0), challenge, used, pilot }
 }
 
 pub fn Turn.is_players(self) -> Bool { @pilot is none }

@@ -9,6 +9,7 @@ import ./line_list { LineList }
 import ./prompt { Prompt }
 import ./scores { Scoreboard, Standings }
 import ./sound_switch { SoundSwitch }
+import ./used_lines { UsedLines }
 import ./wood_map { WoodMap }
 
 pub view Overlay() {
@@ -42,6 +43,7 @@ view Paused() {
     <div class="stack">
       <h2>"Paused"</h2>
       <Help/>
+      if game.contest is some(contest) { <UsedLines used={contest.used}/> }
       <div class="row">
         <button class="primary" autofocus on.click={game.resume()}>"Carry on"</button>
         <button on.click={game.show_menu(game.wood)}>

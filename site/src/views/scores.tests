@@ -1,17 +1,11 @@
 import random
 import test_tabs { BrowserTab, css, wait }
 import ../play/luck { Luck }
-import ../playing { fly_along, follow_map, land_on_oak, open_game, prompt, wait_for_result }
+import ../playing { SameLuck, fly_along, follow_map, land_on_oak, letters, open_game, prompt, wait_for_result }
 import ../rivals/pilot { Slips }
 import ../rules/wood { Wood }
 
 with test_tabs
-
-fn letters(tab: BrowserTab) -> List<Text> {
-  List.filled_by(tab.count(css(".scores li")), i => {
-    tab.texts(css(".scores li:nth-child({i + 1}) .taken")).join("")
-  })
-}
 
 fn go_on(tab: BrowserTab) { tab.press("space") }
 
@@ -106,12 +100,6 @@ test "giving up in midair leaves nothing of the contest behind" {
   wait(1s)
   tab.click("Practice")
   expect prompt(tab)[0] == "Practice" and tab.count(css(".scores")) == 0
-}
-
-type SameLuck { always: Int }
-
-SameLuck is Luck {
-  fn seed(self) -> Int { @always }
 }
 
 // With this seed, Pip and Bramble both leave the flare so late that they miss every line. The
