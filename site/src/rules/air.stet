@@ -1,5 +1,6 @@
 // The air's rules. They know a squirrel's weight and what it's doing with its body, and nothing of
 // who it is, so the player and the rivals all fly alike.
+import json { Json }
 import ./energy { Energy, spent_speed, total }
 import ./space { Point, mix, point, within }
 import ./stride { millimeters, stride, stride_is_fair }
@@ -22,6 +23,7 @@ const easy_slope = -0.235
 // Each of these runs from -1 to 1. Bank is positive to the right, and pitch runs from a dive to a
 // flare.
 pub data Controls { bank: F64 = 0.0, pitch: F64 = 0.0 }
+pub Controls is Json
 
 pub type Glider {
   pub readonly energy: Energy,

@@ -31,6 +31,8 @@ pub type Flight {
   pub readonly glider: Glider,
   // This has the glider as it was before each tick.
   pub readonly trail: List<Glider> = [],
+  // This has the controls that each tick was flown with.
+  pub readonly steering: List<Controls> = [],
   pub readonly passes: List<Pass> = [],
   pub readonly ending: Ending? = none,
 }
@@ -93,6 +95,7 @@ pub fn Flight.advance(edit self, controls: Controls) {
   after = glided(@glider, controls, @squirrel.grams)
   (pass, ending) = meet_wood(@wood, @glider, after)
   @trail.push(@glider)
+  @steering.push(controls)
   @glider = after
   if pass is some(made) { @passes.push(made) }
   @ending = ending
