@@ -2,6 +2,7 @@
 //
 // The squirrels take turns to set a line, and all the others then get one attempt at it. A miss
 // costs a letter of THUD, and whoever has the whole word is out.
+import json { Json }
 import ./challenge { Challenge }
 import ./flight { Flight }
 import ./squirrel { Squirrel }
@@ -11,7 +12,9 @@ import ./wood { Wood }
 pub const penalty_word = "THUD"
 pub const letters_to_lose = 4
 
-pub data Entrant { key squirrel: Squirrel, letters: Int = 0, lines_matched: Int = 0 }
+pub data Entrant is Json { key squirrel: Squirrel, letters: Int, lines_matched: Int }
+
+fn Entrant.new(squirrel: Squirrel) -> Entrant { Entrant { squirrel, letters: 0, lines_matched: 0 } }
 
 pub fn Entrant.is_in(self) -> Bool { @letters < letters_to_lose }
 
@@ -62,9 +65,61 @@ pub fn Contest.new(wood: Wood, rivals: [Squirrel]) -> Contest {
   claim result.flyer == 0 and result.challenge is none and not result.is_second_try
   claim result.used.is_empty() and not result.is_over()
 
-  var entrants: List<Entrant> = [Entrant { squirrel: :you }]
-  for squirrel in rivals { entrants.push(Entrant { squirrel }) }
+  var entrants: List<Entrant> = [Entrant(:you)]
+  for squirrel in rivals { entrants.push(Entrant(squirrel)) }
   Contest { wood, entrants }
+}
+
+// All of a contest but its challenge, as plain values that may have come from anywhere.
+pub data Scorecard is Json {
+  wood: Wood,
+  entrants: List<Entrant>,
+  setter: Int,
+  flyer: Int,
+  is_second_try: Bool,
+  used: List<UsedLine>,
+}
+
+pub fn Contest.scorecard(self) -> Scorecard {
+  Scorecard {
+    wood: @wood,
+    entrants: @entrants,
+    setter: @setter,
+    flyer: @flyer,
+    is_second_try: @is_second_try,
+    used: @used,
+  }
+}
+
+// This is none unless the two make a contest that keeps every rule above.
+pub fn Contest.restore(take card: Scorecard, take challenge: Challenge?) -> Contest? {
+  claim if result is some(contest) {
+    contest.scorecard() == card and identical(contest.challenge, challenge)
+  }
+
+  Scorecard { wood, entrants, setter, flyer, is_second_try, used } = take card
+  if entrants.size < 2 or (challenge is none) != (flyer == setter) { return none }
+  if not (try entrants.get(setter)).is_in() or not (try entrants.get(flyer)).is_in() { return none }
+  for i, entrant in entrants {
+    if not (0 <= entrant.letters <= letters_to_lose) { return none }
+    if (entrant.squirrel == :you) != (i == 0) { return none }
+  }
+
+  for i, it in used {
+    if setter_of(used[..i], it.line) is not none { return none }
+  }
+
+  if challenge is some(set) {
+    if set.flight.wood != wood or set.flight.squirrel != entrants[setter].squirrel { return none }
+    if used.last() != some(UsedLine { line: set.line, setter: set.flight.squirrel }) { return none }
+  }
+
+  Contest { wood, entrants, setter, flyer, challenge, is_second_try, used }
+}
+
+// No true scorecard is refused, and nothing is lost on one.
+pub proof fn is_restored_whole(contest: Contest) {
+  claim identical(Contest.restore(contest.scorecard(), contest.challenge), some(contest))
 }
 
 pub spec fn Contest.has_rivals(self, rivals: [Squirrel]) -> Bool {

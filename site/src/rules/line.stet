@@ -1,4 +1,5 @@
 // A line is an ordered list of passes and a landing.
+import json { Json }
 
 // No wood has two trees of one species, so a species names a tree.
 pub type Species =
@@ -18,11 +19,13 @@ pub type Species =
   | rowan
   | spruce
   | willow
+pub Species is Json
 
 // Left and right are as seen from the leaping trunk. Over and under are about the tree's bough.
 pub type Way = left | right | over | under
+pub Way is Json
 
-pub data Pass { way: Way, tree: Species }
+pub data Pass is Json { way: Way, tree: Species }
 
 pub fn Pass.words(self) -> Text {
   match @way {
@@ -31,7 +34,7 @@ pub fn Pass.words(self) -> Text {
   }
 }
 
-pub data Line { passes: List<Pass>, landing: Species }
+pub data Line is Json { passes: List<Pass>, landing: Species }
 
 pub fn Line.words(self) -> Text {
   if @passes.is_empty() { return "straight onto the {@landing.name}" }

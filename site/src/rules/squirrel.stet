@@ -1,4 +1,6 @@
 // Everyone who flies. Weight is all that the rules know of a squirrel.
+import json { Json }
+
 pub table Squirrel | title: Str   | grams: Int {
   you              | "You"        | 140
   pip              | "Pip"        | 85
@@ -8,3 +10,4 @@ pub table Squirrel | title: Str   | grams: Int {
   wisp             | "Wisp"       | 95
   sorrel           | "Old Sorrel" | 155
 }
+pub Squirrel is Json

@@ -1,8 +1,9 @@
 // The lines that have been set in a contest, none of which can be set again.
+import json { Json }
 import ./line { Line }
 import ./squirrel { Squirrel }
 
-pub data UsedLine { line: Line, setter: Squirrel }
+pub data UsedLine is Json { line: Line, setter: Squirrel }
 
 // This is none for a line that's new. Unlike a match, a repeat has to have just the same passes.
 pub fn setter_of(used: [UsedLine], line: Line) -> Squirrel? {
