@@ -30,6 +30,7 @@ pub fn ending_words(flight: Flight) -> Text {
     :hit_bough(tree) => "Flew into the {tree.name} bough."
     :grounded => "Ran out of height, and came down in the ferns."
     :in_thicket => "Strayed into the thicket."
+    :interrupted => "The page was reloaded or closed in midair, so that flight didn’t land."
   }
 }
 

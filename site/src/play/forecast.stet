@@ -56,6 +56,7 @@ pub fn cue_for(flight: Flight, pitch: F64, challenge: Challenge?, used: [UsedLin
     :hit_bough(_) => :bough_ahead
     :grounded => :ground_ahead
     :in_thicket => :thicket_ahead
+    :interrupted => none
   }
 }
 

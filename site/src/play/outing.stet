@@ -6,6 +6,7 @@ import ../rules/contest { Contest, Verdict }
 import ../rules/flight { Flight }
 import ../rules/squirrel { Squirrel }
 import ../rules/wood { Wood }
+import ./kept { Kept, Progress }
 import ./meet { rivals_in }
 import ./turn { Turn, follows }
 import ./win { Win }
@@ -77,6 +78,52 @@ fn next_in(take contest: Contest, seed: Int) -> Outing {
 
   turn = Turn(contest.wood, contest.up_next(), contest.challenge, seed, used: contest.used)
   Outing { turn, opening: proof_only(some(contest)), contest }
+}
+
+// What the browser has to keep, for a reload to change nothing that has happened.
+pub fn Outing.to_keep(self) -> Kept? {
+  claim (result is not none) == (@contest is some(contest) and not contest.is_over())
+  claim if result is some(kept) { identical(some(kept.contest), @contest) }
+
+  contest = try @contest
+  if contest.is_over() { return none }
+  progress: Progress = if @verdict is not none {
+    :not_begun
+  } else if @turn.is_players() and @turn.phase != :perched {
+    :player_leapt
+  } else {
+    :begun(@turn.seed)
+  }
+
+  Kept(contest, progress)
+}
+
+// The seed is only for a turn that hadn't begun.
+pub fn Outing.carry_on(kept: Kept, seed: Int) -> Outing {
+  claim identical(result.contest, some(kept.contest)) and result.verdict is none
+
+  var outing = next_in(kept.contest, if kept.progress is :begun(first) { first } else { seed })
+  if kept.progress == :player_leapt { outing.turn.interrupt() }
+  outing
+}
+
+// What a reload does to a contest, at any moment of it.
+pub proof fn reload_is_fair(before: Outing, seed: Int) {
+  spec after = before.to_keep().map(kept => Outing.carry_on(kept, seed))
+
+  // Nobody's letters, tries or lines change, so a flight that was judged isn't flown again.
+  claim if after is some(outing) { identical(outing.contest, before.contest) }
+
+  // A player who had leapt gets no new flight, but one that's down and didn't land. Any other turn
+  // starts from the perch, and one that had begun has the seed that it had.
+  claim if after is some(outing) {
+    is_open = before.verdict is none
+    if is_open and before.turn.flight.squirrel == :you and before.turn.phase != :perched {
+      outing.turn.phase == :down and outing.turn.flight.line() is none
+    } else {
+      outing.turn.phase == :perched and (not is_open or outing.turn.seed == before.turn.seed)
+    }
+  }
 }
 
 // The player leaps, or a rival's flight is skipped.

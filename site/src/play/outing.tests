@@ -1,5 +1,6 @@
 import ../rivals/course { Course, Waypoint }
 import ../rivals/pilot { Pilot }
+import ../rivals/plan { pilot_for }
 import ../rules/line { Pass }
 import ../rules/flying { fly_to }
 import ../rules/used { setter_of }
@@ -140,4 +141,71 @@ test "if the rivals match every line, the player loses, and wins nothing" {
   (outing, won) = play_contest(each(Wood.bluebell_ride, :amber_hollow, :moth_wood), :matched)
   expect won.is_empty()
   expect outing.letters()[0] == 4 and outing.letters().sum() == 4
+}
+
+fn Outing.reloaded(self, seed: Int) -> Outing {
+  kept = @to_keep() else panic("there's nothing to keep")
+  Outing.carry_on(Kept.read(kept.write()) else panic("it didn't read back"), seed)
+}
+
+test "a reload in midair uses up a setter's try, and costs no letter" {
+  var outing = Outing.contest_in(:bluebell_ride, 0)
+  for verdict in [Verdict.try_again, :turn_lost] {
+    outing.hurry()
+
+    // However often the page is reloaded, that one flight is judged once.
+    outing = outing.reloaded(1).reloaded(2)
+    _ = outing.run(0.0, Controls {})
+    expect outing.verdict == verdict and outing.letters() == [0, 0, 0]
+    outing = outing.reloaded(3)
+    expect outing.turn.phase == :perched
+  }
+
+  expect outing.turn.flight.squirrel == :pip
+}
+
+type When = never_reloads | on_the_perch | in_the_air | before_the_verdict | on_the_card
+
+// The player steers like Conker, except that a reload in midair is flown as a dive in the contest
+// that has no reloads. The two contests then have to agree on every flight and every verdict.
+test "a contest comes out the same wherever it's reloaded" (
+  wood: Wood,
+  luck: u8,
+  moments: List<When>,
+) {
+  set_time_limit(120s)
+  var plain = Outing.contest_in(wood, luck)
+  var reloading = copy plain
+  for i, moment in moments {
+    turn = copy plain.turn
+    pilot = pilot_for(:conker, wood, turn.challenge, i)
+    is_lost = turn.is_players() and moment is :in_the_air | :before_the_verdict
+    _ = plain.play_turn(flight => if is_lost {
+      Controls { pitch: -1.0 }
+    } else {
+      pilot.steer(flight)
+    })
+
+    if moment == :before_the_verdict or is_lost { reloading.hurry() }
+    if moment == :in_the_air { _ = reloading.run(1.3, Controls {}) }
+    if moment is :on_the_perch | :in_the_air | :before_the_verdict {
+      reloading = reloading.reloaded(-1)
+    }
+
+    _ = reloading.play_turn(flight => pilot.steer(flight))
+    expect reloading.verdict == plain.verdict and reloading.contest == plain.contest
+    expect is_lost or reloading.turn.flight == plain.turn.flight
+    if plain.contest?.is_over() == true {
+      expect reloading.to_keep() is none
+      return
+    }
+
+    seed = Int(luck) * 1000 + i
+    plain.next_turn(seed)
+    if moment == :on_the_card {
+      reloading = reloading.reloaded(seed)
+    } else {
+      reloading.next_turn(seed)
+    }
+  }
 }

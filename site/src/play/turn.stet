@@ -21,6 +21,8 @@ pub type Turn {
   pub readonly challenge: Challenge?,
   // The lines that had been set when this turn began.
   pub readonly used: List<UsedLine>,
+  // With the squirrel, the wood and the lines, this decides how a rival flies.
+  pub readonly seed: Int,
   // The player's turn has no pilot.
   pilot: Pilot?,
   pub readonly phase: Phase = :perched,
@@ -34,12 +36,13 @@ pub type Turn {
   claim (@phase == :down) == @flight.is_over()
   claim if @phase == :perched { @flight.trail.is_empty() }
 
-// A turn keeps its squirrel, its wood and its lines, and what has been flown stays flown.
+// A turn keeps its squirrel, its wood, its lines and its seed, and what has been flown stays flown.
 pub spec fn follows(after: Turn, before: Turn) -> Bool {
   after.flight.squirrel == before.flight.squirrel
     and after.flight.wood == before.flight.wood
     and identical(after.challenge, before.challenge)
     and after.used == before.used
+    and after.seed == before.seed
     and after.flight.trail.size >= before.flight.trail.size
     and (every i, glider in before.flight.trail { identical(after.flight.trail[i], glider) })
     and (before.phase != :down or identical(after.flight, before.flight))
@@ -55,10 +58,10 @@ pub fn Turn.new(
   require if challenge is some(set) { set.flight.wood == wood }
   claim result.flight.wood == wood and result.flight.squirrel == squirrel
   claim identical(result.challenge, challenge) and result.used == used
-  claim result.phase == :perched
+  claim result.seed == seed and result.phase == :perched
 
   pilot = Rival.of(squirrel).map(rival => pilot_for(rival, wood, challenge, seed, used: used))
-  Turn { flight: Flight(wood, squirrel, 0.0), challenge, used, pilot }
+  Turn { flight: Flight(wood, squirrel, 0.0), challenge, used, seed, pilot }
 }
 
 pub fn Turn.is_players(self) -> Bool { @pilot is none }
@@ -71,6 +74,16 @@ pub fn Turn.leap(edit self) {
   if @pilot is some(pilot) { @aim = pilot.aim() }
   @flight = Flight(@flight.wood, @flight.squirrel, @aim)
   @phase = :flying
+  @seconds_in_phase = 0.0
+}
+
+// Ends the turn with a flight that didn't land, in place of one that was lost with the page.
+pub fn Turn.interrupt(edit self) {
+  proved require @phase == :perched
+  claim follows(self, old self) and @flight.ending == some(:interrupted)
+
+  @flight = Flight.interrupted(@flight.wood, @flight.squirrel)
+  @phase = :down
   @seconds_in_phase = 0.0
 }
 

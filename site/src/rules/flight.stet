@@ -16,7 +16,7 @@ pub const landing_speed = 7000
 const leap_energy = 2 * gravity * perch_height + leap_speed * leap_speed
 
 // A trunk is clipped if it's hit once the squirrel has come level with it, which is too late to
-// grab.
+// grab. A flight is interrupted if the page was closed or reloaded before it ended.
 pub type Ending =
   | landed(Species)
   | too_fast(Species)
@@ -24,6 +24,7 @@ pub type Ending =
   | hit_bough(Species)
   | grounded
   | in_thicket
+  | interrupted
 
 pub type Flight {
   pub readonly wood: Wood,
@@ -51,6 +52,9 @@ pub type Flight {
   claim if @ending is none { is_clear(@wood, @glider) }
   claim every earlier in @trail { is_clear(@wood, earlier) }
 
+  // No move ever ends a flight as interrupted.
+  claim if @ending == some(:interrupted) { @trail.is_empty() }
+
   // It lists just the passes that its path shows, in order.
   claim is_true_list(@wood, in_the_air(@trail, @glider, @ending), @passes)
   claim is_in_order(@wood, @passes)
@@ -68,6 +72,11 @@ pub proof fn never_lands_on_a_passed_tree(flight: Flight) {
 
 pub fn Flight.new(wood: Wood, squirrel: Squirrel, aim: F64) -> Flight {
   Flight { wood, squirrel, glider: Glider.leap(aim) }
+}
+
+// This stands in for a flight that was lost with the page.
+pub fn Flight.interrupted(wood: Wood, squirrel: Squirrel) -> Flight {
+  Flight { wood, squirrel, glider: Glider.leap(0.0), ending: :interrupted }
 }
 
 // However it's flown, no flight gets even two meters above the perch.
@@ -109,7 +118,7 @@ fn glided(take glider: Glider, controls: Controls, grams: Int) -> Glider {
 // What one tick's move comes to. Trees stand too far apart for a move to meet two of them.
 fn meet_wood(wood: Wood, before: Glider, after: Glider) -> (Pass?, Ending?) {
   claim if result.1 is some(:landed(_)) { after.energy.speed <= landing_speed }
-  claim if result.1 is some(ending) { ends_with(wood, after, ending) }
+  claim if result.1 is some(ending) { ending != :interrupted and ends_with(wood, after, ending) }
   claim if result.1 is none { is_clear(wood, after) }
   claim if result.0 is some(pass) {
     result.1 is none and before.z < depth_of(wood, pass.tree) <= after.z

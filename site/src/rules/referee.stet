@@ -56,6 +56,7 @@ pub spec fn ends_with(wood: Wood, glider: Glider, ending: Ending) -> Bool {
   match ending {
     :grounded => glider.energy.height <= 0
     :in_thicket => not (glider.x.abs() <= 27.0)
+    :interrupted => is_clear(wood, glider)
     :landed(name) => any tree in trees { tree.species == name and can_land_on(tree, glider) }
     :too_fast(name) => any tree in trees {
       tree.species == name and touches(tree, glider) and glider.energy.speed > 7000
