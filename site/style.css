@@ -24,3 +24,6 @@ canvas { position: fixed; inset: 0; width: 100%; height: 100%; touch-action: non
 button.primary { border-color: transparent; background: var(--gold); color: var(--ink); font-weight: 700 }
 button.primary:hover { background: #ffd978 }
 dialog { background: var(--ink); color: var(--cream) }
+
+/* A notice keeps clear of the scores above it, and of the buttons at the foot. */
+.toasts { --toasts-inset: 6rem 0.5rem auto auto }

@@ -1,4 +1,6 @@
 // Match My Glide. This file lays out the page, and hears its keys.
+import widgets/dialog
+import widgets/toasts
 import ./play/game
 import ./play/input
 import ./play/luck { Dice, Luck }
@@ -10,12 +12,19 @@ import ./views/stage { Stage }
 with Luck = Dice {}
 
 // Nothing else is ever saved, so there's no other way to a trophy.
-claim never uses Storage.set except [saved.award_trophy, saved.set_sound]
+claim never uses Storage.set except [
+  saved.award_trophy,
+  saved.set_sound,
+  saved.keep_contest,
+  saved.forget_contest,
+]
 
 view Page() {
   <main class="dark" tabindex="-1" on.keydown={press(event)} on.keyup={release(event)}>
     <Stage/>
     if game.screen == :menu { <Menu/> } else { <Overlay/> }
+    <dialog.ConfirmDialog/>
+    <toasts.ToastList/>
   </main>
 }
 

@@ -1,11 +1,24 @@
 // Steps for the page tests, which play as a person would: by watching the page and pressing keys.
+import random
 import test_tabs { BrowserTab, becomes_true, css, open_blank_tab, wait }
 import ./play/luck { Luck }
+import ./rivals/pilot { Slips }
 
 pub data SameLuck { always: Int }
 
 pub SameLuck is Luck {
   fn seed(self) -> Int { @always }
+}
+
+// With this seed, Pip and Bramble both leave the flare so late that they miss every line. The
+// player sets the first line, and so then wins whatever the rivals think up.
+pub fn fumbling_seed() -> Int {
+  for seed in 0..1_000_000 {
+    var rng = random.new(seed)
+    if Slips.draw(:pip, edit rng).flare < -4.5 { return seed }
+  }
+
+  panic("no seed makes a rival that late")
 }
 
 // A small window and few frames keep the tests quick.

@@ -1,10 +1,11 @@
 // The state of the game, and everything that changes it.
+import widgets/dialog
 import ../rules/challenge { Challenge }
 import ../rules/wood { Wood }
 import ./forecast { cue_for }
 import ./input
 import ./luck { Luck }
-import ./meet { rivals_in }
+import ./meet { meet_in, rivals_in }
 import ./outing { Outing }
 import ./saved
 import ./sound
@@ -55,10 +56,45 @@ pub fn start_practice() {
   practice(none)
 }
 
-pub fn start_contest() {
+pub action start_contest() {
+  skip if running
+
+  if saved.kept is some(kept) {
+    is_sure = await dialog.confirm(
+      "Start a new contest?",
+      detail: "That gives up your unfinished contest in {meet_in(kept.contest.wood).title}.",
+      accept: "Start a new one",
+      decline: "Keep it",
+      is_destructive: true,
+    )
+
+    if not is_sure { return }
+  }
+
+  enter(Outing.contest_in(@wood, Luck.seed()))
+}
+
+pub fn carry_on_contest() {
+  if saved.kept is some(kept) { enter(Outing.carry_on(kept, Luck.seed())) }
+}
+
+fn enter(take outing: Outing) {
   sound.wake()
   @screen = :playing
-  @outing = Outing.contest_in(@wood, Luck.seed())
+  @outing = outing
+  keep()
+}
+
+// This has to follow whatever a reload mustn't undo: a turn's start, a leap, and a verdict.
+fn keep() {
+  if @contest is none { return }
+  if @outing.to_keep() is some(kept) { saved.keep_contest(kept) } else { saved.forget_contest() }
+}
+
+// Leaves practice, or gives up the contest.
+pub fn leave() {
+  if @contest is not none { saved.forget_contest() }
+  show_menu(@wood)
 }
 
 fn practice(challenge: Challenge?) {
@@ -72,7 +108,10 @@ pub fn rehearse() {
 pub fn pass_time(seconds: F64) {
   if @screen == :paused { return }
   if @screen == :menu and Window.matches_media("(prefers-reduced-motion: reduce)") { return }
-  if @outing.run(seconds, input.controls) is some(win) { saved.award_trophy(win) }
+  was_judged = @verdict is not none
+  win = @outing.run(seconds, input.controls)
+  if @verdict is not none and not was_judged { keep() }
+  if win is some(won) { saved.award_trophy(won) }
   if @turn.phase != :down { return }
 
   // The Flare button goes with the flight, and so never hears the finger lift.
@@ -82,12 +121,19 @@ pub fn pass_time(seconds: F64) {
 
 // Does the one thing that comes next, for the main button and the space bar.
 pub fn go_on() {
-  if @turn.phase != :down { return @outing.hurry() }
+  if @turn.phase != :down {
+    @outing.hurry()
+    return keep()
+  }
+
   if not @is_settled { return }
   match @contest?.is_over() {
     none => practice(none)
     some(true) => @screen = :standings
-    some(false) => @outing.next_turn(Luck.seed())
+    some(false) => {
+      @outing.next_turn(Luck.seed())
+      keep()
+    }
   }
 }
 

@@ -1,7 +1,9 @@
 // What the browser keeps between visits.
 import json { Json }
 import storage
+import widgets/toasts
 import ../rules/wood { Wood }
+import ./kept { Kept }
 import ./win { Win }
 
 data Trophies { woods: List<Wood> = [] }
@@ -27,3 +29,52 @@ live sound = storage.slot("sound", true)
 pub live has_sound = @sound.value
 
 pub fn set_sound(is_on: Bool) { @sound.set(is_on) }
+
+// The contest isn't in a slot, since it has to be removable even when storage is full.
+const contest_key = "contest"
+
+pub var kept = stored_contest()
+
+// The player is told once, and not at each turn.
+var has_failed_to_keep = false
+
+live other_tabs = storage.watch(contest_key, on.outside_change: read_contest())
+
+task check_at_opening { read_contest() }
+
+fn stored_contest() -> Kept? { Kept.read(try Storage.get(:local, contest_key)) }
+
+fn read_contest() {
+  @kept = stored_contest()
+  if @kept is not none or Storage.get(:local, contest_key) is none { return }
+  forget_contest()
+  warn("The unfinished contest was damaged, and has been dropped.")
+}
+
+pub fn keep_contest(contest: Kept) {
+  claim before Storage.set(_, key, _) { key == contest_key }
+
+  if Storage.set(:local, contest_key, contest.write()) {
+    @kept = contest
+    @has_failed_to_keep = false
+    return
+  }
+
+  if not @has_failed_to_keep {
+    warn("This browser won’t save the contest, so a reload would end it.")
+  }
+
+  // An older save would let a reload take back whatever has happened since.
+  forget_contest()
+  @has_failed_to_keep = true
+}
+
+pub fn forget_contest() {
+  claim before Storage.set(_, key, _) { key == contest_key }
+
+  _ = Storage.set(:local, contest_key, none)
+  @kept = none
+  @has_failed_to_keep = false
+}
+
+fn warn(notice: Str) { toasts.show(notice, kind: :warning, duration: 10s) }

@@ -30,7 +30,10 @@ li div { display: grid; line-height: 1.35 }
 
 .start { display: flex; gap: 0.6rem; margin-top: 0.4rem }
 .start button { min-height: 3rem; padding-inline: 1.25rem; font-size: 1rem }
-.start .primary { flex: 1 }
+.start button:not(:last-child) { flex: 1 }
+.start:has(.carry-on) { flex-wrap: wrap }
+.start button.carry-on { display: grid; place-content: center; flex-basis: 100%; gap: 0; line-height: 1.15 }
+.carry-on small { color: inherit; font-weight: 400 }
 
 @media (max-width: 40rem) {
   .menu { inset: auto 0.5rem 0.5rem; width: auto; max-height: calc(100dvh - 1rem); padding: 1.1rem; gap: 0.65rem }

@@ -32,7 +32,23 @@ pub view Menu() {
       }
     </ul>
     <div class="start">
-      <button class="primary" autofocus on.click={game.start_contest()}>"Start the contest"</button>
+      if saved.kept is some(kept) {
+        <button
+          class="primary carry-on"
+          aria-label="Carry on the contest"
+          aria-describedby="kept-wood"
+          autofocus
+          on.click={game.carry_on_contest()}
+        >
+          "Carry on the contest"
+          <small id="kept-wood">"in {meet_in(kept.contest.wood).title}"</small>
+        </button>
+        <button on.click={game.start_contest()}>"Start the contest"</button>
+      } else {
+        <button class="primary" autofocus on.click={game.start_contest()}>
+          "Start the contest"
+        </button>
+      }
       <button on.click={game.start_practice()}>"Practice"</button>
     </div>
   </section>

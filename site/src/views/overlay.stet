@@ -46,7 +46,7 @@ view Paused() {
       if game.contest is some(contest) { <UsedLines used={contest.used}/> }
       <div class="row">
         <button class="primary" autofocus on.click={game.resume()}>"Carry on"</button>
-        <button on.click={game.show_menu(game.wood)}>
+        <button on.click={game.leave()}>
           if game.contest is none { "Leave practice" } else { "Give up the contest" }
         </button>
       </div>

@@ -1,8 +1,9 @@
-import random
 import test_tabs { BrowserTab, css, wait }
 import ../play/luck { Luck }
-import ../playing { SameLuck, fly_along, follow_map, land_on_oak, letters, open_game, prompt, wait_for_result }
-import ../rivals/pilot { Slips }
+import ../playing {
+  SameLuck, fly_along, follow_map, fumbling_seed, land_on_oak, letters, open_game, prompt,
+  wait_for_result,
+}
 import ../rules/wood { Wood }
 
 with test_tabs
@@ -100,17 +101,6 @@ test "giving up in midair leaves nothing of the contest behind" {
   wait(1s)
   tab.click("Practice")
   expect prompt(tab)[0] == "Practice" and tab.count(css(".scores")) == 0
-}
-
-// With this seed, Pip and Bramble both leave the flare so late that they miss every line. The
-// player sets the first line, and so then wins whatever the rivals think up.
-fn fumbling_seed() -> Int {
-  for seed in 0..1_000_000 {
-    var rng = random.new(seed)
-    if Slips.draw(:pip, edit rng).flare < -4.5 { return seed }
-  }
-
-  panic("no seed makes a rival that late")
 }
 
 test "a player who follows the map can win, and keeps the trophy"
