@@ -118,6 +118,15 @@ test "a reload in midair can lose the contest, which is then no longer offered" 
   expect not tab.is_visible(carry_on) and tab.stored(:local, "contest") is none
 }
 
+test "the pause dialog's buttons stay in view, however many lines it lists" {
+  tab = open_with(facing_pips_line(3))
+  tab.resize(640, 320)
+  tab.click("Pause")
+  (frame, button) = (tab.bounding_box(css("dialog")), tab.bounding_box("Carry on"))
+  expect tab.count(css(".used li")) == 4
+  expect frame.y <= button.y and button.y + button.height <= frame.y + frame.height
+}
+
 test "a reload in midair uses up a try at setting" {
   set_time_limit(120s)
   tab = open_game()

@@ -43,13 +43,13 @@ view Paused() {
     <div class="stack">
       <h2>"Paused"</h2>
       <Help/>
-      if game.contest is some(contest) { <UsedLines used={contest.used}/> }
       <div class="row">
         <button class="primary" autofocus on.click={game.resume()}>"Carry on"</button>
         <button on.click={game.leave()}>
           if game.contest is none { "Leave practice" } else { "Give up the contest" }
         </button>
       </div>
+      if game.contest is some(contest) { <UsedLines used={contest.used}/> }
     </div>
   </dialog.Dialog>
 }

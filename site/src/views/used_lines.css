@@ -1,4 +1,4 @@
 h3 { margin: 0 0 0.3rem; font-size: 1.05rem }
 p, ol { margin: 0; color: var(--soft); font-size: 0.85rem }
-ol { max-height: 30dvh; padding-left: 2em; overflow-y: auto }
+ol { padding-left: 2em }
 b { color: var(--cream) }

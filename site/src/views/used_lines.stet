@@ -4,12 +4,11 @@ import ../rules/used { UsedLine }
 
 pub view UsedLines(used: [UsedLine]) {
   <section class="used">
-    <h3 id="used-title">"Lines set so far"</h3>
+    <h3>"Lines set so far"</h3>
     if used.is_empty() {
       <p>"None yet. Each line can be set only once."</p>
     } else {
-      // A long list scrolls, so the keys have to be able to reach it.
-      <ol tabindex="0" aria-labelledby="used-title">
+      <ol>
         for i, it in used key i {
           <li><b>"{it.setter.title}: "</b>"{capitalized(it.line.words())}."</li>
         }
