@@ -37,6 +37,7 @@ pub type Turn {
   claim if @phase == :perched { @flight.trail.is_empty() }
 
 // A turn keeps its squirrel, its wood, its lines and its seed, and what has been flown stays flown.
+// Nothing but a reload interrupts it.
 pub spec fn follows(after: Turn, before: Turn) -> Bool {
   after.flight.squirrel == before.flight.squirrel
     and after.flight.wood == before.flight.wood
@@ -46,6 +47,7 @@ pub spec fn follows(after: Turn, before: Turn) -> Bool {
     and after.flight.trail.size >= before.flight.trail.size
     and (every i, glider in before.flight.trail { identical(after.flight.trail[i], glider) })
     and (before.phase != :down or identical(after.flight, before.flight))
+    and (after.flight.ending != some(:interrupted) or before.flight.ending == some(:interrupted))
 }
 
 pub fn Turn.new(
@@ -80,7 +82,6 @@ pub fn Turn.leap(edit self) {
 // Ends the turn with a flight that didn't land, in place of one that was lost with the page.
 pub fn Turn.interrupt(edit self) {
   proved require @phase == :perched
-  claim follows(self, old self) and @flight.ending == some(:interrupted)
 
   @flight = Flight.interrupted(@flight.wood, @flight.squirrel)
   @phase = :down

@@ -2,6 +2,7 @@
 // the player does.
 import random
 import ../rules/air { Controls, Glider, cruising_speed }
+import ../rules/energy { total }
 import ../rules/flight { Flight }
 import ../rules/space { bearing, point }
 import ../rules/squirrel { Squirrel }
@@ -63,6 +64,12 @@ pub fn Pilot.fly(self, wood: Wood, squirrel: Squirrel) -> Flight {
   claim result.wood == wood and result.squirrel == squirrel
 
   var flight = Flight(wood, squirrel, @aim())
-  while not flight.is_over() { flight.advance(@steer(flight)) }
+  while not flight.is_over() {
+    // Each tick spends energy, and a squirrel that's still in the air has some left.
+    decreases total(flight.glider.energy)
+
+    flight.advance(@steer(flight))
+  }
+
   flight
 }

@@ -25,6 +25,9 @@ pub fn pilot_for(
     setter_of(used, set.line) is none and match_at_players_weight(set) is not none
   }
 
+  // It never thinks forever.
+  claim terminates
+
   if challenge is some(set) { return follower(rival, set, seed) }
 
   var rng = random.new(seed)

@@ -6,7 +6,7 @@ import json { Json }
 import ./challenge { Challenge }
 import ./flight { Flight }
 import ./squirrel { Squirrel }
-import ./used { UsedLine, setter_of }
+import ./used { UsedLine, has_repeat, setter_of }
 import ./wood { Wood }
 
 pub const penalty_word = "THUD"
@@ -100,15 +100,9 @@ pub fn Contest.restore(take card: Scorecard, take challenge: Challenge?) -> Cont
   Scorecard { wood, entrants, setter, flyer, is_second_try, used } = take card
   if entrants.size < 2 or (challenge is none) != (flyer == setter) { return none }
   if not (try entrants.get(setter)).is_in() or not (try entrants.get(flyer)).is_in() { return none }
-  for i, entrant in entrants {
-    if not (0 <= entrant.letters <= letters_to_lose) { return none }
-    if (entrant.squirrel == :you) != (i == 0) { return none }
-  }
-
-  for i, it in used {
-    if setter_of(used[..i], it.line) is not none { return none }
-  }
-
+  if not entrants.all(entrant => 0 <= entrant.letters <= letters_to_lose) { return none }
+  if entrants[0].squirrel != :you or entrants[1..].any(it => it.squirrel == :you) { return none }
+  if has_repeat(used) { return none }
   if challenge is some(set) {
     if set.flight.wood != wood or set.flight.squirrel != entrants[setter].squirrel { return none }
     if used.last() != some(UsedLine { line: set.line, setter: set.flight.squirrel }) { return none }

@@ -19,6 +19,7 @@ pub type Species =
   | rowan
   | spruce
   | willow
+
 pub Species is Json
 
 // Left and right are as seen from the leaping trunk. Over and under are about the tree's bough.

@@ -10,4 +10,5 @@ pub table Squirrel | title: Str   | grams: Int {
   wisp             | "Wisp"       | 95
   sorrel           | "Old Sorrel" | 155
 }
+
 pub Squirrel is Json

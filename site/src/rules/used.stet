@@ -15,3 +15,15 @@ pub fn setter_of(used: [UsedLine], line: Line) -> Squirrel? {
 
   used.first_where(it => it.line == line)?.setter
 }
+
+pub fn has_repeat(used: [UsedLine]) -> Bool {
+  claim result == any later in 0..used.size {
+    any earlier in 0..later { used[earlier].line == used[later].line }
+  }
+
+  for i, it in used {
+    if setter_of(used[..i], it.line) is not none { return true }
+  }
+
+  false
+}
