@@ -145,3 +145,11 @@ test "a player who follows the map can win, and keeps the trophy"
   expect tab.is_visible("Bluebell Ride, won") and tab.is_visible("Moth Wood, won")
   expect tab.count(css(".trophy")) == 2
 }
+
+test "the sound button doesn't cover Conker's score on a narrow phone" {
+  tab = open_game()
+  tab.resize(320, 640)
+  tab.click("Moth Wood")
+  tab.click("Start the contest")
+  expect not tab.bounding_box("Sound").overlaps(tab.bounding_box(css(".scores li:last-child")))
+}
