@@ -153,3 +153,39 @@ test "the sound button doesn't cover Conker's score on a narrow phone" {
   tab.click("Start the contest")
   expect not tab.bounding_box("Sound").overlaps(tab.bounding_box(css(".scores li:last-child")))
 }
+
+// The scores that run off the window, spill out of their own panels, or lie under something else.
+fn unreadable_scores(tab: BrowserTab, width: Int) -> List<Text> {
+  covers = tab.bounding_boxes(css(".overlay :is(button, .panel), .toast"))
+  var names = List<Text>()
+  for i, name in tab.texts(css(".scores b")) {
+    score = css(".scores li:nth-child({i + 1})")
+    box = tab.bounding_box(score)
+    is_whole =
+      box.x >= 0.0 and box.x + box.width <= F64(width) and not tab.overflows_horizontally(score)
+
+    // A score is a panel too, so it always overlaps itself.
+    if not is_whole or covers.count(cover => cover.overlaps(box)) != 1 { names.push(name) }
+  }
+
+  names
+}
+
+test "every score can be read in every wood, from 320 px wide and up" {
+  set_time_limit(240s)
+  tab = open_game()
+
+  // The notice that this brings mustn't cover them either.
+  tab.set_storage_full(true)
+  tab.click(each("Moth Wood", "Amber Hollow", "Bluebell Ride"))
+  tab.click("Start the contest")
+  expect tab.count(css(".toast")) == 1
+
+  // The layout changes after 640 and 736 px of width, and after 480 px of height.
+  for width in [320, 330, 340, 350, 360, 375, 390, 480, 640, 641, 736, 737, 800, 1280] {
+    for height in [320, 640] {
+      tab.resize(width, height)
+      expect (width, height, unreadable_scores(tab, width)) == (width, height, [])
+    }
+  }
+}
