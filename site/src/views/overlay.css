@@ -13,3 +13,11 @@
   .tools { gap: 0.25rem }
   .tools :global(button) { width: 2.4rem; height: 2.4rem }
 }
+
+/* On the narrowest phones, four scores need a row to themselves. */
+@media (width < 22.5rem) {
+  .overlay {
+    grid-template:
+      "scores scores scores" auto "list . tools" auto "list . map" minmax(0, 1fr) "foot foot foot" auto / auto 1fr auto;
+  }
+}

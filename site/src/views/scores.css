@@ -2,7 +2,7 @@ ul { margin: 0; padding: 0; list-style: none }
 li { display: flex; align-items: center; gap: 0.55rem; margin: 0 }
 li > div { display: grid; line-height: 1.25 }
 
-.scores { grid-area: scores; display: flex; gap: 0.5rem; min-width: 0 }
+.scores { grid-area: scores; display: flex; flex-wrap: wrap; gap: 0.5rem; min-width: 0 }
 .scores li { padding: 0.35rem 0.9rem 0.35rem 0.4rem; border-radius: 2rem; white-space: nowrap }
 .scores li[aria-current="true"] { border-color: var(--gold); box-shadow: 0 0 0 2px var(--gold) }
 .out :global(.portrait) { filter: grayscale(1); opacity: 0.6 }
