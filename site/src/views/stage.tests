@@ -34,3 +34,17 @@ test "a challenge hangs its curtain on the side to be passed, and not on the oth
   expect color(tab, 210.0, 320.0).b > left.b + 15
   expect (color(tab, 320.0, 320.0).b - right.b).abs() <= 2
 }
+
+// A tag is ink, over at most 28% of what's behind it.
+fn is_tag_ink(pixel: TestColor) -> Bool { max(pixel.r, max(pixel.g, pixel.b)) < 100 }
+
+test "nearer trunks don't cut the pine's and the aspen's tags in half" {
+  set_time_limit(120s)
+  tab = open_practice()
+  tab.resize(1280, 800)
+  tab.click("Leap")
+  wait(2s)
+  for (name, left, right, y) in [("pine", 386.0, 419.0, 257.0), ("aspen", 737.0, 779.0, 266.0)] {
+    expect (name, is_tag_ink(color(tab, left, y))) == (name, is_tag_ink(color(tab, right, y)))
+  }
+}
