@@ -5,14 +5,13 @@ import ../rules/challenge { Challenge, Mark, mark_landing, mark_pass }
 import ../rules/flight { Flight }
 import ../rules/line { Pass }
 import ../rules/space { Point, point }
-import ../rules/wood { Tree }
 import ./camera { Lens, Spot }
 import ./color { Color, hex }
 import ./guide { bad, good }
 
 // No wood has any of this color, even in autumn.
 const beacon = hex(0x8df3ff)
-const ink = hex(0x16211c)
+pub const ink = hex(0x16211c)
 
 // A pass counts at any height, so its curtain has no top or bottom, and fades over this distance.
 const fade_height = 7.0
@@ -128,26 +127,7 @@ pub fn draw_thread(
   pen.stroke()
 }
 
-// Few people know an aspen from an alder, so each nearby tree wears its name.
-pub fn draw_name_tag(pen: CanvasRenderingContext2D, lens: Lens, tree: Tree) {
-  spot = lens.spot(tree.at_height(lens.camera.eye.y)) else return
-  presence = min((56.0 - spot.depth) / 8.0, (spot.depth - 3.0) / 2.0).clamp(0.0, 1.0)
-  size = (0.5 * spot.scale).clamp(11.0, 17.0)
-  width = size * (1.2 + 0.56 * F64(tree.species.name.size))
-
-  // A farther tag hangs lower, so that the tags of trees in a row don't cover each other.
-  y = spot.y + lens.focal_length * (spot.depth * 0.003 - 0.02)
-  pen.save()
-  pen.global_alpha = presence
-  pen.fill_style = ink.css(opacity: 0.72)
-  pen.begin_path()
-  pen.round_rect(spot.x - width / 2.0, y - size * 0.8, width, size * 1.6, size)
-  pen.fill()
-  write(pen, tree.species.name, spot.x, y, size, hex(0xfff6e3))
-  pen.restore()
-}
-
-fn write(pen: CanvasRenderingContext2D, text: Str, x: F64, y: F64, size: F64, color: Color) {
+pub fn write(pen: CanvasRenderingContext2D, text: Str, x: F64, y: F64, size: F64, color: Color) {
   pen.font = "700 {size.round()}px system-ui, sans-serif"
   pen.text_align = :center
   pen.text_baseline = :middle

@@ -16,11 +16,12 @@ import ./guide { Guide }
 import ./markers { Gate }
 import ./scenery { Scenery }
 import ./stance { Stance, stance_in }
+import ./tags { Tag, tags_for }
 
 type Item =
   | prop(Int)
   | bough(Tree)
-  | name_tag(Tree)
+  | name_tag(Tag)
   | directions
   | flyer(Stance)
   | gate(Gate)
@@ -43,7 +44,7 @@ pub fn paint(
     match placed.item {
       :prop(index) => scenery.props[index].draw(pen, lens, theme)
       :bough(tree) => draw_bough(pen, lens, theme, tree)
-      :name_tag(tree) => markers.draw_name_tag(pen, lens, tree)
+      :name_tag(tag) => tag.draw(pen)
       :directions => {
         if turn.challenge is some(challenge) {
           markers.draw_numbers(pen, lens, challenge, turn.flight)
@@ -74,10 +75,10 @@ fn far_to_near(lens: Lens, scenery: Scenery, turn: Turn) -> List<Placed> {
   for tree in scenery.wood.trees() {
     depth = lens.depth(tree.at_height(0.0))
     items.push(Placed { depth: depth + 0.01, item: :bough(tree) })
-    is_named = turn.challenge.map(it => it.line.mentions(tree.species)) else true
-    if is_named {
-      items.push(Placed { depth: depth - 0.01, item: :name_tag(tree) })
-    }
+  }
+
+  for tag in tags_for(lens, turn, []) {
+    items.push(Placed { depth: tag.spot.depth - 0.01, item: :name_tag(tag) })
   }
 
   // The squirrel counts as a little nearer than it is, so that it shows on a trunk that it holds.

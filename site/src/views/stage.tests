@@ -1,5 +1,11 @@
 import test_tabs { BrowserTab, TestColor, css, wait }
-import ../playing { land_on_oak, open_practice }
+import ../play/meet { meet_in }
+import ../play/turn { Turn }
+import ../playing { land_on_oak, open_game, open_practice }
+import ../rules/air { Controls }
+import ../rules/wood { Wood }
+import ../scene/area { Area }
+import ../scene/tags { Tag, tags_for }
 
 with test_tabs
 
@@ -46,5 +52,44 @@ test "nearer trunks don't cut the pine's and the aspen's tags in half" {
   wait(2s)
   for (name, left, right, y) in [("pine", 386.0, 419.0, 257.0), ("aspen", 737.0, 779.0, 266.0)] {
     expect (name, is_tag_ink(color(tab, left, y))) == (name, is_tag_ink(color(tab, right, y)))
+  }
+}
+
+// Its ink runs unbroken from end to end, and each third of it has some of its bright letters.
+fn is_painted_whole(tab: BrowserTab, tag: Tag) -> Bool {
+  (start, length) =
+    (tag.area.left + tag.size * 0.6, tag.area.right - tag.area.left - tag.size * 1.2)
+  has_ink = every step in 0..=8 {
+    is_tag_ink(color(tab, start + length * F64(step) / 8.0, tag.area.top + 1.6))
+  }
+
+  has_ink and every third in 0..3 {
+    any step in 0..10 {
+      color(tab, start + length * F64(third * 10 + step) / 30.0, tag.spot.y).r > 190
+    }
+  }
+}
+
+test "every tag is painted whole, on the perch and after each second of a straight leap" {
+  set_time_limit(240s)
+  wood = each(Wood.bluebell_ride, :amber_hollow, :moth_wood)
+  tab = open_game()
+  tab.click(meet_in(wood).title)
+  tab.click("Practice")
+  tab.resize(1280, 800)
+  wait(200ms)
+  var turn = Turn(wood, :you, none, 0)
+  for second in 0..=2 {
+    panels =
+      tab.bounding_boxes(css(".panel, .cue")).map(it => Area.at(it.x, it.y, it.width, it.height))
+    tags = tags_for(Lens(camera_for(turn), 1280.0, 800.0), turn, panels)
+    expect tags.size >= 3
+    expect (second, tags.filter(tag => not is_painted_whole(tab, tag)).map(tag => tag.tree))
+      == (second, [])
+
+    if second == 0 { tab.click("Leap") }
+    turn.leap()
+    wait(1s)
+    for _ in 0..10 { turn.run(0.1, Controls {}) }
   }
 }
