@@ -8,3 +8,7 @@ pub fn Area.at(x: F64, y: F64, width: F64, height: F64) -> Area {
 pub fn Area.is_clear_of(self, other: Area) -> Bool {
   @right <= other.left or other.right <= @left or @bottom <= other.top or other.bottom <= @top
 }
+
+pub fn Area.is_inside(self, other: Area) -> Bool {
+  other.left <= @left and @right <= other.right and other.top <= @top and @bottom <= other.bottom
+}

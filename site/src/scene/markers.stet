@@ -5,6 +5,7 @@ import ../rules/challenge { Challenge, Mark, mark_landing, mark_pass }
 import ../rules/flight { Flight }
 import ../rules/line { Pass }
 import ../rules/space { Point, point }
+import ./area { Area }
 import ./camera { Lens, Spot }
 import ./color { Color, hex }
 import ./guide { bad, good }
@@ -66,6 +67,34 @@ pub fn Gate.draw(self, pen: CanvasRenderingContext2D, lens: Lens) {
   pen.restore()
 }
 
+// The number of a step that's still ahead. The landing's has rings round it.
+pub data Badge { spot: Spot, number: Int, is_landing: Bool = false }
+
+// These run from the farthest to the nearest.
+pub fn badges_for(lens: Lens, challenge: Challenge, attempt: Flight) -> List<Badge> {
+  line = challenge.line
+  var badges = List<Badge>()
+  if mark_landing(line, attempt) == :ahead {
+    target = attempt.wood.tree(line.landing).at_height(challenge.flight.glider.height())
+    if lens.spot(target) is some(spot) {
+      badges.push(Badge { spot, number: line.passes.size + 1, is_landing: true })
+    }
+  }
+
+  for i, pass in reverse line.passes {
+    gate = gate_for(pass, challenge, attempt)
+    spot = lens.spot(gate.middle) else continue
+    if gate.mark == :ahead { badges.push(Badge { spot, number: i + 1 }) }
+  }
+
+  badges
+}
+
+pub fn Badge.area(self) -> Area {
+  radius = badge_radius(@spot)
+  Area.at(@spot.x - radius, @spot.y - radius, 2.0 * radius, 2.0 * radius)
+}
+
 // The numbers go over the trees, so that no trunk can hide the way.
 pub fn draw_numbers(
   pen: CanvasRenderingContext2D,
@@ -73,20 +102,13 @@ pub fn draw_numbers(
   challenge: Challenge,
   attempt: Flight,
 ) {
-  line = challenge.line
-  if mark_landing(line, attempt) == :ahead {
-    target = attempt.wood.tree(line.landing).at_height(challenge.flight.glider.height())
-    if lens.spot(target) is some(spot) { draw_target(pen, spot, line.passes.size + 1) }
-  }
-
-  for i, pass in reverse line.passes {
-    gate = gate_for(pass, challenge, attempt)
-    spot = lens.spot(gate.middle) else continue
-    if gate.mark == :ahead { draw_number(pen, spot, i + 1) }
+  for badge in badges_for(lens, challenge, attempt) {
+    if badge.is_landing { draw_rings(pen, badge.spot) }
+    draw_number(pen, badge.spot, badge.number)
   }
 }
 
-fn draw_target(pen: CanvasRenderingContext2D, spot: Spot, number: Int) {
+fn draw_rings(pen: CanvasRenderingContext2D, spot: Spot) {
   pen.stroke_style = beacon.css()
   pen.line_width = 3
   for ring in [1.5, 2.1] {
@@ -94,8 +116,6 @@ fn draw_target(pen: CanvasRenderingContext2D, spot: Spot, number: Int) {
     pen.arc(spot.x, spot.y, badge_radius(spot) * ring, 0, tau)
     pen.stroke()
   }
-
-  draw_number(pen, spot, number)
 }
 
 fn badge_radius(spot: Spot) -> F64 { (0.4 * spot.scale).clamp(9.0, 20.0) }

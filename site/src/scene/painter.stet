@@ -5,6 +5,7 @@ import ../rules/challenge { Challenge }
 import ../rules/flight { Flight }
 import ../rules/space { Point }
 import ../rules/wood { Tree }
+import ./area { Area }
 import ./backdrop
 import ./bough { draw_bough }
 import ./burst { draw_burst }
@@ -16,12 +17,11 @@ import ./guide { Guide }
 import ./markers { Gate }
 import ./scenery { Scenery }
 import ./stance { Stance, stance_in }
-import ./tags { Tag, tags_for }
+import ./tags { tags_for }
 
 type Item =
   | prop(Int)
   | bough(Tree)
-  | name_tag(Tag)
   | directions
   | flyer(Stance)
   | gate(Gate)
@@ -35,6 +35,7 @@ pub fn paint(
   scenery: Scenery,
   turn: Turn,
   guide: Guide?,
+  covers: [Area],
   seconds: F64,
 ) {
   theme = scenery.theme
@@ -44,7 +45,6 @@ pub fn paint(
     match placed.item {
       :prop(index) => scenery.props[index].draw(pen, lens, theme)
       :bough(tree) => draw_bough(pen, lens, theme, tree)
-      :name_tag(tag) => tag.draw(pen)
       :directions => {
         if turn.challenge is some(challenge) {
           markers.draw_numbers(pen, lens, challenge, turn.flight)
@@ -64,6 +64,9 @@ pub fn paint(
 
   backdrop.draw_sunbeams(pen, lens, theme)
   backdrop.draw_motes(pen, lens, theme, seconds)
+
+  // The tags go last, so that nothing is painted over one.
+  for tag in tags_for(lens, turn, covers) { tag.draw(pen) }
 }
 
 fn far_to_near(lens: Lens, scenery: Scenery, turn: Turn) -> List<Placed> {
@@ -75,10 +78,6 @@ fn far_to_near(lens: Lens, scenery: Scenery, turn: Turn) -> List<Placed> {
   for tree in scenery.wood.trees() {
     depth = lens.depth(tree.at_height(0.0))
     items.push(Placed { depth: depth + 0.01, item: :bough(tree) })
-  }
-
-  for tag in tags_for(lens, turn, []) {
-    items.push(Placed { depth: tag.spot.depth - 0.01, item: :name_tag(tag) })
   }
 
   // The squirrel counts as a little nearer than it is, so that it shows on a trunk that it holds.

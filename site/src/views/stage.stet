@@ -4,6 +4,7 @@ import ../play/forecast { forecast }
 import ../play/game
 import ../play/input
 import ../rules/flight { Flight }
+import ../scene/area { Area }
 import ../scene/camera { Lens }
 import ../scene/guide { Guide }
 import ../scene/painter { paint }
@@ -40,7 +41,7 @@ fn animate(canvas: HTMLCanvasElement) {
     if scenery.wood != game.turn.flight.wood { scenery = Scenery.grow(game.turn.flight.wood) }
     (width, height) = fit_to_window(canvas, pen)
     lens = Lens(camera_for(game.turn), width, height)
-    paint(pen, lens, scenery, game.turn, guide(), now / 1000.0)
+    paint(pen, lens, scenery, game.turn, guide(), covers(), now / 1000.0)
   }
 }
 
@@ -56,6 +57,14 @@ fn guide() -> Guide? {
     :flying => Guide { path: forecast(turn.flight, input.controls.pitch), cue: game.cue }
     :down => none
   }
+}
+
+// Whatever lies over the canvas.
+fn covers() -> List<Area> {
+  document.query_selector_all(".panel, .cue, .flare, .toast, dialog").map(element => {
+    box = element.get_bounding_client_rect()
+    Area.at(box.x, box.y, box.width, box.height)
+  })
 }
 
 // Returns the window's size, which is then the pen's unit too.

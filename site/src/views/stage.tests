@@ -93,3 +93,17 @@ test "every tag is painted whole, on the perch and after each second of a straig
     for _ in 0..10 { turn.run(0.1, Controls {}) }
   }
 }
+
+test "a tag that the map would cut isn't painted" {
+  tab = open_game()
+  tab.click("Moth Wood")
+  tab.click("Practice")
+  tab.resize(360, 640)
+  wait(200ms)
+  turn = Turn(:moth_wood, :you, none, 0)
+  map = tab.bounding_box(css(".map"))
+  tags = tags_for(Lens(camera_for(turn), 360.0, 640.0), turn, [])
+  is_clear = tags.map(tag => tag.area.is_clear_of(Area.at(map.x, map.y, map.width, map.height)))
+  expect is_clear.has(true) and is_clear.has(false)
+  expect tags.map(tag => is_painted_whole(tab, tag)) == is_clear
+}
