@@ -294,3 +294,28 @@ test "with two tabs open, the later save stands" {
   expect letters(second).size == 3
     and prompt(second) == ["No landing, so one more try", interrupted]
 }
+
+test "no number in a kept contest is too wild to drop, or else to play" {
+  set_time_limit(120s)
+  tab = open_game()
+  text = Kept(before_letter(1, 1), :begun(7)).write()
+  for (from, to, is_playable) in [
+    (`"begun":7`, `"begun":-7`, true),
+    (`"begun":7`, `"begun":9223372036854775807`, true),
+    (`"begun":7`, `"begun":99999999999999999999999`, false),
+    (`"flyer":1`, `"flyer":9223372036854775807`, false),
+    (`"lines_matched":0`, `"lines_matched":9223372036854775807`, false),
+    (`"pitch":1}`, `"pitch":-1e999}`, false),
+  ] {
+    expect text.contains(from)
+    tab.store(:local, "contest", text.replace(from, to), is_heard: false)
+    reload(tab)
+    expect (to, tab.is_visible(carry_on), tab.count(css(".toast")) == 0)
+      == (to, is_playable, is_playable)
+    if is_playable {
+      tab.click(carry_on)
+      tab.click("Skip")
+      wait_for_result(tab)
+    }
+  }
+}
