@@ -24,7 +24,7 @@ Enter presses whichever button has the focus. On the sound and pause buttons, Sp
 
     stet run --watch    # serves it at http://127.0.0.1:8080
     stet prove
-    stet test           # takes a minute or two, since it plays whole contests in Chromium
+    stet test           # takes a few minutes, since it plays whole contests in Chromium
 
 It's written in Stet, whose pages are experimental. It has only been tried in Chromium.
 
@@ -53,12 +53,17 @@ Where the brief was silent, these were my choices.
   whose line to match wasn't really flown, is dropped with a notice.
 - **A reload** costs nothing on the perch. Once you've leapt, it counts as a flight that didn't
   land, even while paused. A rival's turn starts again, and comes out the same.
-- **If the browser won't save,** you're told, and play goes on. With two tabs open, the later save
-  stands, so one tab can undo what was played in the other.
+- **If the browser won't save,** you're told, and play goes on. The older save is removed, so a
+  reload then ends the contest, and doesn't wind it back.
+- **With two tabs open, the later save stands,** so one tab can undo what was played in the other. A
+  browser that crashes can lose its last minute of saves too.
+- **A tree's name tag** shows whole or not at all. It's left out if its tree is behind another
+  trunk, or if the window's edge, a panel, a step's number or a nearer tag would cut it.
 
 ## What's proved
 
-Each proof is about calls that return, so none rules out a panic or a flight that never ends.
+No proof rules out a panic. All but the one about a rival's thinking are about calls that return, so
+they don't rule out a turn that never ends.
 
 - **Nobody gains height for free.** On every tick of every flight, the energy of height and speed
   together goes down, and any climb costs speed. No flight gets 2 m above the perch.
@@ -75,8 +80,12 @@ Each proof is about calls that return, so none rules out a panic or a flight tha
   this is judged at the end of each tick.
 - **A flight lists just the passes that its path shows,** in the order of the trees. The move that
   ends it makes none. No line passes a tree twice, or passes one and then lands on it.
-- **A challenge comes from a completed flight.** Its passes and landing are exactly that flight's,
-  and that same flight would meet it. That says nothing of a squirrel of another weight.
+- **A challenge comes from a completed flight,** even after a reload, when the flight is flown again
+  from its saved controls. Its passes and landing are exactly that flight's, and that same flight
+  would meet it. That says nothing of a squirrel of another weight.
+- **No line is set twice in a contest,** restored or not. A setter's landing sets a line just when
+  that's new, and it's then remembered with its setter. Each contest starts with none.
+- **A rival never thinks forever** about what to fly. How long it takes isn't proved.
 - **Any flight that matches the list succeeds,** and no other does. It has to have the same landing,
   and the listed passes in their order.
 - **A miss costs the squirrel who missed one letter,** and nothing else changes anyone's letters.
@@ -89,25 +98,37 @@ Each proof is about calls that return, so none rules out a panic or a flight tha
   it has been. Your own turn can't be skipped, and time alone never starts it. The list for the
   screen has the challenge's items, and is all ticked just when the flight meets it. That the page
   draws that turn and that list is only tested.
+- **Carrying on changes nobody's letters, tries or lines.** What's given to be kept is the contest
+  as it stands, so a judged flight isn't flown again. A player who had leapt gets a flight that's
+  down and didn't land, and any other turn that had begun keeps its seed. No true scorecard is
+  refused. It's only tested that the page saves at each turn, leap and verdict, that the saved text
+  reads back as the same contest and flight, and so that a rival's turn comes out the same.
+- **No name tag is placed** across the window's edge, another tag, or a panel that it's told of.
+  Finding the panels, that any tags show, and that they're painted whole are only tested.
 - **A trophy takes a win in that wood,** against that wood's own rivals. Each win is reported once,
-  and adding it to the trophies changes no other wood's. Only the functions that award a trophy and
-  switch the sound can save anything. That the page passes a win on, and that the browser keeps it,
-  is only tested.
+  and adding it to the trophies changes no other wood's. Only the functions that award a trophy,
+  switch the sound, and keep or forget the contest can save anything, and the last two write only
+  the contest. That the page passes a win on, and that the browser keeps it, is only tested.
 
 Three rules are checked on every call. A line being practiced is from the same wood. The line that a
-rival plans has been matched at the player's weight. The cue to flare has been tried on a copy of
-the flight, which landed on that tree and matched the line. The last two have claims that the check
-is never skipped, but that the real turn then flies as the plan or the copy did is only tested.
+rival plans is new, and has been matched at the player's weight. The cue to flare has been tried on
+a copy of the flight, which landed on that tree and matched the line, or else set a new one. The
+last two have claims that the check is never skipped, but that the real turn then flies as the plan
+or the copy did is only tested.
 
 ## What's only tested
 
 Besides the above: that every flight ends, the rivals' steering and the lines that they invent, the
-dots and warnings, the words, the map, the controls, and that a trunk and a curtain are drawn where
-the rules have them. Contests are won and lost in each wood without a browser. One page test wins a
-whole contest with the keys alone, and another loses one. Those look for seeds that make the rivals
-miss, and others play ten contests at a time with ordinary luck, for a player who steers like one of
-the rivals. The sounds are played in the page tests, but nobody has listened to them, and the
-difficulty was tuned with scripted players.
+dots and warnings, the words, the map, the controls, that every score can be read from 320 px wide,
+and that a trunk and a curtain are drawn where the rules have them. A kept contest is dropped if
+it's cut short or breaks a rule, but an edit that leaves a lawful contest, such as one letter fewer,
+isn't noticed.
+
+Contests are won and lost in each wood without a browser. One page test wins a whole contest with
+the keys alone, and another loses one. Those look for seeds that make the rivals miss, and others
+play up to 30 contests in a wood with ordinary luck, for a player who steers like one of the rivals.
+Another plays a contest twice, once with reloads at random moments. The sounds are played in the
+page tests, but nobody has listened to them, and the difficulty was tuned with scripted players.
 
 ## The code
 
@@ -115,13 +136,14 @@ difficulty was tuned with scripted players.
 |-|-|
 | rules/ | Energy, the air, woods, flights, challenges and the contest, with their claims |
 | rivals/ | How a rival plans a course and steers along it |
-| play/ | The game's state, input, sound and words, with the claims about turns and trophies |
+| play/ | The game's state, input, sound, words and saves, with the claims about turns, reloads and trophies |
 | scene/ | The camera, and everything that's painted on the canvas |
 | views/ | The menu, and the panels over the canvas |
 
 rules/referee.stet says again what a pass and a landing are, for the claims to check wood.stet
 against, so the two mustn't share code.
 
-The page uses Stet's look, icons and dialogs. It leaves widgets/shortcuts, which runs a command on a
-press, because flying needs to know which keys are held. It leaves extra/data_table, because the
-standings are a list of at most four squirrels in a fixed order, with nothing to sort or filter.
+The page uses Stet's look, icons, dialogs and toasts. It leaves widgets/shortcuts, which runs a
+command on a press, because flying needs to know which keys are held. It leaves extra/data_table,
+because the standings and the used lines are plain lists in a fixed order, with nothing to sort or
+filter.
