@@ -6,6 +6,7 @@ the birch, under the beech bough and onto the oak*. Your rivals attempt it, and 
 their own. Each miss costs a letter of THUD, and the last squirrel in wins.
 
 There are three woods and six rivals. Practice lets you fly freely, and attempt your own lines.
+Each wood has a line book, where you can watch a line again, fly it, or copy a link for a friend.
 
 | To | Keys | Pointer or touch |
 |-|-|-|
@@ -18,7 +19,7 @@ There are three woods and six rivals. Practice lets you fly freely, and attempt 
 The white dots show where you'll go if you level out. The cue to flare only shows if that would land
 you, and match the line if there is one. If you're setting, and a flare would repeat a line, you get
 a warning in its place. The pause dialog lists the contest's lines so far. The browser keeps your
-trophies, the sound setting and one unfinished contest.
+trophies, the sound setting, one unfinished contest and the line books.
 
 Enter presses whichever button has the focus. On the sound and pause buttons, Space still flies.
 
@@ -59,6 +60,40 @@ Where the brief was silent, these were my choices.
   browser that crashes can lose its last minute of saves too.
 - **A tree's name tag** shows whole or not at all. It's left out if its tree is behind another
   trunk, or if the window's edge, a panel, a step's number or a nearer tag would cut it.
+- **The next curtain** is plain to see in every wood, and the trees show through it.
+- **Steering** is rounded to hundredths of a full bank or flare, for you and the rivals alike, so
+  that a flight fits in a link. The line to match in an older kept contest stays as it was flown.
+
+### The line book
+
+- **What goes in:** each line that's set in a contest, as it's set, and each line from a link. In
+  practice, "Keep this line" adds the line just flown, and stars it even if it was there already.
+- **A line appears once,** and keeps its first flight, setter and place, with the newest first. It
+  can still be set in a contest.
+- **A tick** takes a landing of your own, in a contest or in practice, that matches a line that's in
+  the book by then. Your own lines start ticked. Watching ticks nothing, even your own line.
+- **A book holds 50 lines.** A new one then pushes out the oldest without a star. If all have stars
+  it stays out, and you're told. In a contest you're told only once, even across reloads.
+- **Watch** replays the flight at its setter's weight, and **Fly** is practice against the line.
+  Both lead back to the book, or to the link that you opened. Remove doesn't ask first.
+- **Each entry is saved by itself,** in a different store from the trophies and the contest, so it
+  takes none of their room, and lines from two tabs are both kept. A damaged entry is dropped alone,
+  with a notice. If the browser won't save, you're told, and the book lasts until a reload.
+
+### Links
+
+- **A link** holds the whole flight after its `#`, in 4,000 characters at most, so no server keeps
+  it. If it can't be copied, it's shown for you to select.
+- **Opening one** shows its line, and adds that to the book with no star or tick. The sender's own
+  line is "A friend's". If the book has that line already, or is full of stars, it stays as it is,
+  and you can still watch and fly the link's flight. A later reload opens the menu.
+- **A link is refused,** with a notice, if it's damaged, if its flight doesn't land with just the
+  line that it names, or if it's a rival's line that a contest would rule beyond your reach.
+- **A close flight may not travel.** Browsers can differ in the last digit of a sine or an angle,
+  and a link's flight is flown again by the browser that opens it. If that changes a pass, the
+  landing or the ruling on your reach, the link is refused there, though it was honestly made.
+- **In a contest's own tab,** opening a link costs what a reload would, even if it's refused.
+  Nothing else about a book or a link changes the kept contest.
 
 ## What's proved
 
