@@ -5,6 +5,8 @@ import ./play/game
 import ./play/input
 import ./play/luck { Dice, Luck }
 import ./play/saved
+import ./rules/flight { Flight }
+import ./rules/recording { Recording }
 import ./views/menu { Menu }
 import ./views/overlay { Overlay }
 import ./views/stage { Stage }
@@ -18,6 +20,9 @@ claim never uses Storage.set except [
   saved.keep_contest,
   saved.forget_contest,
 ]
+
+// Nobody steers more finely than anyone else.
+claim never uses Flight.advance_exactly except [Flight.advance, Recording.replay]
 
 view Page() {
   <main class="dark" tabindex="-1" on.keydown={press(event)} on.keyup={release(event)}>

@@ -1,3 +1,5 @@
+import ../rules/air { Controls }
+import ../rules/flight { Flight }
 import ../rules/flying { coast, fly_to, round_the_birch }
 
 // The player has set the straight line, and Pip has missed it. Bramble has set another, which is
@@ -22,6 +24,20 @@ test "a contest reads back as it was, with the flight of the line to match" {
   kept = midway()
   expect kept.contest.up_next() == :you and kept.contest.challenge is not none
   expect Kept.read(kept.write()) == kept
+}
+
+test "a contest that was kept before steering was rounded opens with the very same flight" {
+  var flight = Flight(:bluebell_ride, :you, 0.0)
+  while not flight.is_over() {
+    flight.advance_exactly(Controls {
+      bank: 0.004,
+      pitch: if flight.glider.z > 52.0 { 1.0 } else { 0.0 },
+    })
+  }
+
+  var contest = Contest(:bluebell_ride, [:pip, :bramble])
+  expect contest.judge(flight) == :line_set
+  expect Kept.read(Kept(contest, :not_begun).write())?.contest.challenge?.flight == flight
 }
 
 test "a contest that's cut off anywhere is refused" {

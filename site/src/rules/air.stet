@@ -25,6 +25,24 @@ const easy_slope = -0.235
 pub data Controls { bank: F64 = 0.0, pitch: F64 = 0.0 }
 pub Controls is Json
 
+// Steering comes in hundredths, so that a whole flight fits in a link.
+pub type Notch = Int where -100 <= it <= 100
+
+pub fn Controls.notches(self) -> (Notch, Notch) { (nearest_notch(@bank), nearest_notch(@pitch)) }
+
+pub fn Controls.at(bank: Notch, pitch: Notch) -> Controls {
+  Controls { bank: F64(bank) / 100.0, pitch: F64(pitch) / 100.0 }
+}
+
+pub fn Controls.rounded(self) -> Controls {
+  (bank, pitch) = @notches()
+  Controls.at(bank, pitch)
+}
+
+fn nearest_notch(control: F64) -> Notch {
+  (within(control, 1.0) * 100.0).round().to_int_clamped(-100, 100)
+}
+
 pub type Glider {
   pub readonly energy: Energy,
   pub readonly x: F64 = 0.0,

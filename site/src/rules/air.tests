@@ -54,3 +54,11 @@ test "a second's glide covers as many meters as the speed says" {
   expect 9.3 < after.speed() <= before.speed() < 9.6
   expect after.speed() <= (after.position() - before.position()).length() <= before.speed()
 }
+
+test "steering is rounded to the nearest hundredth, and a second rounding changes nothing" {
+  expect Controls { bank: 0.123, pitch: -0.456 }.rounded() == Controls { bank: 0.12, pitch: -0.46 }
+  expect Controls { bank: -7.0, pitch: F64.nan() }.rounded() == Controls { bank: -1.0, pitch: 0.0 }
+  for notch in -100..=100 {
+    expect Controls.at(notch, -notch).notches() == (notch, -notch)
+  }
+}

@@ -91,10 +91,18 @@ pub fn Flight.line(self) -> Line? {
 }
 
 pub fn Flight.advance(edit self, controls: Controls) {
+  // Whoever is flying, their steering is rounded alike, and the air alone moves them.
+  claim if not old @is_over() {
+    identical(@glider, glided(old @glider, controls.rounded(), @squirrel.grams))
+  }
+
+  @advance_exactly(controls.rounded())
+}
+
+// This is for recordings, since one may be older than the rounding.
+pub fn Flight.advance_exactly(edit self, controls: Controls) {
   claim if old @is_over() { identical(self, old self) }
   claim @wood == old @wood and @squirrel == old @squirrel
-
-  // Whoever is flying, the air alone moves them.
   claim if not old @is_over() {
     identical(@glider, glided(old @glider, controls, @squirrel.grams))
       and identical(@trail, old @trail + [old @glider])

@@ -20,7 +20,7 @@ pub fn Recording.replay(self, wood: Wood, squirrel: Squirrel) -> Flight? {
   var flight = Flight(wood, squirrel, @aim)
   for controls in @steering {
     if flight.is_over() { return none }
-    flight.advance(controls)
+    flight.advance_exactly(controls)
   }
 
   flight
