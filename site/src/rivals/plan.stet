@@ -68,7 +68,7 @@ fn follower(rival: Rival, challenge: Challenge, seed: Int) -> Pilot {
 }
 
 // Looks for a flight which shows that the player could meet a challenge.
-fn match_at_players_weight(challenge: Challenge) -> Flight? {
+pub fn match_at_players_weight(challenge: Challenge) -> Flight? {
   claim if result is some(flight) {
     flight.squirrel == :you and flight.wood == challenge.flight.wood and challenge.is_met_by(flight)
   }

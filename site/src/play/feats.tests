@@ -1,0 +1,75 @@
+// Feats, true and forged, for the other tests to use.
+import codec
+import crc { crc32 }
+import random
+import ../rivals/course { Course, Waypoint }
+import ../rivals/pilot { Pilot }
+import ../rules/challenge { Challenge }
+import ../rules/flight { Flight }
+import ../rules/flying { coast, fly_to }
+import ../rules/line { Species }
+import ../rules/wood { Wood }
+import ../rules/squirrel { Squirrel }
+import ./feat { Feat }
+
+pub fn feat_of(flight: Flight) -> Feat {
+  Feat.from(Challenge.from(flight) else panic("it didn't land")) else panic("it's out of reach")
+}
+
+// Left of the birch, under the beech bough and onto the oak.
+pub fn straight_line(setter: Squirrel) -> Feat { feat_of(fly_to(:oak, setter, flare_gap: 7.0)) }
+
+// Flies through Bluebell Ride by way of each (x, z), and onto a tree.
+fn by_way_of(
+  places: [(F64, F64)],
+  landing: Species,
+  squirrel: Squirrel,
+  height: F64? = none,
+) -> Flight {
+  tree = Wood.bluebell_ride.tree(landing)
+  waypoints =
+    places.map(((x, z)) => Waypoint { x, z, height }) + [Waypoint { x: tree.x, z: tree.z }]
+  Pilot { course: Course { waypoints, landing } }.fly(:bluebell_ride, squirrel)
+}
+
+// Left of the birch, right of the aspen and onto the maple.
+pub fn pips_line() -> Feat {
+  feat_of(by_way_of([(0.5, 23.0), (4.5, 35.0), (12.0, 52.0)], :maple, :pip))
+}
+
+// Pip is light enough to get over the beech bough, and the player isn't.
+pub fn too_high_for_you() -> Flight { by_way_of([(0.0, 41.0)], :oak, :pip, height: 19.0) }
+
+// Gives an edited text the checksum that it should have.
+fn resealed(text: Str) -> Text {
+  body = text.cut_last('.').0
+  "{body}.{Int(crc32(0, body)).hex(8)}"
+}
+
+// A text that names this line and this flight, whatever the flight comes to.
+fn forged(name: Str, flight: Flight) -> Text {
+  var bytes = List<u8>()
+  bytes.put_be64(flight.trail[0].heading.bits())
+  for controls in flight.steering {
+    bytes.extend([u8(controls.notches().0 + 100), u8(controls.notches().1 + 100)])
+  }
+
+  resealed("{name}.{flight.squirrel.name}.{codec.base64_url(bytes)}.")
+}
+
+// The ticket's five bad links. All but the first have a true checksum.
+pub fn bad_texts() -> List<Text> {
+  feat = straight_line(:you)
+  text = feat.write()
+  expect forged(feat.name(), feat.challenge.flight) == text
+
+  var rng = random.new(1)
+  letters = List.filled_by(4000, _ => "{Char(u8(97 + rng.below(26)))}").join("")
+  [
+    text[..text.size / 2],
+    resealed(text.replace("-oak.", "-elm.")),
+    forged(feat.name(), coast(:you)),
+    forged("bluebell_ride.left-birch-over-beech-oak", too_high_for_you()),
+    resealed("{feat.name()}.you.{letters}."),
+  ]
+}
