@@ -8,7 +8,10 @@ import ../rules/challenge { Challenge }
 import ../rules/flight { Flight }
 import ../rules/flying { coast, fly_to }
 import ../rules/line { Species }
+import ../rules/used { UsedLine }
 import ../rules/wood { Wood }
+import ../rivals/plan { pilot_for }
+import ./meet { meet_in }
 import ../rules/squirrel { Squirrel }
 import ./feat { Feat }
 
@@ -20,15 +23,9 @@ pub fn feat_of(flight: Flight) -> Feat {
 pub fn straight_line(setter: Squirrel) -> Feat { feat_of(fly_to(:oak, setter, flare_gap: 7.0)) }
 
 // Flies through Bluebell Ride by way of each (x, z), and onto a tree.
-fn by_way_of(
-  places: [(F64, F64)],
-  landing: Species,
-  squirrel: Squirrel,
-  height: F64? = none,
-) -> Flight {
+fn by_way_of(places: [(F64, F64)], landing: Species, squirrel: Squirrel, height: F64? = none) -> Flight {
   tree = Wood.bluebell_ride.tree(landing)
-  waypoints =
-    places.map(((x, z)) => Waypoint { x, z, height }) + [Waypoint { x: tree.x, z: tree.z }]
+  waypoints = places.map(((x, z)) => Waypoint { x, z, height }) + [Waypoint { x: tree.x, z: tree.z }]
   Pilot { course: Course { waypoints, landing } }.fly(:bluebell_ride, squirrel)
 }
 
@@ -37,8 +34,29 @@ pub fn pips_line() -> Feat {
   feat_of(by_way_of([(0.5, 23.0), (4.5, 35.0), (12.0, 52.0)], :maple, :pip))
 }
 
+// Under the beech bough and onto the oak.
+pub fn wide_of_the_birch() -> Feat {
+  feat_of(by_way_of([(-2.9, 23.0), (-2.6, 28.0), (-1.0, 41.0)], :oak, :pip))
+}
+
 // Pip is light enough to get over the beech bough, and the player isn't.
 pub fn too_high_for_you() -> Flight { by_way_of([(0.0, 41.0)], :oak, :pip, height: 19.0) }
+
+// This many different lines, by the wood's rivals.
+pub fn rivals_lines(wood: Wood, count: Int) -> List<Feat> {
+  rivals = meet_in(wood).rivals
+  var feats = List<Feat>(), used = List<UsedLine>(), seed = 0
+  while feats.size < count {
+    rival = rivals[seed % rivals.size]
+    flight = pilot_for(rival, wood, none, seed, used: used).fly(wood, rival.squirrel)
+    seed += 1
+    line = flight.line() else continue
+    used.push(UsedLine { line, setter: rival.squirrel })
+    feats.push(feat_of(flight))
+  }
+
+  feats
+}
 
 // Gives an edited text the checksum that it should have.
 fn resealed(text: Str) -> Text {
