@@ -7,18 +7,21 @@ import ./play/luck { Dice, Luck }
 import ./play/saved
 import ./rules/flight { Flight }
 import ./rules/recording { Recording }
+import ./views/line_book { LineBook }
 import ./views/menu { Menu }
 import ./views/overlay { Overlay }
 import ./views/stage { Stage }
 
 with Luck = Dice {}
 
-// Nothing else is ever saved, so there's no other way to a trophy.
+// The line books are kept among the browser's files. Nothing else is ever saved, so there's no other
+// way to a trophy, and the books can't take its room or the contest's.
 claim never uses Storage.set except [
   saved.award_trophy,
   saved.set_sound,
   saved.keep_contest,
   saved.forget_contest,
+  Storage.set_file,
 ]
 
 // Nobody steers more finely than anyone else.
@@ -27,7 +30,8 @@ claim never uses Flight.advance_exactly except [Flight.advance, Recording.replay
 view Page() {
   <main class="dark" tabindex="-1" on.keydown={press(event)} on.keyup={release(event)}>
     <Stage/>
-    if game.screen == :menu { <Menu/> } else { <Overlay/> }
+    if game.is_at_menu { <Menu/> } else { <Overlay/> }
+    if game.screen == :book { <LineBook/> }
     <dialog.ConfirmDialog/>
     <toasts.ToastList/>
   </main>

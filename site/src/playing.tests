@@ -31,6 +31,11 @@ pub fn open_game(has_touch: Bool = false) -> BrowserTab {
   tab
 }
 
+pub fn reload(tab: BrowserTab) {
+  tab.reload()
+  tab.set_frame_rate(10)
+}
+
 pub fn open_practice(has_touch: Bool = false) -> BrowserTab {
   tab = open_game(has_touch: has_touch)
   tab.click("Practice")

@@ -4,6 +4,7 @@ import ../rules/challenge { Challenge }
 import ../rules/contest { Contest, Verdict, letters_to_lose, penalty_word }
 import ../rules/squirrel { Squirrel }
 import ../rules/used { setter_of }
+import ./feat { Feat }
 import ./turn { Turn }
 
 pub data Remark { headline: Text, detail: Text }
@@ -56,6 +57,11 @@ pub fn miss_words(challenge: Challenge, attempt: Flight) -> Text {
 
 fn whose(squirrel: Squirrel) -> Text {
   if squirrel == :you { "your" } else { "{squirrel.title}’s" }
+}
+
+pub fn feat_title(feat: Feat) -> Text {
+  if feat.is_friends { return "A friend’s line" }
+  "{capitalized(whose(feat.challenge.flight.squirrel))} line"
 }
 
 pub fn line_title(turn: Turn) -> Text {

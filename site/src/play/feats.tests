@@ -23,9 +23,15 @@ pub fn feat_of(flight: Flight) -> Feat {
 pub fn straight_line(setter: Squirrel) -> Feat { feat_of(fly_to(:oak, setter, flare_gap: 7.0)) }
 
 // Flies through Bluebell Ride by way of each (x, z), and onto a tree.
-fn by_way_of(places: [(F64, F64)], landing: Species, squirrel: Squirrel, height: F64? = none) -> Flight {
+fn by_way_of(
+  places: [(F64, F64)],
+  landing: Species,
+  squirrel: Squirrel,
+  height: F64? = none,
+) -> Flight {
   tree = Wood.bluebell_ride.tree(landing)
-  waypoints = places.map(((x, z)) => Waypoint { x, z, height }) + [Waypoint { x: tree.x, z: tree.z }]
+  waypoints =
+    places.map(((x, z)) => Waypoint { x, z, height }) + [Waypoint { x: tree.x, z: tree.z }]
   Pilot { course: Course { waypoints, landing } }.fly(:bluebell_ride, squirrel)
 }
 

@@ -4,20 +4,23 @@ import ../rules/challenge { Challenge }
 import ../rules/wood { Wood }
 import ./forecast { cue_for }
 import ./input
+import ./landing { Landing }
 import ./luck { Luck }
 import ./meet { meet_in, rivals_in }
 import ./outing { Outing }
 import ./saved
+import ./shelf
 import ./sound
 
 // A result waits this long, so that a late press of the flare key doesn't dismiss it.
 const settling_seconds = 0.8
 
-pub type Screen = menu | playing | paused | standings
+pub type Screen = menu | book | playing | paused | standings
 
 pub var screen = Screen.menu
 var outing = demonstration(:bluebell_ride)
 
+pub live is_at_menu = @screen is :menu | :book
 pub live turn = @outing.turn
 pub live contest = @outing.contest
 pub live verdict = @outing.verdict
@@ -38,6 +41,8 @@ pub live line_to_rehearse = if @is_settled and @contest is none {
   none
 }
 
+pub live landing_to_keep = if @is_settled and @contest is none { Landing.from(@turn) } else { none }
+
 // Behind the menu, the wood's rivals fly for fun.
 fn demonstration(place: Wood) -> Outing {
   rivals = rivals_in(place)
@@ -49,6 +54,13 @@ pub fn show_menu(place: Wood) {
   @outing = demonstration(place)
   input.let_go()
 }
+
+pub fn open_book() {
+  @screen = :book
+  shelf.open(@wood)
+}
+
+pub fn close_book() { @screen = :menu }
 
 pub fn start_practice() {
   sound.wake()
@@ -107,16 +119,17 @@ pub fn rehearse() {
 
 pub fn pass_time(seconds: F64) {
   if @screen == :paused { return }
-  if @screen == :menu and Window.matches_media("(prefers-reduced-motion: reduce)") { return }
-  was_judged = @verdict is not none
+  if @is_at_menu and Window.matches_media("(prefers-reduced-motion: reduce)") { return }
+  (was_down, was_judged) = (@turn.phase == :down, @verdict is not none)
   win = @outing.run(seconds, input.controls)
   if @verdict is not none and not was_judged { keep() }
   if win is some(won) { saved.award_trophy(won) }
   if @turn.phase != :down { return }
+  if not was_down and Landing.from(@turn) is some(landing) { shelf.tick(landing) }
 
   // The Flare button goes with the flight, and so never hears the finger lift.
   input.press_flare(false)
-  if @screen == :menu and @turn.seconds_in_phase > 2.0 { @outing = demonstration(@wood) }
+  if @is_at_menu and @turn.seconds_in_phase > 2.0 { @outing = demonstration(@wood) }
 }
 
 // Does the one thing that comes next, for the main button and the space bar.

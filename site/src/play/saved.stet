@@ -77,4 +77,4 @@ pub fn forget_contest() {
   @has_failed_to_keep = false
 }
 
-fn warn(notice: Str) { toasts.show(notice, kind: :warning, duration: 10s) }
+pub fn warn(notice: Str) { toasts.show(notice, kind: :warning, duration: 10s) }

@@ -28,10 +28,8 @@ li div { display: grid; line-height: 1.35 }
 .wood-amber_hollow { background-image: linear-gradient(#e0826b, #f8cd92 22%, #843c22 55%) }
 .wood-moth_wood { background-image: linear-gradient(#0b1232, #4a6ba0 22%, #12304a 55%) }
 
-.start { display: flex; gap: 0.6rem; margin-top: 0.4rem }
-.start button { min-height: 3rem; padding-inline: 1.25rem; font-size: 1rem }
-.start button:not(:last-child) { flex: 1 }
-.start:has(.carry-on) { flex-wrap: wrap }
+.start { display: flex; flex-wrap: wrap; gap: 0.6rem; margin-top: 0.4rem }
+.start button { flex: 1 1 auto; min-height: 3rem; padding-inline: 0.6rem; font-size: 1rem }
 .start button.carry-on { display: grid; place-content: center; flex-basis: 100%; gap: 0; line-height: 1.15 }
 .carry-on small { color: inherit; font-weight: 400 }
 

@@ -50,6 +50,7 @@ pub view Menu() {
         </button>
       }
       <button on.click={game.start_practice()}>"Practice"</button>
+      <button on.click={game.open_book()}>"Line book"</button>
     </div>
   </section>
 }

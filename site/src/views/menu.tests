@@ -2,7 +2,7 @@ import test_tabs { BrowserTab, css, wait }
 import ../play/kept { Kept }
 import ../play/luck { Luck }
 import ../playing {
-  SameLuck, crash, fumbling_seed, land_on_oak, letters, open_game, prompt, used_lines,
+  SameLuck, crash, fumbling_seed, land_on_oak, letters, open_game, prompt, reload, used_lines,
   wait_for_result,
 }
 import ../rivals/plan { pilot_for }
@@ -42,11 +42,6 @@ fn open_with(contest: Contest) -> BrowserTab {
   tab.store(:local, "contest", Kept(contest, :not_begun).write())
   reload_and_carry_on(tab)
   tab
-}
-
-fn reload(tab: BrowserTab) {
-  tab.reload()
-  tab.set_frame_rate(10)
 }
 
 fn reload_and_carry_on(tab: BrowserTab) {

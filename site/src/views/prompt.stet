@@ -1,6 +1,9 @@
 // The card at the foot of the screen, which says what has happened and offers what comes next.
+import icons { Icon }
 import ../play/commentary { Remark }
 import ../play/game
+import ../play/landing { Landing }
+import ../play/shelf
 import ./gauges { Gauges }
 import ./help { Help }
 
@@ -35,17 +38,9 @@ view Card(remark: Remark, next: Str) {
       <p>{remark.detail}</p>
     </div>
     <div class="choices">
+      if game.landing_to_keep is some(landing) { <Keep landing={landing}/> }
       if game.line_to_rehearse is not none {
-        <button
-          on.click={game.rehearse()}
-          on.keydown.space.prevent={
-            // The page would take this press for the main button, which drops the line.
-            event.stop_propagation()
-            game.rehearse()
-          }
-        >
-          "Match this line"
-        </button>
+        <Choice on.press={game.rehearse()}>"Match this line"</Choice>
       }
       <button class="primary" aria-describedby="remark" autofocus on.click={game.go_on()}>
         {next}
@@ -53,6 +48,28 @@ view Card(remark: Remark, next: Str) {
     </div>
     if game.turn.phase == :perched { <div class="keys"><Help/></div> }
   </section>
+}
+
+// Any button on the card but the main one.
+view Choice(on.press, children: view()) {
+  <button
+    on.click={on.press()}
+    on.keydown.space.prevent={
+      // The page would take this press for the main button, which drops the line.
+      event.stop_propagation()
+      if not event.repeat { on.press() }
+    }
+  >
+    children()
+  </button>
+}
+
+view Keep(landing: Landing) {
+  var is_kept = false
+
+  <Choice on.press={@is_kept = await shelf.keep(landing)}>
+    if @is_kept { <Icon name={icons.star}/>"Kept" } else { "Keep this line" }
+  </Choice>
 }
 
 view Watching() {

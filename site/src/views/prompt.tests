@@ -5,7 +5,16 @@ test "Space does what Enter does, on each button of a result's card" with test_t
   set_time_limit(120s)
   tab = open_practice()
   land_on_oak(tab)
-  for label in tab.texts(css(".prompt button")) {
+  expect tab.texts(css(".prompt button")) == ["Keep this line", "Match this line", "Fly again"]
+  for key in ["enter", "space"] {
+    tab.press_in("Keep this line", key)
+    expect tab.is_focused("Kept") and prompt(tab)[0] == "Landed!"
+    tab.click("Fly again")
+    wait(600ms)
+    land_on_oak(tab)
+  }
+
+  for label in ["Match this line", "Fly again"] {
     var prompts = List<List<Text>>()
     for key in ["enter", "space"] {
       if tab.is_visible("Leap") { land_on_oak(tab) }

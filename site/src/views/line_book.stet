@@ -1,0 +1,68 @@
+// A wood's line book, which opens over the menu.
+import icons { Icon }
+import widgets/dialog
+import ../play/book { Book, Entry }
+import ../play/commentary { capitalized, feat_title }
+import ../play/game
+import ../play/input
+import ../play/meet { meet_in }
+import ../play/shelf
+
+pub view LineBook() {
+  if shelf.book is some(book) and book.wood == game.wood { <Pages book={book}/> }
+}
+
+view Pages(book: Book) {
+  <dialog.Dialog
+    class="book"
+    aria-label="Line book"
+    on.close={game.close_book()}
+    on.keydown={input.ignore_held_command(event)}
+  >
+    <header>
+      <h2>
+        "{meet_in(book.wood).title} line book "
+        <small>"{book.lines_flown()} of {book.entries.size} flown"</small>
+      </h2>
+      <button class="icon ghost" aria-label="Close the book" on.click={game.close_book()}>
+        <Icon name={icons.x}/>
+      </button>
+    </header>
+    <div class="pages" tabindex="-1">
+      if shelf.is_unsaved {
+        <p class="alert warning">"This browser isn’t saving the book."</p>
+      }
+      if book.entries.is_empty() {
+        <p class="empty">
+          "No lines yet. Every line that’s set in a contest here goes in, and so does a friend’s "
+          "link. Or land in practice, and press “Keep this line”."
+        </p>
+      }
+      <ol>
+        for entry in book.entries key entry.feat.name() { <Row entry={entry}/> }
+      </ol>
+    </div>
+  </dialog.Dialog>
+}
+
+view Row(entry: Entry) {
+  live line = entry.feat.line()
+
+  <li class="entry">
+    <div class="about">
+      <h3>{feat_title(entry.feat)}</h3>
+      <p class="words">"{capitalized(@line.words())}."</p>
+      if entry.is_flown { <p class="flown"><Icon name={icons.check}/>"Flown"</p> }
+    </div>
+    <div class="actions" role="group" aria-label={@line.words()}>
+      <button
+        class="star"
+        aria-pressed={entry.is_starred}
+        on.click={shelf.set_star(@line, not entry.is_starred)}
+      >
+        <Icon name={icons.star}/>"Star"
+      </button>
+      <button on.click={shelf.remove(@line)}>"Remove"</button>
+    </div>
+  </li>
+}

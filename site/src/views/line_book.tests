@@ -1,0 +1,137 @@
+import test_tabs { BrowserTab, css, wait }
+import ../play/feats { pips_line, straight_line, wide_of_the_birch }
+import ../playing { crash, fly_along, land_on_oak, open_game, open_practice, prompt, reload }
+import ../reading { book, button, close_book, leave, open_book, read_book, shelve, straight }
+
+with test_tabs
+
+const pips = "Pip’s line: Left of the birch, right of the aspen and onto the maple."
+
+fn fly_again(tab: BrowserTab) {
+  tab.click("Fly again")
+  wait(600ms)
+}
+
+test "a landing in practice can be kept, once, and can still be set in a contest" {
+  set_time_limit(120s)
+  tab = open_game()
+  open_book(tab)
+  expect book(tab) == ["0 of 0 flown"] and tab.has_text(css(".book .empty"), "Keep this line")
+  close_book(tab)
+
+  tab.click("Practice")
+  crash(tab)
+  expect not tab.is_visible("Keep this line")
+  for _ in 0..2 {
+    fly_again(tab)
+    land_on_oak(tab)
+    tab.click("Keep this line")
+    expect tab.is_visible("Kept")
+  }
+
+  leave(tab)
+  expect read_book(tab) == ["1 of 1 flown", "*+Your line: {straight}"]
+  reload(tab)
+  expect read_book(tab) == ["1 of 1 flown", "*+Your line: {straight}"]
+  for wood in ["Amber Hollow", "Moth Wood"] {
+    tab.click(wood)
+    expect read_book(tab) == ["0 of 0 flown"]
+  }
+
+  tab.click("Bluebell Ride")
+  tab.click("Start the contest")
+  land_on_oak(tab)
+  expect prompt(tab) == ["You set a line", straight]
+}
+
+test "a landing in practice ticks what it matches, and keeping a known line only stars it" {
+  set_time_limit(120s)
+  tab = open_game()
+  shelve(tab, straight_line(:bramble), 1)
+  shelve(tab, pips_line(), 2)
+  tab.click("Practice")
+  land_on_oak(tab)
+  leave(tab)
+  expect read_book(tab) == ["1 of 2 flown", pips, "+Bramble’s line: {straight}"]
+  tab.click("Practice")
+  land_on_oak(tab)
+  tab.click("Keep this line")
+  leave(tab)
+  expect read_book(tab) == ["1 of 2 flown", pips, "*+Bramble’s line: {straight}"]
+}
+
+test "an entry can be starred, unstarred and removed, and stays that way" {
+  tab = open_game()
+  for i, feat in [straight_line(:bramble), wide_of_the_birch(), pips_line()] {
+    shelve(tab, feat, i + 1, is_starred: i == 0)
+  }
+
+  open_book(tab)
+  tab.click(button(1, "Star"))
+  tab.click(button(3, "Star"))
+  tab.click(button(2, "Remove"))
+  expect book(tab) == ["0 of 2 flown", "*{pips}", "Bramble’s line: {straight}"]
+  tab.press("escape")
+  expect tab.is_focused("Line book")
+  reload(tab)
+  expect read_book(tab) == ["0 of 2 flown", "*{pips}", "Bramble’s line: {straight}"]
+}
+
+test "a damaged entry is dropped alone, with a notice, and isn't mentioned again" {
+  set_time_limit(120s)
+  tab = open_game()
+  shelve(tab, pips_line(), 1)
+  shelve(tab, straight_line(:bramble), 2)
+  key = "lines/{straight_line(:bramble).name()}"
+  text = (tab.stored_file(key) else panic("it wasn't stored")).text()
+  for damaged in [
+    text[..text.size / 2],
+    text.replace("-oak.", "-elm."),
+    text.replace(straight_line(:bramble).write(), wide_of_the_birch().write()),
+    text.replace(`"place":2`, `"place":9223372036854775807`),
+    text.replace(`"is_starred":false,`, ""),
+    "",
+  ] {
+    reload(tab)
+    tab.store_file(key, damaged.bytes)
+    open_book(tab)
+    expect book(tab) == ["0 of 1 flown", pips]
+    expect tab.is_visible("Dropped 1 damaged line from Bluebell Ride’s line book.")
+    expect tab.stored_file(key) is none
+  }
+
+  reload(tab)
+  expect read_book(tab) == ["0 of 1 flown", pips] and tab.count(css(".toast")) == 0
+}
+
+test "two tabs each keep a line at the same time, and both are in the book after a reload" {
+  set_time_limit(240s)
+  (first, second) = (open_practice(), open_practice())
+  land_on_oak(first)
+  fly_along(second, [(5.0, 25.0), (1.5, 42.0), (0.0, 60.0)])
+  first.click("Keep this line")
+  second.click("Keep this line")
+  for tab in [first, second] {
+    reload(tab)
+    expect read_book(tab) == [
+      "2 of 2 flown",
+      "*+Your line: Right of the birch, under the beech bough and onto the oak.",
+      "*+Your line: {straight}",
+    ]
+  }
+}
+
+test "if the browser won't save the book, the player is told and plays on" {
+  set_time_limit(120s)
+  tab = open_practice()
+  tab.set_storage_full(true)
+  land_on_oak(tab)
+  tab.click("Keep this line")
+  expect tab.is_visible(
+    "This browser won’t save the line book, so a reload would undo its changes."
+  )
+  leave(tab)
+  open_book(tab)
+  expect book(tab) == ["1 of 1 flown", "*+Your line: {straight}"]
+  expect tab.is_visible("This browser isn’t saving the book.")
+}
