@@ -36,6 +36,12 @@ pub fn reload(tab: BrowserTab) {
   tab.set_frame_rate(10)
 }
 
+pub fn reload_and_carry_on(tab: BrowserTab) {
+  reload(tab)
+  tab.click("Carry on the contest")
+  wait(600ms)
+}
+
 pub fn open_practice(has_touch: Bool = false) -> BrowserTab {
   tab = open_game(has_touch: has_touch)
   tab.click("Practice")

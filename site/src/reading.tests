@@ -3,6 +3,7 @@ import test_tabs { BrowserTab, becomes_true, css, wait }
 import ./play/feat { Feat }
 
 pub const straight = "Left of the birch, under the beech bough and onto the oak."
+pub const pips = "Pip’s line: Left of the birch, right of the aspen and onto the maple."
 
 // Saves a line as the page would have.
 pub fn shelve(tab: BrowserTab, feat: Feat, place: Int, is_starred: Bool = false) {

@@ -83,6 +83,7 @@ pub action start_contest() {
     if not is_sure { return }
   }
 
+  shelf.begin_contest()
   enter(Outing.contest_in(@wood, Luck.seed()))
 }
 
@@ -126,6 +127,7 @@ pub fn pass_time(seconds: F64) {
   if win is some(won) { saved.award_trophy(won) }
   if @turn.phase != :down { return }
   if not was_down and Landing.from(@turn) is some(landing) { shelf.tick(landing) }
+  if not was_judged and @verdict == :line_set { shelf.add_set_line(@turn) }
 
   // The Flare button goes with the flight, and so never hears the finger lift.
   input.press_flare(false)

@@ -5,6 +5,7 @@
 // room.
 import json { Json }
 import storage
+import ../rules/challenge { Challenge }
 import ../rules/line { Line }
 import ../rules/wood { Wood }
 import ./book { Book, Entry }
@@ -12,6 +13,7 @@ import ./feat { Feat }
 import ./landing { Landing }
 import ./meet { meet_in }
 import ./saved { warn }
+import ./turn { Turn }
 
 // Nobody adds this many lines, so a place beyond it is damage.
 const last_place = 1_000_000_000_000_000
@@ -23,13 +25,18 @@ Written is Json
 live records =
   storage.records<Written>("lines", shows_notice: false, on.outside_change: read_again())
 
+// This has a record once the contest's player has been told of a full book. It has to outlast a
+// reload, and nothing about a book may change the kept contest.
+live told = storage.records<Bool>("told", shows_notice: false)
+const no_room_key = "no_room"
+
 // The book that was last wanted. Reading one means flying all of its lines, so the others wait.
 pub var book: Book? = none
 
 pub live is_unsaved = @records.has_failed or @records.is_unavailable
 
 fn take_down(wood: Wood) {
-  await until not @records.is_loading
+  await until not @records.is_loading and not @told.is_loading
   if @book?.wood != wood { read(wood) }
 }
 
@@ -72,7 +79,13 @@ fn change<R>(make_change: fn(edit Book) -> R) -> R {
   for entry in after.entries {
     if before.entries.has(entry) { continue }
     Entry { feat, place, is_starred, is_flown } = entry
-    @records.set(feat.name(), Written { feat: feat.write(), is_friends: feat.is_friends, place, is_starred, is_flown })
+    @records.set(feat.name(), Written {
+      feat: feat.write(),
+      is_friends: feat.is_friends,
+      place,
+      is_starred,
+      is_flown,
+    })
   }
 
   @book = after
@@ -104,6 +117,31 @@ pub action tick(landing: Landing) {
 
   await take_down(landing.feat.wood())
   change((edit it) => it.tick(landing))
+}
+
+pub action begin_contest() {
+  restart if running
+
+  await until not @told.is_loading
+  if @told.all.has(no_room_key) { @told.remove(no_room_key) }
+}
+
+// This is for a turn that has set a line in a contest.
+pub action add_set_line(turn: Turn) {
+  queue if running
+
+  await take_down(turn.flight.wood)
+  admission = if Landing.from(turn) is some(landing) {
+    change((edit it) => it.add_own(landing))
+  } else {
+    set = Challenge.from(turn.flight) else panic("a line is set by a landing")
+    feat = Feat.from(set) else panic("a rival only sets a line that's within reach")
+    change((edit it) => it.add(feat))
+  }
+
+  if admission != :no_room or @told.all.has(no_room_key) { return }
+  @told.set(no_room_key, true)
+  warn(no_room_words(turn.flight.wood))
 }
 
 // Returns false if there's no room for it.

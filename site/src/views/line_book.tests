@@ -1,11 +1,9 @@
 import test_tabs { BrowserTab, css, wait }
 import ../play/feats { pips_line, straight_line, wide_of_the_birch }
 import ../playing { crash, fly_along, land_on_oak, open_game, open_practice, prompt, reload }
-import ../reading { book, button, close_book, leave, open_book, read_book, shelve, straight }
+import ../reading { book, button, close_book, leave, open_book, pips, read_book, shelve, straight }
 
 with test_tabs
-
-const pips = "Pip’s line: Left of the birch, right of the aspen and onto the maple."
 
 fn fly_again(tab: BrowserTab) {
   tab.click("Fly again")

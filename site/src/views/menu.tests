@@ -2,7 +2,7 @@ import test_tabs { BrowserTab, css, wait }
 import ../play/kept { Kept }
 import ../play/luck { Luck }
 import ../playing {
-  SameLuck, crash, fumbling_seed, land_on_oak, letters, open_game, prompt, reload, used_lines,
+  SameLuck, crash, fumbling_seed, land_on_oak, letters, open_game, prompt, reload, reload_and_carry_on, used_lines,
   wait_for_result,
 }
 import ../rivals/plan { pilot_for }
@@ -42,12 +42,6 @@ fn open_with(contest: Contest) -> BrowserTab {
   tab.store(:local, "contest", Kept(contest, :not_begun).write())
   reload_and_carry_on(tab)
   tab
-}
-
-fn reload_and_carry_on(tab: BrowserTab) {
-  reload(tab)
-  tab.click(carry_on)
-  wait(600ms)
 }
 
 // The card, the scores, the list, and the map's curtains and paths.

@@ -1,0 +1,122 @@
+import test_tabs { BrowserTab, css, wait }
+import ../playing {
+  SameLuck, crash, land_on_oak, letters, open_game, prompt, reload, reload_and_carry_on,
+  skip_to_player, wait_for_result,
+}
+import ../reading { leave, pips, read_book, shelve, straight }
+import ../rivals/plan { pilot_for }
+import ../rules/flying { round_the_birch }
+import ./commentary { capitalized, feat_title }
+import ./feats { feat_of, rivals_lines, straight_line, wide_of_the_birch }
+import ./luck { Luck }
+
+// With this seed, Pip's first line is the one onto the maple.
+with test_tabs, Luck = SameLuck { always: 0 }
+
+test "each line of a contest goes in as it's set, and only the player's is ticked" {
+  set_time_limit(120s)
+  tab = open_game()
+  tab.click("Start the contest")
+  land_on_oak(tab)
+  expect not tab.is_visible("Keep this line")
+  skip_to_player(tab)
+  crash(tab)
+  leave(tab)
+  expect read_book(tab) == ["1 of 2 flown", pips, "+Your line: {straight}"]
+}
+
+test "setting a known line ticks those that it matches, unless the page is reloaded in midair" {
+  set_time_limit(120s)
+  tab = open_game()
+  for i, feat in [feat_of(round_the_birch(:pip)), wide_of_the_birch(), straight_line(:bramble)] {
+    shelve(tab, feat, i + 1)
+  }
+
+  entries: List<Text> = [
+    "Bramble’s line: {straight}",
+    "Pip’s line: Under the beech bough and onto the oak.",
+    "Pip’s line: Right of the birch, under the beech bough and onto the oak.",
+  ]
+
+  tab.click("Start the contest")
+  tab.click("Leap")
+  wait(6s)
+  reload_and_carry_on(tab)
+  wait_for_result(tab)
+  reload(tab)
+  expect read_book(tab) == ["0 of 3 flown"] + entries
+
+  reload_and_carry_on(tab)
+  land_on_oak(tab)
+  expect prompt(tab)[0] == "You set a line"
+  reload(tab)
+  expect read_book(tab) == ["2 of 3 flown", "+{entries[0]}", "+{entries[1]}", entries[2]]
+}
+
+fn shown(feat: Feat) -> Text { "{feat_title(feat)}: {capitalized(feat.line().words())}." }
+
+// The player loses the first turn in Moth Wood, and Wisp sets a line.
+fn let_wisp_set(tab: BrowserTab) {
+  tab.click("Moth Wood")
+  tab.click("Start the contest")
+  for _ in 0..2 {
+    crash(tab)
+    tab.press("space")
+    wait(600ms)
+  }
+
+  tab.click("Skip")
+  wait_for_result(tab)
+  expect prompt(tab)[0] == "Wisp set a line"
+}
+
+test "a full book loses its oldest line without a star to Wisp's" {
+  set_time_limit(120s)
+  lines = rivals_lines(:moth_wood, 51)
+  (wisps, feats) = (lines[0], lines[1..])
+  tab = open_game()
+  for i, feat in feats { shelve(tab, feat, i + 1, is_starred: i == 0) }
+  let_wisp_set(tab)
+  reload(tab)
+  tab.click("Moth Wood")
+  expect read_book(tab)
+    == ["0 of 50 flown", shown(wisps)] + feats[2..].reversed().map(shown) + ["*{shown(feats[0])}"]
+  expect tab.stored_file("lines/{feats[1].name()}") is none
+}
+
+test "a book that's all stars takes no more, which the player is told once in each contest" {
+  set_time_limit(240s)
+  notice = "Moth Wood’s line book is full of starred lines, so new ones stay out."
+
+  // The first lines that the rivals think of are left out, so that those in the contest are new.
+  feats = rivals_lines(:moth_wood, 90)[40..]
+  tab = open_game()
+  for i, feat in feats { shelve(tab, feat, i + 1, is_starred: true) }
+  let_wisp_set(tab)
+  expect tab.is_visible(notice)
+
+  // Old Sorrel and Conker set lines too, before and after a reload.
+  wait(11s)
+  for setter in ["Old Sorrel", "Conker"] {
+    skip_to_player(tab)
+    crash(tab)
+    while prompt(tab)[0] != "{setter} set a line" {
+      tab.press("space")
+      tab.press("space")
+      wait_for_result(tab)
+    }
+
+    expect not feats.any(feat => shown(feat).ends_with(": {prompt(tab)[1]}"))
+    expect tab.count(css(".toast")) == 0
+    before = letters(tab)
+    reload_and_carry_on(tab)
+    expect letters(tab) == before
+    if not tab.is_visible("Leap") { tab.press("space") }
+    wait_for_result(tab)
+  }
+
+  leave(tab)
+  expect read_book(tab) == ["0 of 50 flown"] + feats.reversed().map(feat => "*{shown(feat)}")
+  let_wisp_set(tab)
+  expect tab.is_visible(notice)
+}
