@@ -14,8 +14,8 @@ import ./views/stage { Stage }
 
 with Luck = Dice {}
 
-// The line books are kept among the browser's files. Nothing else is ever saved, so there's no other
-// way to a trophy, and the books can't take its room or the contest's.
+// The line books are kept among the browser's files. Nothing else is ever saved, so there's no
+// other way to a trophy, and the books can't take its room or the contest's.
 claim never uses Storage.set except [
   saved.award_trophy,
   saved.set_sound,

@@ -27,9 +27,10 @@ fn book_of(feats: [Feat]) -> Book {
 
 fn Book.feats(self) -> List<Feat> { @entries.map(entry => entry.feat) }
 
-test "neither a crash nor a rival's landing is a landing of the player's" {
+test "a crash, a rival's landing and a replay of the player's aren't landings of the player's" {
   expect Landing.from(straight_turn(false)) is none
-  var turn = Turn(:bluebell_ride, :pip, none, 0)
+  var turn =
+    each(Turn(:bluebell_ride, :pip, none, 0), Turn.replay_of(straight_line(:you).challenge))
   turn.skip()
   expect turn.flight.line() is not none and Landing.from(turn) is none
 }

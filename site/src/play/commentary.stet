@@ -59,9 +59,23 @@ fn whose(squirrel: Squirrel) -> Text {
   if squirrel == :you { "your" } else { "{squirrel.title}’s" }
 }
 
-pub fn feat_title(feat: Feat) -> Text {
-  if feat.is_friends { return "A friend’s line" }
-  "{capitalized(whose(feat.challenge.flight.squirrel))} line"
+fn whose_line(feat: Feat) -> Text {
+  "{if feat.is_friends { "a friend’s" } else { whose(feat.challenge.flight.squirrel) }} line"
+}
+
+pub fn feat_title(feat: Feat) -> Text { capitalized(whose_line(feat)) }
+
+pub fn before_study(feat: Feat) -> Remark {
+  Remark {
+    headline: "Match {whose_line(feat)}",
+    detail: "Go through the blue curtains, and land on the {feat.line().landing.name}.",
+  }
+}
+
+pub fn during_replay(feat: Feat) -> Text { "Watching {whose_line(feat)}" }
+
+pub fn after_replay(feat: Feat, flight: Flight) -> Remark {
+  Remark { headline: "That was {whose_line(feat)}", detail: ending_words(flight) }
 }
 
 pub fn line_title(turn: Turn) -> Text {

@@ -2,6 +2,7 @@
 import widgets/dialog
 import ../rules/challenge { Challenge }
 import ../rules/wood { Wood }
+import ./feat { Feat }
 import ./forecast { cue_for }
 import ./input
 import ./landing { Landing }
@@ -20,6 +21,10 @@ pub type Screen = menu | book | playing | paused | standings
 pub var screen = Screen.menu
 var outing = demonstration(:bluebell_ride)
 
+// The book's line that's being watched or flown. It stays on the way back, to keep the reader's
+// place.
+pub var studied: Feat? = none
+
 pub live is_at_menu = @screen is :menu | :book
 pub live turn = @outing.turn
 pub live contest = @outing.contest
@@ -35,11 +40,13 @@ pub live cue = if @is_player_flying {
 }
 
 // In practice, the player can attempt the line that they've just flown, or just attempted.
-pub live line_to_rehearse = if @is_settled and @contest is none {
+pub live line_to_rehearse = if @is_settled and @contest is none and @studied is none {
   @turn.challenge else Challenge.from(@turn.flight)
 } else {
   none
 }
+
+pub live way_back = "Back to the book"
 
 pub live landing_to_keep = if @is_settled and @contest is none { Landing.from(@turn) } else { none }
 
@@ -52,6 +59,7 @@ fn demonstration(place: Wood) -> Outing {
 pub fn show_menu(place: Wood) {
   @screen = :menu
   @outing = demonstration(place)
+  @studied = none
   input.let_go()
 }
 
@@ -60,7 +68,31 @@ pub fn open_book() {
   shelf.open(@wood)
 }
 
-pub fn close_book() { @screen = :menu }
+pub fn close_book() {
+  @screen = :menu
+  @studied = none
+}
+
+pub fn watch(feat: Feat) { study(feat, Outing.watching(feat.challenge)) }
+
+pub fn fly(feat: Feat) {
+  study(feat, Outing.for_fun(feat.wood(), :you, copy feat.challenge, Luck.seed()))
+}
+
+fn study(feat: Feat, take outing: Outing) {
+  proved require outing.contest is none
+
+  sound.wake()
+  @screen = :playing
+  @outing = outing
+  @studied = feat
+}
+
+fn stop_studying() {
+  @outing = demonstration(@wood)
+  input.let_go()
+  open_book()
+}
 
 pub fn start_practice() {
   sound.wake()
@@ -104,10 +136,10 @@ fn keep() {
   if @outing.to_keep() is some(kept) { saved.keep_contest(kept) } else { saved.forget_contest() }
 }
 
-// Leaves practice, or gives up the contest.
+// Leaves practice or a replay, or gives up the contest.
 pub fn leave() {
   if @contest is not none { saved.forget_contest() }
-  show_menu(@wood)
+  if @studied is none { show_menu(@wood) } else { stop_studying() }
 }
 
 fn practice(challenge: Challenge?) {
@@ -143,7 +175,8 @@ pub fn go_on() {
 
   if not @is_settled { return }
   match @contest?.is_over() {
-    none => practice(none)
+    none if @turn.is_replay() => stop_studying()
+    none => practice(@studied?.challenge)
     some(true) => @screen = :standings
     some(false) => {
       @outing.next_turn(Luck.seed())

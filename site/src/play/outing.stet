@@ -45,6 +45,7 @@ pub type Outing {
 
 spec fn is_turn_in(turn: Turn, contest: Contest) -> Bool {
   not contest.is_over()
+    and not turn.is_replay()
     and turn.flight.wood == contest.wood
     and turn.flight.squirrel == contest.up_next()
     and identical(turn.challenge, contest.challenge)
@@ -62,9 +63,15 @@ fn judged(take contest: Contest, flight: Flight) -> (Contest, Verdict) {
 // A turn that counts for nothing.
 pub fn Outing.for_fun(wood: Wood, squirrel: Squirrel, challenge: Challenge?, seed: Int) -> Outing {
   require if challenge is some(set) { set.flight.wood == wood }
-  claim result.contest is none
+  claim result.contest is none and not result.turn.is_replay()
 
   Outing { turn: Turn(wood, squirrel, challenge, seed), contest: none, opening: proof_only(none) }
+}
+
+pub fn Outing.watching(challenge: Challenge) -> Outing {
+  claim result.contest is none and not result.turn.is_players()
+
+  Outing { turn: Turn.replay_of(challenge), contest: none, opening: proof_only(none) }
 }
 
 pub fn Outing.contest_in(wood: Wood, seed: Int) -> Outing {
@@ -126,13 +133,13 @@ pub proof fn reload_is_fair(before: Outing, seed: Int) {
   }
 }
 
-// The player leaps, or a rival's flight is skipped.
+// The player leaps, or a rival's flight or a replay is skipped.
 pub fn Outing.hurry(edit self) {
   claim identical(@contest, old @contest) and @verdict == old @verdict
   claim follows(@turn, old @turn)
 
   // It never flies the player's turn for them.
-  claim if @turn.flight.squirrel == :you {
+  claim if @turn.flight.squirrel == :you and not @turn.is_replay() {
     @turn.phase != :perched and @turn.flight.trail.size == old @turn.flight.trail.size
   } else {
     @turn.phase == :down

@@ -1,10 +1,9 @@
 import test_tabs { BrowserTab, css, wait }
 import ../playing {
-  SameLuck, crash, land_on_oak, letters, open_game, prompt, reload, reload_and_carry_on,
+  SameLuck, crash, follow_map, land_on_oak, letters, open_game, prompt, reload, reload_and_carry_on,
   skip_to_player, wait_for_result,
 }
-import ../reading { leave, pips, read_book, shelve, straight }
-import ../rivals/plan { pilot_for }
+import ../reading { book, button, leave, open_book, pips, read_book, shelve, straight }
 import ../rules/flying { round_the_birch }
 import ./commentary { capitalized, feat_title }
 import ./feats { feat_of, rivals_lines, straight_line, wide_of_the_birch }
@@ -13,16 +12,43 @@ import ./luck { Luck }
 // With this seed, Pip's first line is the one onto the maple.
 with test_tabs, Luck = SameLuck { always: 0 }
 
-test "each line of a contest goes in as it's set, and only the player's is ticked" {
-  set_time_limit(120s)
+test "each line of a contest goes in as it's set, and Pip's is only ticked by matching it" {
+  set_time_limit(240s)
   tab = open_game()
   tab.click("Start the contest")
   land_on_oak(tab)
   expect not tab.is_visible("Keep this line")
   skip_to_player(tab)
+  path = tab.attribute(css(".guide"), "points")
   crash(tab)
   leave(tab)
-  expect read_book(tab) == ["1 of 2 flown", pips, "+Your line: {straight}"]
+  open_book(tab)
+  unflown: List<Text> = ["1 of 2 flown", pips, "+Your line: {straight}"]
+  expect book(tab) == unflown
+
+  tab.click(button(1, "Watch"))
+  expect tab.is_visible("Watching Pip’s line")
+  wait_for_result(tab)
+  expect prompt(tab) == ["That was Pip’s line", pips.cut_text(": ").1 else ""]
+  expect path is not none and tab.attribute(css(".track"), "points") == path
+  tab.click("Back to the book")
+  expect book(tab) == unflown and tab.is_focused(button(1, "Fly"))
+
+  tab.click(button(1, "Fly"))
+  expect prompt(tab)[0] == "Match Pip’s line" and tab.count(css(".gate")) == 2
+  crash(tab)
+  tab.click("Back to the book")
+  expect book(tab) == unflown
+
+  // Flying again is against the same line.
+  tab.click(button(1, "Fly"))
+  crash(tab)
+  tab.click("Fly again")
+  wait(600ms)
+  follow_map(tab)
+  expect prompt(tab)[0] == "Matched!" and tab.is_visible("Keep this line")
+  leave(tab)
+  expect book(tab) == ["2 of 2 flown", "+{pips}", "+Your line: {straight}"]
 }
 
 test "setting a known line ticks those that it matches, unless the page is reloaded in midair" {

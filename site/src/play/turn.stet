@@ -5,6 +5,7 @@ import ../rivals/rival { Rival }
 import ../rules/air { Controls, tick_seconds, widest_aim }
 import ../rules/challenge { Challenge }
 import ../rules/flight { Flight }
+import ../rules/recording { Recording }
 import ../rules/squirrel { Squirrel }
 import ../rules/used { UsedLine }
 import ../rules/wood { Wood }
@@ -16,6 +17,9 @@ const aiming_rate = 0.7
 
 pub type Phase = perched | flying | down
 
+// Who steers.
+type Hands = player | rival(Pilot) | replay(Recording)
+
 pub type Turn {
   pub readonly flight: Flight,
   pub readonly challenge: Challenge?,
@@ -23,8 +27,7 @@ pub type Turn {
   pub readonly used: List<UsedLine>,
   // With the squirrel, the wood and the lines, this decides how a rival flies.
   pub readonly seed: Int,
-  // The player's turn has no pilot.
-  pilot: Pilot?,
+  hands: Hands,
   pub readonly phase: Phase = :perched,
   pub readonly seconds_in_phase: F64 = 0.0,
   pub readonly aim: F64 = 0.0,
@@ -32,18 +35,19 @@ pub type Turn {
   pub readonly part_tick: F64 = 0.0,
 }
   claim if @challenge is some(set) { set.flight.wood == @flight.wood }
-  claim (@pilot is none) == (@flight.squirrel == :you)
+  claim (@hands is :player) == (@flight.squirrel == :you and @hands is not :replay(_))
   claim (@phase == :down) == @flight.is_over()
   claim if @phase == :perched { @flight.trail.is_empty() }
 
 // A turn keeps its squirrel, its wood, its lines and its seed, and what has been flown stays flown.
-// Nothing but a reload interrupts it.
+// A replay stays a replay. Nothing but a reload interrupts it.
 pub spec fn follows(after: Turn, before: Turn) -> Bool {
   after.flight.squirrel == before.flight.squirrel
     and after.flight.wood == before.flight.wood
     and identical(after.challenge, before.challenge)
     and after.used == before.used
     and after.seed == before.seed
+    and after.is_replay() == before.is_replay()
     and after.flight.trail.size >= before.flight.trail.size
     and (every i, glider in before.flight.trail { identical(after.flight.trail[i], glider) })
     and (before.phase != :down or identical(after.flight, before.flight))
@@ -60,20 +64,45 @@ pub fn Turn.new(
   require if challenge is some(set) { set.flight.wood == wood }
   claim result.flight.wood == wood and result.flight.squirrel == squirrel
   claim identical(result.challenge, challenge) and result.used == used
-  claim result.seed == seed and result.phase == :perched
+  claim result.seed == seed and result.phase == :perched and not result.is_replay()
 
-  pilot = Rival.of(squirrel).map(rival => pilot_for(rival, wood, challenge, seed, used: used))
-  Turn { flight: Flight(wood, squirrel, 0.0), challenge, used, seed, pilot }
+  hands: Hands = match Rival.of(squirrel) {
+    some(rival) => :rival(pilot_for(rival, wood, challenge, seed, used: used))
+    none => :player
+  }
+
+  Turn { flight: Flight(wood, squirrel, 0.0), challenge, used, seed, hands }
 }
 
-pub fn Turn.is_players(self) -> Bool { @pilot is none }
+// The setter flies a challenge again, just as it was set. That's never the player's own turn.
+pub fn Turn.replay_of(challenge: Challenge) -> Turn {
+  claim result.is_replay() and not result.is_players()
+  claim result.flight.squirrel == challenge.flight.squirrel
+
+  first = challenge.flight
+  hands = Hands.replay(Recording.of(first))
+  Turn { flight: Flight(first.wood, first.squirrel, 0.0), challenge, used: [], seed: 0, hands }
+}
+
+pub fn Turn.is_players(self) -> Bool { @hands is :player }
+
+pub fn Turn.is_replay(self) -> Bool { @hands is :replay(_) }
+
+// The player has none, and aims by hand.
+fn Turn.planned_aim(self) -> F64? {
+  match @hands {
+    :player => none
+    :rival(pilot) => pilot.aim()
+    :replay(recording) => recording.aim
+  }
+}
 
 pub fn Turn.leap(edit self) {
   claim follows(self, old self)
   claim if old @phase == :perched { @phase == :flying } else { identical(self, old self) }
 
   if @phase != :perched { return }
-  if @pilot is some(pilot) { @aim = pilot.aim() }
+  if @planned_aim() is some(planned) { @aim = planned }
   @flight = Flight(@flight.wood, @flight.squirrel, @aim)
   @phase = :flying
   @seconds_in_phase = 0.0
@@ -88,12 +117,12 @@ pub fn Turn.interrupt(edit self) {
   @seconds_in_phase = 0.0
 }
 
-// Lets time pass. A rival takes no notice of the player's controls.
+// Lets time pass. A rival or a replay takes no notice of the player's controls.
 pub fn Turn.run(edit self, seconds: F64, controls: Controls) {
   claim follows(self, old self)
 
   // The player is never pushed off the perch.
-  claim if @flight.squirrel == :you and old @phase == :perched { @phase == :perched }
+  claim if @is_players() and old @phase == :perched { @phase == :perched }
 
   @seconds_in_phase += seconds
   match @phase {
@@ -109,10 +138,10 @@ pub fn Turn.run(edit self, seconds: F64, controls: Controls) {
   }
 }
 
-// Flies the rest of a rival's turn at once. It ends just as it would have if it were watched.
+// Flies the rest of a rival's turn, or a replay, at once. It ends just as if it were watched.
 pub fn Turn.skip(edit self) {
   claim follows(self, old self)
-  claim if @flight.squirrel == :you { identical(self, old self) } else { @phase == :down }
+  claim if @is_players() { identical(self, old self) } else { @phase == :down }
 
   if @is_players() { return }
   @leap()
@@ -120,8 +149,8 @@ pub fn Turn.skip(edit self) {
 }
 
 fn Turn.take_aim(edit self, seconds: F64, controls: Controls) {
-  if @pilot is some(pilot) {
-    @aim = pilot.aim() * min(@seconds_in_phase / rival_pause, 1.0)
+  if @planned_aim() is some(planned) {
+    @aim = planned * min(@seconds_in_phase / rival_pause, 1.0)
     if @seconds_in_phase >= rival_pause { @leap() }
   } else {
     @aim = (@aim + controls.bank * aiming_rate * seconds).clamp(-widest_aim, widest_aim)
@@ -131,7 +160,12 @@ fn Turn.take_aim(edit self, seconds: F64, controls: Controls) {
 fn Turn.fly_tick(edit self, controls: Controls) {
   proved require @phase == :flying
 
-  chosen = @pilot?.steer(@flight) else controls
+  chosen = match @hands {
+    :player => controls
+    :rival(pilot) => pilot.steer(@flight)
+    :replay(recording) => recording.steering[@flight.trail.size]
+  }
+
   @flight.advance(chosen)
   if not @flight.is_over() { return }
   @phase = :down

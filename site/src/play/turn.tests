@@ -37,3 +37,16 @@ test "a rival's flight is the same at any frame rate, skipped, or with the playe
   // It's also the flight that the rival's plan was checked against.
   expect watched == pilot_for(rival, :amber_hollow, none, seed).fly(:amber_hollow, rival.squirrel)
 }
+
+test "a replay is the very flight at any frame rate, skipped, or with the player's keys held" (
+  squirrel: Squirrel,
+  seed: u8,
+) {
+  set_time_limit(120s)
+  first = pilot_for(:wisp, :moth_wood, none, seed).fly(:moth_wood, squirrel)
+  var turn = Turn.replay_of(Challenge.from(first) else return)
+  expect played_out(turn, 1.0 / 144.0, Controls {}) == first
+  expect played_out(turn, 0.1, Controls { bank: 1.0, pitch: -1.0 }) == first
+  turn.skip()
+  expect turn.flight == first
+}

@@ -55,6 +55,10 @@ view Row(entry: Entry) {
       if entry.is_flown { <p class="flown"><Icon name={icons.check}/>"Flown"</p> }
     </div>
     <div class="actions" role="group" aria-label={@line.words()}>
+      <button on.click={game.watch(entry.feat)}><Icon name={icons.eye}/>"Watch"</button>
+      <button autofocus={game.studied?.line() == @line} on.click={game.fly(entry.feat)}>
+        <Icon name={icons.wind}/>"Fly"
+      </button>
       <button
         class="star"
         aria-pressed={entry.is_starred}

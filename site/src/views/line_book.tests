@@ -1,6 +1,8 @@
 import test_tabs { BrowserTab, css, wait }
 import ../play/feats { pips_line, straight_line, wide_of_the_birch }
-import ../playing { crash, fly_along, land_on_oak, open_game, open_practice, prompt, reload }
+import ../playing {
+  crash, fly_along, land_on_oak, open_game, open_practice, prompt, reload, wait_for_result,
+}
 import ../reading { book, button, close_book, leave, open_book, pips, read_book, shelve, straight }
 
 with test_tabs
@@ -56,6 +58,31 @@ test "a landing in practice ticks what it matches, and keeping a known line only
   tab.click("Keep this line")
   leave(tab)
   expect read_book(tab) == ["1 of 2 flown", pips, "*+Bramble’s line: {straight}"]
+}
+
+test "watching a flight of the player's weight ticks nothing, and it can't be kept" {
+  set_time_limit(120s)
+  tab = open_game()
+  shelve(tab, straight_line(:you), 1)
+  open_book(tab)
+  tab.click(button(1, "Watch"))
+  tab.key_down("left")
+  wait_for_result(tab)
+  expect prompt(tab) == ["That was your line", straight]
+  expect tab.texts(css(".prompt button")) == ["Watch again", "Back to the book"]
+  tab.click("Watch again")
+  tab.press("space")
+  wait_for_result(tab)
+
+  // A space bar that's held down mustn't go on to press Fly.
+  tab.key_down("space")
+  wait(600ms)
+  tab.key_repeat("space")
+  tab.key_up("space")
+  expect book(tab) == ["0 of 1 flown", "Your line: {straight}"]
+  close_book(tab)
+  tab.click("Practice")
+  expect prompt(tab)[0] == "Practice"
 }
 
 test "an entry can be starred, unstarred and removed, and stays that way" {

@@ -2,8 +2,8 @@ import test_tabs { BrowserTab, css, wait }
 import ../play/kept { Kept }
 import ../play/luck { Luck }
 import ../playing {
-  SameLuck, crash, fumbling_seed, land_on_oak, letters, open_game, prompt, reload, reload_and_carry_on, used_lines,
-  wait_for_result,
+  SameLuck, crash, fumbling_seed, land_on_oak, letters, open_game, prompt, reload,
+  reload_and_carry_on, used_lines, wait_for_result,
 }
 import ../rivals/plan { pilot_for }
 import ../rules/contest { Contest }

@@ -46,7 +46,13 @@ view Paused() {
       <div class="row">
         <button class="primary" autofocus on.click={game.resume()}>"Carry on"</button>
         <button on.click={game.leave()}>
-          if game.contest is none { "Leave practice" } else { "Give up the contest" }
+          if game.contest is not none {
+            "Give up the contest"
+          } else if game.studied is none {
+            "Leave practice"
+          } else {
+            {game.way_back}
+          }
         </button>
       </div>
       if game.contest is some(contest) { <UsedLines used={contest.used}/> }

@@ -7,20 +7,29 @@ import ../play/shelf
 import ./gauges { Gauges }
 import ./help { Help }
 
+live watched = if game.turn.is_replay() { game.studied } else { none }
+
 live before = match game.contest {
   some(contest) => commentary.before_turn(game.turn, contest)
-  none => commentary.before_practice(game.turn)
+  none => game.studied.map(commentary.before_study) else commentary.before_practice(game.turn)
 }
 
 live after = match (game.contest, game.verdict) {
   (some(contest), some(verdict)) => commentary.after_turn(game.turn, verdict, contest)
+  _ if @watched is some(feat) => commentary.after_replay(feat, game.turn.flight)
   else => commentary.after_practice(game.turn)
+}
+
+live next = if @watched is none {
+  game.contest.map(commentary.next_words) else "Fly again"
+} else {
+  game.way_back
 }
 
 pub view Prompt() {
   <footer>
     if game.is_settled {
-      <Card remark={@after} next={game.contest.map(commentary.next_words) else "Fly again"}/>
+      <Card remark={@after} next={@next}/>
     } else if not game.turn.is_players() {
       <Watching/>
     } else if game.turn.phase == :perched {
@@ -41,6 +50,11 @@ view Card(remark: Remark, next: Str) {
       if game.landing_to_keep is some(landing) { <Keep landing={landing}/> }
       if game.line_to_rehearse is not none {
         <Choice on.press={game.rehearse()}>"Match this line"</Choice>
+      }
+      if @watched is some(feat) {
+        <Choice on.press={game.watch(feat)}>"Watch again"</Choice>
+      } else if game.studied is not none {
+        <Choice on.press={game.leave()}>{game.way_back}</Choice>
       }
       <button class="primary" aria-describedby="remark" autofocus on.click={game.go_on()}>
         {next}
@@ -74,7 +88,9 @@ view Keep(landing: Landing) {
 
 view Watching() {
   <section class="watching panel">
-    <p id="remark">{commentary.during_rival_turn(game.turn)}</p>
+    <p id="remark">
+      {@watched.map(commentary.during_replay) else commentary.during_rival_turn(game.turn)}
+    </p>
     <button aria-describedby="remark" autofocus on.click={game.go_on()}>"Skip"</button>
   </section>
 }
