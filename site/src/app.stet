@@ -1,6 +1,7 @@
 // Match My Glide. This file lays out the page, and hears its keys.
 import widgets/dialog
 import widgets/toasts
+import ./play/copier { BrowsersClipboard, Copier }
 import ./play/game
 import ./play/input
 import ./play/luck { Dice, Luck }
@@ -10,9 +11,10 @@ import ./rules/recording { Recording }
 import ./views/line_book { LineBook }
 import ./views/menu { Menu }
 import ./views/overlay { Overlay }
+import ./views/sent_line { SentLine }
 import ./views/stage { Stage }
 
-with Luck = Dice {}
+with Luck = Dice {}, Copier = BrowsersClipboard {}
 
 // The line books are kept among the browser's files. Nothing else is ever saved, so there's no
 // other way to a trophy, and the books can't take its room or the contest's.
@@ -32,6 +34,7 @@ view Page() {
     <Stage/>
     if game.is_at_menu { <Menu/> } else { <Overlay/> }
     if game.screen == :book { <LineBook/> }
+    if game.screen == :link and game.sent is some(feat) { <SentLine feat={feat}/> }
     <dialog.ConfirmDialog/>
     <toasts.ToastList/>
   </main>

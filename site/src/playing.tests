@@ -22,11 +22,11 @@ pub fn fumbling_seed() -> Int {
 }
 
 // A small window and few frames keep the tests quick.
-pub fn open_game(has_touch: Bool = false) -> BrowserTab {
-  tab = open_blank_tab()
+pub fn open_game(has_touch: Bool = false, address: Str = "/", browser: Str = "tab") -> BrowserTab {
+  tab = open_blank_tab(browser: browser)
   if has_touch { tab.add_touch_screen() }
   tab.resize(480, 640)
-  tab.visit("/")
+  tab.visit(address)
   tab.set_frame_rate(10)
   tab
 }

@@ -45,7 +45,7 @@ pub proof fn is_within_reach(feat: Feat) {
 
 pub fn Feat.wood(self) -> Wood { @challenge.flight.wood }
 
-pub fn Feat.line(self) -> Line { @challenge.line }
+pub fn Feat.line(self) -> read Line { @challenge.line }
 
 // This is the same for two feats just when they have the same wood and line.
 pub fn Feat.name(self) -> Text {

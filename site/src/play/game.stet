@@ -16,16 +16,18 @@ import ./sound
 // A result waits this long, so that a late press of the flare key doesn't dismiss it.
 const settling_seconds = 0.8
 
-pub type Screen = menu | book | playing | paused | standings
+pub type Screen = menu | book | link | playing | paused | standings
 
 pub var screen = Screen.menu
 var outing = demonstration(:bluebell_ride)
 
-// The book's line that's being watched or flown. It stays on the way back, to keep the reader's
-// place.
+// The line in the link that was opened, until the player goes on to the book or the menu.
+pub var sent: Feat? = none
+
+// The line that's being watched or flown. It stays on the way back, to keep the place in the book.
 pub var studied: Feat? = none
 
-pub live is_at_menu = @screen is :menu | :book
+pub live is_at_menu = @screen is :menu | :book | :link
 pub live turn = @outing.turn
 pub live contest = @outing.contest
 pub live verdict = @outing.verdict
@@ -46,7 +48,7 @@ pub live line_to_rehearse = if @is_settled and @contest is none and @studied is 
   none
 }
 
-pub live way_back = "Back to the book"
+pub live way_back = if @sent is none { "Back to the book" } else { "Back to the link" }
 
 pub live landing_to_keep = if @is_settled and @contest is none { Landing.from(@turn) } else { none }
 
@@ -57,20 +59,36 @@ fn demonstration(place: Wood) -> Outing {
 }
 
 pub fn show_menu(place: Wood) {
-  @screen = :menu
+  back_to_menu()
   @outing = demonstration(place)
-  @studied = none
   input.let_go()
 }
 
 pub fn open_book() {
   @screen = :book
+  @sent = none
   shelf.open(@wood)
 }
 
-pub fn close_book() {
+pub fn back_to_menu() {
   @screen = :menu
+  @sent = none
   @studied = none
+}
+
+// This drops whatever was on the screen, as a reload would. A contest has been kept already.
+pub fn open_link(text: Str) {
+  start_contest.stop()
+  saved.forget_failure()
+  feat = Feat.read(text, true) else {
+    show_menu(@wood)
+    return saved.warn("That link is damaged, or its line can’t be flown here.")
+  }
+
+  show_menu(feat.wood())
+  @screen = :link
+  @sent = feat
+  shelf.add_sent_line(feat)
 }
 
 pub fn watch(feat: Feat) { study(feat, Outing.watching(feat.challenge)) }
@@ -91,7 +109,7 @@ fn study(feat: Feat, take outing: Outing) {
 fn stop_studying() {
   @outing = demonstration(@wood)
   input.let_go()
-  open_book()
+  if @sent is none { open_book() } else { @screen = :link }
 }
 
 pub fn start_practice() {

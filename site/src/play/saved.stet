@@ -77,4 +77,7 @@ pub fn forget_contest() {
   @has_failed_to_keep = false
 }
 
+// The next contest that can't be kept will say so.
+pub fn forget_failure() { @has_failed_to_keep = false }
+
 pub fn warn(notice: Str) { toasts.show(notice, kind: :warning, duration: 10s) }

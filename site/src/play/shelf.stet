@@ -144,6 +144,13 @@ pub action add_set_line(turn: Turn) {
   warn(no_room_words(turn.flight.wood))
 }
 
+pub action add_sent_line(feat: Feat) {
+  queue if running
+
+  await take_down(feat.wood())
+  if change((edit it) => it.add(feat)) == :no_room { warn(no_room_words(feat.wood())) }
+}
+
 // Returns false if there's no room for it.
 pub fn keep(landing: Landing) -> Bool {
   await take_down(landing.feat.wood())

@@ -17,3 +17,5 @@ h3 { margin: 0; font-size: 1.05rem }
 .actions button { flex: 1 1 auto; min-height: 2.75rem; padding-inline: 0.6rem }
 .star[aria-pressed="true"] { color: var(--gold) }
 .star[aria-pressed="true"] :global(svg) { fill: currentColor }
+label { font-size: 0.85rem }
+input { width: 100%; user-select: text; -webkit-user-select: text }

@@ -1,10 +1,14 @@
 // A wood's line book, which opens over the menu.
+import browser
 import icons { Icon }
 import widgets/dialog
+import widgets/toasts
 import ../play/book { Book, Entry }
 import ../play/commentary { capitalized, feat_title }
+import ../play/copier { Copier }
 import ../play/game
 import ../play/input
+import ../play/link { link_to }
 import ../play/meet { meet_in }
 import ../play/shelf
 
@@ -16,7 +20,7 @@ view Pages(book: Book) {
   <dialog.Dialog
     class="book"
     aria-label="Line book"
-    on.close={game.close_book()}
+    on.close={game.back_to_menu()}
     on.keydown={input.ignore_held_command(event)}
   >
     <header>
@@ -24,7 +28,7 @@ view Pages(book: Book) {
         "{meet_in(book.wood).title} line book "
         <small>"{book.lines_flown()} of {book.entries.size} flown"</small>
       </h2>
-      <button class="icon ghost" aria-label="Close the book" on.click={game.close_book()}>
+      <button class="icon ghost" aria-label="Close the book" on.click={game.back_to_menu()}>
         <Icon name={icons.x}/>
       </button>
     </header>
@@ -47,6 +51,15 @@ view Pages(book: Book) {
 
 view Row(entry: Entry) {
   live line = entry.feat.line()
+  var uncopied_link: Text? = none
+
+  action copy_link() {
+    skip if running
+
+    address = link_to(entry.feat)
+    @uncopied_link = if await Copier.write(address) is :ok(true) { none } else { address }
+    if @uncopied_link is none { toasts.show("Link copied.", kind: :success, duration: 3s) }
+  }
 
   <li class="entry">
     <div class="about">
@@ -66,7 +79,14 @@ view Row(entry: Entry) {
       >
         <Icon name={icons.star}/>"Star"
       </button>
+      <button on.click={copy_link()}>"Copy link"</button>
       <button on.click={shelf.remove(@line)}>"Remove"</button>
     </div>
+    if @uncopied_link is some(address) {
+      <label>
+        "The browser wouldn’t copy it, so copy this link yourself"
+        <input readonly autofocus value={address} on.mount={element.select()}/>
+      </label>
+    }
   </li>
 }

@@ -1,60 +1,18 @@
-import test_tabs { BrowserTab, css, wait }
+import test_tabs { css, wait }
 import ../play/kept { Kept }
 import ../play/luck { Luck }
 import ../playing {
   SameLuck, crash, fumbling_seed, land_on_oak, letters, open_game, prompt, reload,
   reload_and_carry_on, used_lines, wait_for_result,
 }
-import ../rivals/plan { pilot_for }
+import ../resuming { daring_flight, everything_shown, facing_pips_line, open_with }
 import ../rules/contest { Contest }
-import ../rules/flight { Flight }
-import ../rules/flying { coast, fly_to }
+import ../rules/flying { coast }
 
 with test_tabs
 
 const carry_on = "Carry on the contest"
 const interrupted = "The page was reloaded or closed in midair, so that flight didn’t land."
-
-// A try at a new line, with more passes than the straight one.
-fn daring_flight(contest: Contest) -> Flight {
-  pilot_for(:sorrel, contest.wood, none, contest.used.size, used: contest.used)
-    .fly(contest.wood, contest.up_next())
-}
-
-// Bramble sets lines that the others miss, until the player has this many letters. Then Pip sets
-// the straight line, which Bramble misses.
-fn facing_pips_line(taken: Int) -> Contest {
-  var contest = Contest(:bluebell_ride, [:pip, :bramble])
-  while contest.setter != 1 or contest.flyer != 0 {
-    flyer = contest.up_next()
-    _ = contest.judge(match (flyer, contest.challenge) {
-      (:pip, none) if contest.entrants[0].letters == taken => fly_to(:oak, :pip)
-      (:bramble, none) => daring_flight(contest)
-      else => coast(flyer)
-    })
-  }
-
-  contest
-}
-
-fn open_with(contest: Contest) -> BrowserTab {
-  tab = open_game()
-  tab.store(:local, "contest", Kept(contest, :not_begun).write())
-  reload_and_carry_on(tab)
-  tab
-}
-
-// The card, the scores, the list, and the map's curtains and paths.
-fn everything_shown(tab: BrowserTab) -> List<Text> {
-  var shown = tab.texts(css(".overlay :is(h2, p, .words, .scores b)")) + letters(tab)
-  for i in 1..=tab.count(css(".gate")) {
-    for name in ["x1", "x2", "y1"] {
-      shown.push(tab.attribute(css(".gate:nth-of-type({i})"), name) else panic("no such gate"))
-    }
-  }
-
-  shown + [".guide", ".track"].filter_map(path => tab.attribute(css(path), "points"))
-}
 
 test "a reload on the perch costs nothing, and practice leaves the contest alone" {
   set_time_limit(120s)

@@ -1,0 +1,156 @@
+import test_tabs { BrowserTab, becomes_true, css, wait }
+import ../playing {
+  crash, follow_map, letters, open_game, prompt, reload, used_lines, wait_for_result,
+}
+import ../reading { book, button, close_book, leave, open_book, pips, read_book, shelve, straight }
+import ../resuming { everything_shown, facing_pips_line, open_with }
+import ./copier { Copier }
+import ./feats { bad_texts, pips_line, rivals_lines, straight_line }
+
+with test_tabs
+
+const refusal = "That link is damaged, or its line can’t be flown here."
+
+fn sent(tab: BrowserTab) -> List<Text> { tab.texts(css(".sent :is(h2, h3, p)")) }
+
+fn sent_button(label: Str) -> Text { css(".sent button", text: label) }
+
+// The path on the map, once this button has played a replay.
+fn watched_path(tab: BrowserTab, watch: Str) -> Text {
+  tab.click(watch)
+  tab.press("space")
+  wait_for_result(tab)
+  path = tab.attribute(css(".track"), "points") else panic("there's no path")
+  tab.press("space")
+  wait(600ms)
+  path
+}
+
+// In a tab that has the page, this changes the address without a reload.
+fn open_link(tab: BrowserTab, text: Str) {
+  tab.visit("/#{text}")
+  tab.set_frame_rate(10)
+  wait(600ms)
+}
+
+test "links open in a new browser as the same lines, and add them once, with no star or tick" {
+  set_time_limit(240s)
+  sender = open_game()
+  shelve(sender, straight_line(:you), 1, is_starred: true)
+  shelve(sender, pips_line(), 2)
+  open_book(sender)
+  var texts = List<Text>(), paths = List<Text>()
+  for row in [2, 1] {
+    sender.click(button(row, "Copy link"))
+    address = sender.copied() else panic("nothing was copied")
+    expect address.starts_with("http") and address.size <= 4000
+    texts.push(address.cut_text("/#").1 else panic("it has no #"))
+    paths.push(watched_path(sender, button(row, "Watch")))
+  }
+
+  sender.close()
+  tab = open_game(address: "/#{texts[0]}", browser: "friend")
+  wait(600ms)
+  expect sent(tab)
+    == ["A line in Bluebell Ride", "A friend’s line", straight, "It’s in your line book."]
+  expect watched_path(tab, sent_button("Watch")) == paths[0]
+  open_link(tab, texts[1])
+  expect "{sent(tab)[1]}: {sent(tab)[2]}" == pips
+  expect watched_path(tab, sent_button("Watch")) == paths[1]
+
+  for text in texts { open_link(tab, text) }
+  tab.click(sent_button("Line book"))
+  expect book(tab) == ["0 of 2 flown", pips, "A friend’s line: {straight}"]
+  tab.click(button(1, "Remove"))
+  reload(tab)
+  expect tab.count(css("dialog")) == 0 and tab.address() == "/"
+  expect read_book(tab) == ["0 of 1 flown", "A friend’s line: {straight}"]
+}
+
+test "a bad link opens the menu with a notice, and changes nothing" {
+  set_time_limit(240s)
+  tab = open_with(facing_pips_line(1))
+  tab.store(:local, "trophies", `{"woods":["amber_hollow"]}`)
+  shelve(tab, pips_line(), 1)
+  contest = tab.stored(:local, "contest")
+  for text in bad_texts() + ["%", "%ff.é"] {
+    open_link(tab, text)
+    expect tab.is_visible(refusal) and tab.is_visible("Carry on the contest")
+    expect tab.count(css("dialog")) == 0
+    reload(tab)
+    expect not tab.is_visible(refusal)
+  }
+
+  fresh = open_game(address: "/#{bad_texts()[0]}")
+  expect becomes_true(1s, () => fresh.is_visible(refusal))
+  expect read_book(tab) == ["0 of 1 flown", pips] and tab.stored(:local, "contest") == contest
+  expect tab.stored(:local, "trophies") == `{"woods":["amber_hollow"]}`
+}
+
+test "in a contest's own tab, a link costs nothing on the perch, and a letter in midair" {
+  set_time_limit(240s)
+  has_leapt = each(false, true)
+  tab = open_with(facing_pips_line(1))
+  (shown, lines) = (everything_shown(tab), used_lines(tab))
+  if has_leapt {
+    tab.click("Leap")
+    wait(1s)
+  }
+
+  contest = tab.stored(:local, "contest")
+  open_link(tab, rivals_lines(:moth_wood, 1)[0].write())
+  expect sent(tab)[..2] == ["A line in Moth Wood", "Wisp’s line"]
+  tab.click(sent_button("Fly"))
+  crash(tab)
+  leave(tab)
+  tab.click(sent_button("Menu"))
+  expect tab.stored(:local, "contest") == contest
+  tab.click("Carry on the contest")
+  if has_leapt {
+    wait_for_result(tab)
+    expect prompt(tab)[0] == "You missed, and took the H" and letters(tab)[0] == "TH"
+  } else {
+    expect everything_shown(tab) == shown and used_lines(tab) == lines and letters(tab)[0] == "T"
+  }
+}
+
+test "a link withdraws the question about giving up the kept contest" {
+  tab = open_with(facing_pips_line(1))
+  reload(tab)
+  tab.click("Start the contest")
+  expect tab.is_visible("Start a new one")
+  open_link(tab, pips_line().write())
+  expect not tab.is_visible("Start a new one") and sent(tab)[1] == "Pip’s line"
+}
+
+test "a link's line can be watched and flown, even if a book that's all stars has no room" {
+  set_time_limit(240s)
+  feats = rivals_lines(:moth_wood, 51)
+  tab = open_game()
+  for i, feat in feats[1..] { shelve(tab, feat, i + 1, is_starred: true) }
+  open_link(tab, feats[0].write())
+  expect tab.is_visible("Moth Wood’s line book is full of starred lines, so new ones stay out.")
+  expect not sent(tab).has("It’s in your line book.")
+  wait(11s)
+  path = watched_path(tab, sent_button("Watch"))
+  tab.click(sent_button("Fly"))
+  expect prompt(tab)[0] == "Match Wisp’s line" and tab.attribute(css(".guide"), "points") == path
+  tab.click("Back to the link")
+  tab.click(sent_button("Line book"))
+  expect tab.count(css(".entry")) == 50 and tab.stored_file("lines/{feats[0].name()}") is none
+}
+
+data NoClipboard {}
+
+NoClipboard is Copier {
+  fn write(self, _text: Str) -> Copier.write { :ok(false) }
+}
+
+test "a link that can't be copied is shown to be selected" with Copier = NoClipboard {} {
+  tab = open_game()
+  shelve(tab, pips_line(), 1)
+  open_book(tab)
+  tab.click(button(1, "Copy link"))
+  expect tab.value(css(".entry input")).ends_with("/#{pips_line().write()}")
+  expect tab.is_focused(css(".entry input")) and not tab.is_visible("Link copied.")
+}

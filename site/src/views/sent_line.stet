@@ -1,0 +1,36 @@
+// The line in a link, which opens over the menu.
+import icons { Icon }
+import widgets/dialog
+import ../play/commentary { capitalized, feat_title }
+import ../play/feat { Feat }
+import ../play/game
+import ../play/input
+import ../play/meet { meet_in }
+import ../play/shelf
+
+pub view SentLine(feat: Feat) {
+  live is_in_book = shelf.book?.wood == feat.wood() and shelf.book?.has(feat.line()) == true
+
+  <dialog.Dialog
+    aria-label="A line from a link"
+    on.close={game.back_to_menu()}
+    on.keydown={input.ignore_held_command(event)}
+  >
+    <div class="sent stack">
+      <h2>"A line in {meet_in(feat.wood()).title}"</h2>
+      <div class="about">
+        <h3>{feat_title(feat)}</h3>
+        <p class="words">"{capitalized(feat.line().words())}."</p>
+        if @is_in_book { <p class="muted">"It’s in your line book."</p> }
+      </div>
+      <div class="actions">
+        <button class="primary" autofocus on.click={game.watch(feat)}>
+          <Icon name={icons.eye}/>"Watch"
+        </button>
+        <button on.click={game.fly(feat)}><Icon name={icons.wind}/>"Fly"</button>
+        <button on.click={game.open_book()}>"Line book"</button>
+        <button on.click={game.back_to_menu()}>"Menu"</button>
+      </div>
+    </div>
+  </dialog.Dialog>
+}
