@@ -9,8 +9,6 @@ h2 small { display: block; color: var(--gold); font-family: var(--font-sans); fo
 ol { display: grid; grid-template-columns: repeat(auto-fill, minmax(min(22rem, 100%), 1fr)); gap: 0.6rem; margin: 0; padding: 0; list-style: none }
 
 .entry { display: grid; grid-template-rows: 1fr auto; gap: 0.6rem; margin: 0; padding: 0.6rem; border-radius: 0.75rem; background: #ffffff0f }
-h3 { margin: 0; font-size: 1.05rem }
-.about p { margin: 0.25rem 0 0; font-size: 0.9rem }
 .flown { display: flex; align-items: center; gap: 0.25rem; color: var(--good); font-weight: 700 }
 
 .actions { display: flex; flex-wrap: wrap; gap: 0.4rem }

@@ -4,13 +4,13 @@ import icons { Icon }
 import widgets/dialog
 import widgets/toasts
 import ../play/book { Book, Entry }
-import ../play/commentary { capitalized, feat_title }
 import ../play/copier { Copier }
 import ../play/game
 import ../play/input
 import ../play/link { link_to }
 import ../play/meet { meet_in }
 import ../play/shelf
+import ./line_summary { LineSummary }
 
 pub view LineBook() {
   if shelf.book is some(book) and book.wood == game.wood { <Pages book={book}/> }
@@ -62,11 +62,9 @@ view Row(entry: Entry) {
   }
 
   <li class="entry">
-    <div class="about">
-      <h3>{feat_title(entry.feat)}</h3>
-      <p class="words">"{capitalized(@line.words())}."</p>
+    <LineSummary feat={entry.feat}>
       if entry.is_flown { <p class="flown"><Icon name={icons.check}/>"Flown"</p> }
-    </div>
+    </LineSummary>
     <div class="actions" role="group" aria-label={@line.words()}>
       <button on.click={game.watch(entry.feat)}><Icon name={icons.eye}/>"Watch"</button>
       <button autofocus={game.studied?.line() == @line} on.click={game.fly(entry.feat)}>

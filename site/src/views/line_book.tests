@@ -1,5 +1,5 @@
-import test_tabs { BrowserTab, css, wait }
-import ../play/feats { pips_line, straight_line, wide_of_the_birch }
+import test_tabs { BoundingBox, BrowserTab, css, wait }
+import ../play/feats { pips_line, rivals_lines, straight_line, wide_of_the_birch }
 import ../playing {
   crash, fly_along, land_on_oak, open_game, open_practice, prompt, reload, wait_for_result,
 }
@@ -159,4 +159,79 @@ test "if the browser won't save the book, the player is told and plays on" {
   open_book(tab)
   expect book(tab) == ["1 of 1 flown", "*+Your line: {straight}"]
   expect tab.is_visible("This browser isn’t saving the book.")
+}
+
+test "an entry's map has the line's path, and names its trees from the perch onward" {
+  tab = open_game()
+  shelve(tab, pips_line(), 1)
+  open_book(tab)
+  expect tab.texts(css(".line-map text")) == ["birch", "aspen", "maple"]
+  expect ["cx", "cy"].map(name => tab.attribute(css(".landing"), name)) == ["17.5", "64"]
+  path = tab.attribute(css(".line-map .track"), "points")
+  tab.click(button(1, "Fly"))
+  expect path is not none and tab.attribute(css(".guide"), "points") == path
+}
+
+fn open_full_book() -> BrowserTab {
+  tab = open_game(has_touch: true)
+  tab.resize(320, 640)
+  for i, feat in rivals_lines(:moth_wood, 50) { shelve(tab, feat, i + 1) }
+  tab.click("Moth Wood")
+  tab
+}
+
+test "a full book with one damaged entry opens with the other 49" {
+  set_time_limit(120s)
+  tab = open_full_book()
+  tab.store_file("lines/{rivals_lines(:moth_wood, 1)[0].name()}", "\{".bytes)
+  open_book(tab)
+  expect book(tab)[0] == "0 of 49 flown" and tab.count(css(".entry")) == 49
+  expect tab.is_visible("Dropped 1 damaged line from Moth Wood’s line book.")
+}
+
+fn is_inside(box: BoundingBox, frame: BoundingBox) -> Bool {
+  frame.x <= box.x
+    and box.x + box.width <= frame.x + frame.width
+    and frame.y - 1.0 <= box.y
+    and box.y + box.height <= frame.y + frame.height + 1.0
+}
+
+test "at 320 by 640, all of a full book can be read, and each button reached by keys and touch" {
+  set_time_limit(5m)
+  tab = open_full_book()
+  open_book(tab)
+  wait(600ms)
+  pages = tab.bounding_box(css(".pages"))
+  expect is_inside(pages, BoundingBox { x: 0.0, y: 0.0, width: 320.0, height: 640.0 })
+  expect not tab.overflows_horizontally(css(".pages"))
+  for row in 1..=50 {
+    entry = ".entry:nth-child({row})"
+    frame = tab.bounding_box(css(entry))
+    parts = tab.bounding_boxes(css("{entry} :is(text, button)"))
+    for i, part in parts {
+      expect is_inside(part, frame) and not parts[..i].any(other => other.overlaps(part))
+    }
+
+    expect not tab.overflows_horizontally(css(entry))
+    for label in ["Watch", "Fly", "Star", "Copy link", "Remove"] {
+      tab.press("tab")
+      box = tab.bounding_box(button(row, label))
+      expect tab.is_focused(button(row, label)) and is_inside(box, pages)
+      expect box.width >= 44.0 and box.height >= 44.0
+    }
+  }
+
+  // Each way back comes to the same place in the book.
+  for label in ["Watch", "Fly"] {
+    tab.tap(button(50, label))
+    leave(tab)
+    expect is_inside(tab.bounding_box(button(50, label)), pages)
+  }
+
+  tab.tap(button(50, "Star"))
+  expect book(tab)[50].starts_with("*")
+  tab.tap(button(50, "Remove"))
+  wait(600ms)
+  tab.tap(button(49, "Copy link"))
+  expect book(tab)[0] == "0 of 49 flown" and tab.copied() is not none
 }

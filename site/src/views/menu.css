@@ -43,11 +43,12 @@ li div { display: grid; line-height: 1.35 }
 /* On a phone that's on its side, the rivals go in a second column. */
 @media (max-height: 30rem) and (min-width: 36rem) {
   .menu {
-    inset: 0.5rem; width: auto; max-height: none; padding: 1rem; gap: 0.5rem 1.5rem; align-content: center;
+    inset: 0.5rem; width: auto; max-height: none; padding: 1rem; gap: 0.5rem 1.5rem; align-content: safe center;
     grid-auto-flow: column; grid-template: auto auto auto / 1fr 1fr;
   }
   h1 { font-size: 1.9rem }
   p { font-size: 0.85rem }
   .wood { height: 4.25rem; font-size: 0.78rem }
-  .start { align-items: end }
+  .start { align-items: end; gap: 0.4rem }
+  .start button { padding-inline: 0.4rem; font-size: 0.85rem }
 }

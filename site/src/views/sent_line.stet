@@ -1,12 +1,12 @@
 // The line in a link, which opens over the menu.
 import icons { Icon }
 import widgets/dialog
-import ../play/commentary { capitalized, feat_title }
 import ../play/feat { Feat }
 import ../play/game
 import ../play/input
 import ../play/meet { meet_in }
 import ../play/shelf
+import ./line_summary { LineSummary }
 
 pub view SentLine(feat: Feat) {
   live is_in_book = shelf.book?.wood == feat.wood() and shelf.book?.has(feat.line()) == true
@@ -18,11 +18,9 @@ pub view SentLine(feat: Feat) {
   >
     <div class="sent stack">
       <h2>"A line in {meet_in(feat.wood()).title}"</h2>
-      <div class="about">
-        <h3>{feat_title(feat)}</h3>
-        <p class="words">"{capitalized(feat.line().words())}."</p>
+      <LineSummary feat={feat}>
         if @is_in_book { <p class="muted">"It’s in your line book."</p> }
-      </div>
+      </LineSummary>
       <div class="actions">
         <button class="primary" autofocus on.click={game.watch(feat)}>
           <Icon name={icons.eye}/>"Watch"

@@ -26,7 +26,7 @@ pub view WoodMap() {
   </div>
 }
 
-view Trunk(tree: Tree) {
+pub view Trunk(tree: Tree) {
   if tree.limb() is not none {
     <line class="bough" x1={tree.x} y1={tree.z} x2={tree.outer_edge(:under)} y2={tree.z}/>
   }
@@ -55,7 +55,7 @@ view Route(challenge: Challenge) {
   <Track flight={challenge.flight} is_guide={true}/>
 }
 
-view Track(flight: Flight, is_guide: Bool) {
+pub view Track(flight: Flight, is_guide: Bool) {
   live scarf = coat_of(flight.squirrel).scarf
 
   <polyline
