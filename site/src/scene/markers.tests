@@ -1,4 +1,7 @@
 import ../rivals/plan { pilot_for }
+import ../rules/air { Controls }
+import ../rules/flying { fly_to }
+import ../rules/line { Species }
 import ../rules/wood { Wood }
 
 test "a gate is drawn where its pass counts" {
@@ -20,4 +23,13 @@ test "a gate is drawn where its pass counts" {
   }
 
   expect gates > 40
+}
+
+test "the next curtain is the first that's still ahead" {
+  challenge = Challenge.from(fly_to(:oak, :you)) else panic("it didn't land")
+  var attempt = Flight(:bluebell_ride, :you, 0.0)
+  for (z, tree) in [(0.0, some(Species.birch)), (24.0, :beech), (42.0, none)] {
+    while attempt.glider.z < z { attempt.advance(Controls {}) }
+    expect next_pass(challenge, attempt)?.tree == tree
+  }
 }

@@ -25,6 +25,7 @@ type Item =
   | directions
   | flyer(Stance)
   | gate(Gate)
+  | next_gate(Gate)
   | thread(Point, Point, Color)
 
 data Placed { depth: F64, item: Item }
@@ -54,6 +55,7 @@ pub fn paint(
       }
       :flyer(stance) => draw_squirrel(pen, lens, turn.flight.squirrel, stance, seconds)
       :gate(gate) => gate.draw(pen, lens)
+      :next_gate(gate) => gate.draw_as_next(pen, lens)
       :thread(from, to, color) => markers.draw_thread(pen, lens, from, to, color)
     }
   }
@@ -86,18 +88,29 @@ fn far_to_near(lens: Lens, scenery: Scenery, turn: Turn) -> List<Placed> {
   items.push(Placed { depth: lens.depth(stance.place) - 0.3, item: :flyer(stance) })
 
   if turn.challenge is some(challenge) {
-    items.append(place_challenge(lens, challenge, turn.flight))
+    items.append(place_challenge(lens, challenge, turn.flight, lens.depth(stance.place)))
   }
 
   items.sort_by(placed => -placed.depth)
   items
 }
 
-fn place_challenge(lens: Lens, challenge: Challenge, attempt: Flight) -> List<Placed> {
+fn place_challenge(
+  lens: Lens,
+  challenge: Challenge,
+  attempt: Flight,
+  flyer_depth: F64,
+) -> List<Placed> {
   var items = List<Placed>()
   for pass in challenge.line.passes {
     gate = markers.gate_for(pass, challenge, attempt)
-    items.push(Placed { depth: lens.depth(gate.inner) + 0.02, item: :gate(gate) })
+    depth = lens.depth(gate.inner) + 0.02
+    if pass == markers.next_pass(challenge, attempt) {
+      // It counts as just beyond the squirrel, so that no tree can hide it.
+      items.push(Placed { depth: min(depth, flyer_depth + 1.0), item: :next_gate(gate) })
+    } else {
+      items.push(Placed { depth, item: :gate(gate) })
+    }
   }
 
   trail = challenge.flight.trail

@@ -168,7 +168,8 @@ test "an entry's map has the line's path, and names its trees from the perch onw
   expect tab.texts(css(".line-map text")) == ["birch", "aspen", "maple"]
   expect ["cx", "cy"].map(name => tab.attribute(css(".landing"), name)) == ["17.5", "64"]
   path = tab.attribute(css(".line-map .track"), "points")
-  tab.click(button(1, "Fly"))
+  tab.press_in(button(1, "Fly"), "enter")
+  expect tab.is_focused("Leap")
   expect path is not none and tab.attribute(css(".guide"), "points") == path
 }
 

@@ -1,10 +1,14 @@
-import test_tabs { BrowserTab, TestColor, css, wait }
+import test_tabs { BoundingBox, BrowserTab, TestColor, css, wait }
+import ../play/feat { Feat }
+import ../play/feats { rivals_lines }
 import ../play/meet { meet_in }
 import ../play/turn { Turn }
 import ../playing { land_on_oak, open_game, open_practice }
 import ../rules/air { Controls }
+import ../rules/space { point }
 import ../rules/wood { Wood }
 import ../scene/area { Area }
+import ../scene/markers { gate_for }
 import ../scene/tags { Tag, tags_for }
 
 with test_tabs
@@ -39,6 +43,56 @@ test "a challenge hangs its curtain on the side to be passed, and not on the oth
   wait(200ms)
   expect color(tab, 210.0, 320.0).b > left.b + 15
   expect (color(tab, 320.0, 320.0).b - right.b).abs() <= 2
+}
+
+fn contrast(a: TestColor, b: TestColor) -> Int {
+  (a.r - b.r).abs() + (a.g - b.g).abs() + (a.b - b.b).abs()
+}
+
+// A line for each of the first curtains that the wood's rivals come up with.
+fn by_first_pass(wood: Wood) -> List<Feat> {
+  lines = rivals_lines(wood, 30).filter(feat => not feat.line().passes.is_empty())
+  Map.of(lines, feat => (feat.line().passes[0], feat)).values()
+}
+
+test "from the perch, the first curtain is plain to see, and the trees show through it" {
+  set_time_limit(5m)
+  wood = each(Wood.bluebell_ride, :amber_hollow, :moth_wood)
+  (width, height) = each((320, 640), (1280, 800))
+  turn = Turn(wood, :you, none, 0)
+  lens = Lens(camera_for(turn), F64(width), F64(height))
+  (tab, bare) = (open_game(), open_game())
+  bare.click(meet_in(wood).title)
+  bare.click("Practice")
+  for it in [tab, bare] { it.resize(width, height) }
+  for feat in by_first_pass(wood) {
+    tab.visit("/#{feat.write()}")
+    tab.click(css(".sent button", text: "Fly"))
+    wait(600ms)
+
+    // These are the points across the curtain, at two heights, that no panel covers.
+    gate = gate_for(feat.line().passes[0], feat.challenge, turn.flight)
+    panels = tab.bounding_boxes(css(".panel"))
+    spots = List
+      .filled_by(20, i => {
+        rise = (gate.above - gate.below) * 0.2 + (if i % 2 == 0 { 1.0 } else { -1.0 })
+        gate.bark.mix(gate.outer, (F64(i) + 0.5) / 20.0) + point(0.0, rise, 0.0)
+      })
+      .filter_map(place => lens.spot(place))
+      .filter(spot => 0.0 < spot.x < F64(width) - 1.0)
+      .filter(spot => not panels.any(it => it.overlaps(BoundingBox {
+        x: spot.x,
+        y: spot.y,
+        width: 1.0,
+        height: 1.0,
+      })))
+
+    pairs = spots.map(spot => (color(tab, spot.x, spot.y), color(bare, spot.x, spot.y)))
+    plain = pairs.count(((with_it, without)) => contrast(with_it, without) >= 60)
+    see_through =
+      pairs.count(((with_it, without)) => 0.55 <= F64(with_it.r + 1) / F64(without.r + 1) <= 1.1)
+    expect (feat.name(), plain >= 10, see_through >= 5) == (feat.name(), true, true)
+  }
 }
 
 // A tag is ink, over at most 28% of what's behind it.
