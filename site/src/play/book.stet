@@ -22,15 +22,33 @@ pub type Book { pub readonly wood: Wood, pub readonly entries: List<Entry> = [] 
     every earlier in 0..later { @entries[earlier].feat.line() != @entries[later].feat.line() }
   }
 
+  // Only a landing gives a tick. `admit` is for this file's own use, and takes an entry as it is.
+  claim every method except [tick, add_own, admit] {
+    every entry in @entries {
+      if entry.is_flown {
+        any before in old @entries { before.is_flown and identical(before.feat, entry.feat) }
+      }
+    }
+  }
+
 // Two tabs that add at the same moment can leave a line too many, so each goes in by the usual
 // rule.
 pub fn Book.restore(wood: Wood, entries: [Entry]) -> Book {
   require entries.all(entry => entry.feat.wood() == wood)
   claim result.wood == wood
-  claim every entry in result.entries { entries.has(entry) }
+  claim every entry in result.entries {
+    any given in entries { identical(given, entry) }
+  }
 
   var book = Book { wood }
-  for entry in entries.sorted_by(it => (it.place, it.feat.name())) { _ = book.admit(entry) }
+  for entry in entries.sorted_by(it => (it.place, it.feat.name())) {
+    invariant every kept in book.entries {
+      any given in entries { identical(given, kept) }
+    }
+
+    _ = book.admit(entry)
+  }
+
   book
 }
 

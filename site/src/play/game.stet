@@ -78,6 +78,9 @@ pub fn back_to_menu() {
 
 // This drops whatever was on the screen, as a reload would. A contest has been kept already.
 pub fn open_link(text: Str) {
+  // It can change a book, but not the kept contest or the trophies.
+  claim never uses Storage.set except [Storage.set_file]
+
   start_contest.stop()
   saved.forget_failure()
   feat = Feat.read(text, true) else {
@@ -99,6 +102,7 @@ pub fn fly(feat: Feat) {
 
 fn study(feat: Feat, take outing: Outing) {
   proved require outing.contest is none
+  claim never uses Storage.set
 
   sound.wake()
   @screen = :playing

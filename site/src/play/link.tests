@@ -114,6 +114,19 @@ test "in a contest's own tab, a link costs nothing on the perch, and a letter in
   }
 }
 
+test "a link ends a contest that couldn't be saved, and the next such contest says so too" {
+  set_time_limit(120s)
+  tab = open_game()
+  tab.set_storage_full(true)
+  for _ in 0..2 {
+    tab.click("Start the contest")
+    expect tab.is_visible("This browser won’t save the contest, so a reload would end it.")
+    open_link(tab, "cut")
+    wait(11s)
+    expect tab.count(css(".toast")) == 0 and not tab.is_visible("Carry on the contest")
+  }
+}
+
 test "a link withdraws the question about giving up the kept contest" {
   tab = open_with(facing_pips_line(1))
   reload(tab)

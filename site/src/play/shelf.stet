@@ -72,6 +72,8 @@ fn remove_others(keys: [Text], left: Book) {
 
 // Only the entries that it changes are written.
 fn change<R>(make_change: fn(edit Book) -> R) -> R {
+  claim never uses Storage.set except [Storage.set_file]
+
   before = copy @book else panic("no book has been read")
   var after = copy before
   result = make_change(edit after)
