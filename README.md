@@ -78,7 +78,7 @@ Where the brief was silent, these were my choices.
   Both lead back to the book, or to the link that you opened. Remove doesn't ask first.
 - **Each entry is saved by itself,** in a different store from the trophies and the contest, so it
   takes none of their room, and lines from two tabs are both kept. A damaged entry is dropped alone,
-  with a notice. If the browser won't save, you're told, and the book lasts until a reload.
+  with a notice. If the browser won't save, you're told, and changes last until a reload.
 
 ### Links
 
@@ -107,8 +107,9 @@ they don't rule out a turn that never ends.
   at 90 m. If a swoop leaves a squirrel under 0.15 m/s, it's proved to go no higher and no farther
   than that, and how far it sinks on that tick is only tested.
 - **Everyone flies under the same air rules.** A flight only moves by one function, which is given
-  the controls and the squirrel's weight, and not who it is. How that function turns and slows a
-  squirrel, and so which way a move points, is only tested.
+  the controls and the squirrel's weight, and not who it is. Only a recording's replay can skip the
+  rounding. How that function turns and slows a squirrel, and so which way a move points, is only
+  tested.
 - **A flight ends as its path shows.** A landing is slow enough, above the ground, and within 1.1 m
   of the bark of the trunk that it names, which is still ahead. Each crash is real too. No flight
   goes on once it has met a trunk, a bough, the ground or the thicket, or could have landed. All of
@@ -142,14 +143,30 @@ they don't rule out a turn that never ends.
   Finding the panels, that any tags show, and that they're painted whole are only tested.
 - **A trophy takes a win in that wood,** against that wood's own rivals. Each win is reported once,
   and adding it to the trophies changes no other wood's. Only the functions that award a trophy,
-  switch the sound, and keep or forget the contest can save anything, and the last two write only
-  the contest. That the page passes a win on, and that the browser keeps it, is only tested.
+  switch the sound, and keep or forget the contest can write to the store that those are kept in,
+  and the last two write only the contest. That the page passes a win on, and that the browser keeps
+  it, is only tested.
+- **Only your own landing ticks a line.** It ticks just the lines in the book that it matches, and a
+  rival's turn or a replay never counts as yours. Any other line comes in unticked. That the page
+  passes each landing on, and that ticks are saved and read back as they were, is only tested.
+- **Every line in a book or from a link was flown to its landing in that wood,** by your weight or
+  else by a rival whose line some flight of your weight has matched. A link is only accepted if its
+  flight, flown again, is written as that very link. That a good link is accepted, and gives the
+  sender's path, is only tested.
+- **A book has each line once, and 50 at most.** A known line changes nothing, and a new one goes
+  first, pushing out only the oldest without a star. Starring and removing touch no other entry.
+  That the order outlasts a reload is only tested.
+- **No book or link writes the kept contest or a trophy.** Opening a link, changing a book, and
+  starting to watch or fly a line never write to their store. Watching and flying have no contest,
+  so they can't win one, and a contest's turn is never a replay. That a link in a contest's own tab
+  costs what a reload does is only tested.
 
-Three rules are checked on every call. A line being practiced is from the same wood. The line that a
-rival plans is new, and has been matched at the player's weight. The cue to flare has been tried on
-a copy of the flight, which landed on that tree and matched the line, or else set a new one. The
-last two have claims that the check is never skipped, but that the real turn then flies as the plan
-or the copy did is only tested.
+Four rules are checked on every call. A line being practiced, or offered to a book, is from the same
+wood. A rival's line is matched at the player's weight before it goes in a book or opens from a
+link. The line that a rival plans is new, and has been matched at the player's weight. The cue to
+flare has been tried on a copy of the flight, which landed on that tree and matched the line, or
+else set a new one. The last three have claims that the check is never skipped, but that the real
+turn then flies as the plan or the copy did is only tested.
 
 ## What's only tested
 
@@ -157,7 +174,11 @@ Besides the above: that every flight ends, the rivals' steering and the lines th
 dots and warnings, the words, the map, the controls, that every score can be read from 320 px wide,
 and that a trunk and a curtain are drawn where the rules have them. A kept contest is dropped if
 it's cut short or breaks a rule, but an edit that leaves a lawful contest, such as one letter fewer,
-isn't noticed.
+isn't noticed. Nor is an edit to a book entry's star, tick or place.
+
+It's only tested that Watch flies the very flight, that the next curtain is plain, and that a link
+fits in 4,000 characters. The longest flight that a search could find takes under 3,500, which
+leaves 500 for the page's address. A full book opened in 0.2 s when it was timed by hand.
 
 Contests are won and lost in each wood without a browser. One page test wins a whole contest with
 the keys alone, and another loses one. Those look for seeds that make the rivals miss, and others
@@ -171,14 +192,14 @@ page tests, but nobody has listened to them, and the difficulty was tuned with s
 |-|-|
 | rules/ | Energy, the air, woods, flights, challenges and the contest, with their claims |
 | rivals/ | How a rival plans a course and steers along it |
-| play/ | The game's state, input, sound, words and saves, with the claims about turns, reloads and trophies |
+| play/ | The game's state, input, sound, words, saves, line books and links, with their claims |
 | scene/ | The camera, and everything that's painted on the canvas |
-| views/ | The menu, and the panels over the canvas |
+| views/ | The menu, the line book, and the panels over the canvas |
 
 rules/referee.stet says again what a pass and a landing are, for the claims to check wood.stet
 against, so the two mustn't share code.
 
 The page uses Stet's look, icons, dialogs and toasts. It leaves widgets/shortcuts, which runs a
 command on a press, because flying needs to know which keys are held. It leaves extra/data_table,
-because the standings and the used lines are plain lists in a fixed order, with nothing to sort or
-filter.
+because the standings, the used lines and the line book are plain lists in a fixed order, with
+nothing to sort or filter.
