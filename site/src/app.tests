@@ -152,6 +152,9 @@ test "dragging to the left banks to the left" {
 test "an interrupted touch lets go of the stick, and the Flare button doesn't stay down" {
   set_time_limit(120s)
   tab = open_practice(has_touch: true)
+
+  // Leap is where Practice was, and a tap there any sooner would be taken for a double press.
+  wait(1s)
   tab.tap("Leap")
   tab.finger_down(css("canvas"), 300.0, 300.0)
   tab.finger_move(css("canvas"), 300.0, 380.0)
