@@ -91,9 +91,13 @@ pub fn Flight.line(self) -> Line? {
 }
 
 pub fn Flight.advance(edit self, controls: Controls) {
+  claim if old @is_over() { identical(self, old self) }
+  claim @wood == old @wood and @squirrel == old @squirrel
+
   // Whoever is flying, their steering is rounded alike, and the air alone moves them.
   claim if not old @is_over() {
     identical(@glider, glided(old @glider, controls.rounded(), @squirrel.grams))
+      and identical(@trail, old @trail + [old @glider])
   }
 
   @advance_exactly(controls.rounded())
