@@ -14,6 +14,7 @@ Each wood has a line book, where you can watch a line again, fly it, or copy a l
 | Flare | Hold ↑, W or Space | Drag up, or hold Flare on a touch screen |
 | Dive | ↓ or S | Drag down |
 | Leap, skip a rival's flight, or go on | Space | The card's button |
+| Go back to the perch | R | The button beside the pause button |
 | Pause | Escape or P | The pause button |
 
 The white dots show where you'll go if you level out. The cue to flare only shows if that would land
@@ -21,7 +22,7 @@ you, and match the line if there is one. If you're setting, and a flare would re
 a warning in its place. The pause dialog lists the contest's lines so far. The browser keeps your
 trophies, the sound setting, one unfinished contest and the line books.
 
-Enter presses whichever button has the focus. On the sound and pause buttons, Space still flies.
+Enter presses whichever button has the focus. On the buttons at the top, Space still flies.
 
     stet run --watch    # serves it at http://127.0.0.1:8080
     stet prove
@@ -64,6 +65,20 @@ Where the brief was silent, these were my choices.
 - **Steering** is rounded to hundredths of a full bank or flare, for you and the rivals alike, so
   that a flight fits in a link. The line to match in an older kept contest stays as it was flown.
 
+### Back to the perch
+
+- **It works on your own flight,** from the leap until you go on from its card, and its button shows
+  only then. You're on the perch at once, with the same line to match, aimed as you last leapt.
+  Holding R counts as one press, and it does nothing at the menu or in a dialog.
+- **Only the aim carries over.** Any key, drag or Flare button that you were holding is let go, and
+  does nothing until you press it again. A reload forgets the aim.
+- **A flight that's left in the air** ticks nothing, and can't be kept. One that had landed keeps
+  its ticks.
+- **In a contest it never takes a flight back.** The ticket makes no exception for contests, but a
+  free retry would undo "a miss costs a letter" and "a setter has two tries". So there it's only
+  offered where the perch is yours again anyway: on your first try at setting a line, unless that
+  set one. Leaving that try in the air uses it up. An attempt or a second try has to be flown out.
+
 ### The line book
 
 - **What goes in:** each line that's set in a contest, as it's set, and each line from a link. In
@@ -79,6 +94,7 @@ Where the brief was silent, these were my choices.
 - **Each entry is saved by itself,** in a different store from the trophies and the contest, so it
   takes none of their room, and lines from two tabs are both kept. A damaged entry is dropped alone,
   with a notice. If the browser won't save, you're told, and changes last until a reload.
+- **Two tabs that fill a book's last place at once** may lose one of those lines.
 
 ### Links
 
@@ -92,6 +108,8 @@ Where the brief was silent, these were my choices.
 - **A close flight may not travel.** Browsers can differ in the last digit of a sine or an angle,
   and a link's flight is flown again by the browser that opens it. If that changes a pass, the
   landing or the ruling on your reach, the link is refused there, though it was honestly made.
+- **A change to the air, the woods or the rivals' steering** may spoil old links and book entries,
+  since each is flown again when it's read.
 - **In a contest's own tab,** opening a link costs what a reload would, even if it's refused.
   Nothing else about a book or a link changes the kept contest.
 
