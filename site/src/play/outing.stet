@@ -181,3 +181,26 @@ pub fn Outing.next_turn(edit self, seed: Int) {
   contest = @contest else return
   if @verdict is not none and not contest.is_over() { self = next_in(contest, seed) }
 }
+
+// A contest never takes a flight back, so there the player has to have a second try to go back for.
+pub fn Outing.can_go_back(self) -> Bool {
+  if not @turn.is_players() or @turn.phase == :perched { return false }
+  contest = @contest else return true
+  if @verdict is some(verdict) { return verdict == :try_again }
+  @turn.phase == :flying and contest.challenge is none and not contest.is_second_try
+}
+
+// Puts the player back on the perch, aimed as they leapt.
+pub fn Outing.go_back(edit self) {
+  if not @can_go_back() { return }
+  (wood, aim, seed) = (@turn.flight.wood, @turn.aim, @turn.seed)
+  self = match @contest {
+    none => Outing.for_fun(wood, :you, @turn.challenge, seed)
+    some(contest) if @verdict is not none => next_in(contest, seed)
+
+    // A try that's left in the air didn't land, just as after a reload.
+    some(contest) => next_in(judged(contest, Flight.interrupted(wood, :you)).0, seed)
+  }
+
+  @turn.aim_at(aim)
+}

@@ -1,6 +1,7 @@
 import ../rivals/course { Course, Waypoint }
 import ../rivals/pilot { Pilot }
 import ../rivals/plan { pilot_for }
+import ../resuming { facing_pips_line }
 import ../rules/line { Pass }
 import ../rules/flying { fly_to }
 import ../rules/used { setter_of }
@@ -208,4 +209,84 @@ test "a contest comes out the same wherever it's reloaded" (
       reloading.next_turn(seed)
     }
   }
+}
+
+fn Outing.aim_and_leap(edit self, bank: F64) {
+  _ = @run(0.5, Controls { bank })
+  @hurry()
+}
+
+test "after going back from any flight, the next is the one that a first leap would be" (
+  wood: Wood,
+  aim: i8,
+  steering: List<(i8, i8, u8)>,
+) {
+  set_time_limit(120s)
+  var first = Outing.for_fun(wood, :you, none, 0)
+  first.aim_and_leap(F64(aim) / 128.0)
+  var again = copy first
+  for (bank, pitch, frames) in steering {
+    _ = again.run(F64(frames) / 144.0, Controls {
+      bank: F64(bank) / 128.0,
+      pitch: F64(pitch) / 128.0,
+    })
+  }
+
+  again.go_back()
+  expect again.turn.phase == :perched
+  again.hurry()
+  expect again.turn == first.turn
+}
+
+test "going back does nothing on the perch, in a rival's turn or in a replay" {
+  set = Challenge.from(fly_to(:oak, :you)) else panic("it lands")
+  var contest = Outing.contest_in(:bluebell_ride, 0)
+  contest.fly_straight(true)
+  contest.next_turn(0)
+  var outing = each(
+    Outing.for_fun(:bluebell_ride, :you, none, 0),
+    Outing.for_fun(:bluebell_ride, :pip, none, 0),
+    Outing.watching(set),
+    contest,
+  )
+
+  for _ in 0..20 {
+    _ = outing.run(1.0, Controls {})
+    outing.expect_no_way_back()
+  }
+}
+
+fn Outing.expect_no_way_back(self) {
+  var after = copy self
+  after.go_back()
+  expect not @can_go_back() and after.turn == @turn
+  expect after.contest == @contest and after.verdict == @verdict
+}
+
+test "going back from a setter's first try leaves just the second, which has to be flown out" {
+  var outing = Outing.contest_in(:bluebell_ride, 0)
+  outing.aim_and_leap(1.0)
+  _ = outing.run(each(1.0, 30.0), Controls {})
+  outing.go_back()
+  expect outing.turn.phase == :perched and outing.turn.aim == 0.35 and outing.verdict is none
+  expect outing.contest?.is_second_try == true and outing.letters() == [0, 0, 0]
+
+  outing.hurry()
+  outing.expect_no_way_back()
+  _ = outing.run(30.0, Controls {})
+  expect outing.verdict == :turn_lost
+  outing.expect_no_way_back()
+}
+
+test "a line that's been set can't be taken back, and nor can an attempt" {
+  var setting = Outing.contest_in(:bluebell_ride, 0)
+  setting.fly_straight(true)
+  expect setting.verdict == :line_set
+  setting.expect_no_way_back()
+
+  var attempt = Outing.carry_on(Kept(facing_pips_line(1), :not_begun), 0)
+  attempt.hurry()
+  attempt.expect_no_way_back()
+  attempt.fly_straight(each(false, true))
+  attempt.expect_no_way_back()
 }

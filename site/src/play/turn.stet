@@ -88,6 +88,13 @@ pub fn Turn.is_players(self) -> Bool { @hands is :player }
 
 pub fn Turn.is_replay(self) -> Bool { @hands is :replay(_) }
 
+// Points the squirrel before it leaps.
+pub fn Turn.aim_at(edit self, aim: F64) {
+  proved require @phase == :perched
+
+  @aim = aim
+}
+
 // The player has none, and aims by hand.
 fn Turn.planned_aim(self) -> F64? {
   match @hands {
