@@ -44,10 +44,11 @@ fn press(event: KeyEvent) {
   if event.ctrl or event.meta or event.alt or game.screen != :playing { return }
   match event.code {
     // A press only counts once, so one that begins as a leap doesn't become a flare by being held.
-    "Space" | "Escape" | "KeyP" if event.repeat => {}
-    "Space" => if game.is_player_flying { input.hold_key("Space") } else { game.go_on() }
+    "Space" | "Escape" | "KeyP" | "KeyR" if event.repeat => {}
+    "Space" => if game.is_player_flying { input.hold_key(event) } else { game.go_on() }
     "Escape" | "KeyP" => game.pause()
-    _ if input.is_steering_key(event.code) => input.hold_key(event.code)
+    "KeyR" => game.go_back()
+    _ if input.is_steering_key(event.code) => input.hold_key(event)
     else => return
   }
 

@@ -33,6 +33,7 @@ pub live contest = @outing.contest
 pub live verdict = @outing.verdict
 pub live wood = @turn.flight.wood
 pub live is_player_flying = @turn.is_players() and @turn.phase == :flying
+pub live can_go_back = @screen == :playing and @outing.can_go_back()
 pub live is_settled = @turn.phase == :down and @turn.seconds_in_phase >= settling_seconds
 
 pub live cue = if @is_player_flying {
@@ -205,6 +206,13 @@ pub fn go_on() {
       keep()
     }
   }
+}
+
+pub fn go_back() {
+  if not @can_go_back { return }
+  @outing.go_back()
+  input.let_go_until_pressed_again()
+  keep()
 }
 
 pub fn pause() {

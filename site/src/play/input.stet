@@ -8,6 +8,10 @@ const level_enough = 18.0
 pub data Drag { pointer: Int, start_x: F64, start_y: F64, dx: F64 = 0.0, dy: F64 = 0.0 }
 
 var held_keys = Set<Text>()
+
+// These were down for a flight that has been left, and may still be repeating.
+var spent_keys = Set<Text>()
+
 pub var drag: Drag? = none
 pub var is_flare_pressed = false
 
@@ -46,7 +50,10 @@ pub fn ignore_held_command(event: KeyEvent) {
   if event.repeat and event.code is "Space" | "Escape" { event.prevent_default() }
 }
 
-pub fn hold_key(code: Str) { @held_keys.add(code) }
+pub fn hold_key(event: KeyEvent) {
+  if not event.repeat { @spent_keys.swap_remove(event.code) }
+  if not @spent_keys.has(event.code) { @held_keys.add(event.code) }
+}
 
 pub fn release_key(code: Str) { @held_keys.swap_remove(code) }
 
@@ -67,6 +74,12 @@ pub fn move_drag(event: PointerEvent) {
 
 pub fn end_drag(event: PointerEvent) {
   if @drag?.pointer == event.id { @drag = none }
+}
+
+// A bank that was being held would otherwise turn the aim on the perch.
+pub fn let_go_until_pressed_again() {
+  for code in @held_keys { @spent_keys.add(code) }
+  let_go()
 }
 
 pub fn let_go() {

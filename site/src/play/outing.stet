@@ -195,7 +195,7 @@ pub fn Outing.go_back(edit self) {
   if not @can_go_back() { return }
   (wood, aim, seed) = (@turn.flight.wood, @turn.aim, @turn.seed)
   self = match @contest {
-    none => Outing.for_fun(wood, :you, @turn.challenge, seed)
+    none => Outing.for_fun(wood, :you, copy @turn.challenge, seed)
     some(contest) if @verdict is not none => next_in(contest, seed)
 
     // A try that's left in the air didn't land, just as after a reload.
