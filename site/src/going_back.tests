@@ -33,7 +33,7 @@ fn untouched_path(tab: BrowserTab) -> Text? {
 fn expect_r_to_do_nothing(tab: BrowserTab) {
   before = (tab.screen(), flyer(tab))
   tab.press("r")
-  expect (tab.screen(), flyer(tab)) == before
+  expect (tab.screen(), flyer(tab)) == before and tab.count(css(".tools button")) < 3
 }
 
 test "R goes back to the perch with the same aim, and the next leap is like a first one" {
@@ -44,6 +44,7 @@ test "R goes back to the perch with the same aim, and the next leap is like a fi
   aimed = flyer(tab)
   tab.click("Leap")
   wait(2s)
+  expect tab.count(css(".tools button")) == 3
   tab.press("r")
   expect flyer(tab) == aimed and aimed != ahead and tab.is_focused("Leap")
   wait(10s)

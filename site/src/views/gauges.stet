@@ -33,7 +33,8 @@ pub view Coach() {
   }
 }
 
-// On a touch screen, one thumb steers and the other holds this.
+// On a touch screen, one thumb steers and the other holds this. Its touch makes no click, which
+// would fall on Leap if the player had gone back to the perch by then.
 pub view FlareButton() {
   <button
     class="flare"
@@ -43,6 +44,7 @@ pub view FlareButton() {
     on.pointerup={input.press_flare(false)}
     on.pointercancel={input.press_flare(false)}
     on.contextmenu.prevent={}
+    on.touchstart.prevent={}
   >
     "Flare"
   </button>

@@ -14,8 +14,8 @@
   .tools :global(button) { width: 2.4rem; height: 2.4rem }
 }
 
-/* On the narrowest phones, four scores need a row to themselves. */
-@media (width < 22.5rem) {
+/* On a narrow phone, four scores and three buttons don't fit in one row. */
+@media (width < 25rem) {
   .overlay {
     grid-template:
       "scores scores scores" auto "list . tools" auto "list . map" minmax(0, 1fr) "foot foot foot" auto / auto 1fr auto;

@@ -16,10 +16,12 @@ pub view Overlay() {
   <div class="overlay">
     if game.contest is some(contest) { <Scoreboard contest={contest}/> }
     <div class="tools">
-      <SoundSwitch/>
+      // It goes first, so that the others don't move under a finger as it comes and goes.
+      if game.can_go_back { <BackToThePerch/> }
       <button class="icon panel" aria-label="Pause" on.click={game.pause()}>
         <Icon name={icons.pause}/>
       </button>
+      <SoundSwitch/>
     </div>
     <LineList/>
     <WoodMap/>
@@ -32,6 +34,19 @@ pub view Overlay() {
   </div>
   if game.screen == :paused { <Paused/> }
   if game.screen == :standings and game.contest is some(contest) { <Standings contest={contest}/> }
+}
+
+// A tap makes no click while another finger is steering or flaring.
+view BackToThePerch() {
+  <button
+    class="icon panel"
+    aria-label="Back to the perch"
+    title="Back to the perch (R)"
+    on.click={game.go_back()}
+    on.pointerup={if event.touch { game.go_back() }}
+  >
+    <Icon name={icons.rotate_ccw}/>
+  </button>
 }
 
 view Paused() {
