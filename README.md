@@ -149,9 +149,16 @@ they don't rule out a turn that never ends.
   the second case. Everyone starts with none.
 - **The turn that's being played is the one that's judged.** Its squirrel, wood and challenge are
   those that the contest asked for. Its flight is judged once, and the next turn can't start until
-  it has been. Your own turn can't be skipped, and time alone never starts it. The list for the
-  screen has the challenge's items, and is all ticked just when the flight meets it. That the page
-  draws that turn and that list is only tested.
+  it has been, or has been given up as a first try. Your own turn can't be skipped, and time alone
+  never starts it. The list for the screen has the challenge's items, and is all ticked just when
+  the flight meets it. That the page draws that turn and that list is only tested.
+- **Going back to the perch keeps only the aim.** Outside a contest it works just when it's your own
+  turn and you've leapt. It gives you a new turn in the same wood, against the same line, aimed as
+  you leapt, and ticks nothing. Every leap starts a flight afresh from its aim alone. The key, the
+  button and the letting go of what you held are only tested.
+- **Going back never saves a letter, undoes a line or gives an extra try.** All that it can do to a
+  contest is to go from your first try at setting to your second. That it's offered there, and that
+  the page then saves the contest, is only tested.
 - **Carrying on changes nobody's letters, tries or lines.** What's given to be kept is the contest
   as it stands, so a judged flight isn't flown again. A player who had leapt gets a flight that's
   down and didn't land, and any other turn that had begun keeps its seed. No true scorecard is

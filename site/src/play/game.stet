@@ -209,6 +209,10 @@ pub fn go_on() {
 }
 
 pub fn go_back() {
+  // It can't tick a line or award a trophy.
+  claim never uses Storage.set except [saved.keep_contest, saved.forget_contest]
+  claim never uses shelf.tick
+
   if not @can_go_back { return }
   @outing.go_back()
   input.let_go_until_pressed_again()

@@ -2,11 +2,12 @@
 // in one value lets the claims say that they never get out of step.
 import ../rules/air { Controls }
 import ../rules/challenge { Challenge }
-import ../rules/contest { Contest, Verdict }
+import ../rules/contest { Contest, Scorecard, Verdict }
 import ../rules/flight { Flight }
 import ../rules/squirrel { Squirrel }
 import ../rules/wood { Wood }
 import ./kept { Kept, Progress }
+import ./landing { Landing }
 import ./meet { rivals_in }
 import ./turn { Turn, follows }
 import ./win { Win }
@@ -40,6 +41,11 @@ pub type Outing {
     verdict == (if challenge.is_met_by(@turn.flight) { Verdict.matched } else { Verdict.missed })
   }
 
+  // A setter who is told to try again has used their first try, and nothing else has changed.
+  claim if @verdict == some(:try_again) {
+    @opening is some(before) and @contest is some(after) and spends_first_try(before, after)
+  }
+
   // A contest is always against its wood's own rivals.
   claim if @contest is some(contest) { contest.has_rivals(rivals_in(contest.wood)) }
 
@@ -50,6 +56,14 @@ spec fn is_turn_in(turn: Turn, contest: Contest) -> Bool {
     and turn.flight.squirrel == contest.up_next()
     and identical(turn.challenge, contest.challenge)
     and turn.used == contest.used
+}
+
+spec fn spends_first_try(before: Contest, after: Contest) -> Bool {
+  before.challenge is none
+    and not before.is_second_try
+    and after.challenge is none
+    and not after.is_over()
+    and after.scorecard() == Scorecard { ..before.scorecard(), is_second_try: true }
 }
 
 fn judged(take contest: Contest, flight: Flight) -> (Contest, Verdict) {
@@ -184,6 +198,9 @@ pub fn Outing.next_turn(edit self, seed: Int) {
 
 // A contest never takes a flight back, so there the player has to have a second try to go back for.
 pub fn Outing.can_go_back(self) -> Bool {
+  claim if result { @turn.is_players() and @turn.phase != :perched }
+  claim if @contest is none and @turn.is_players() and @turn.phase != :perched { result }
+
   if not @turn.is_players() or @turn.phase == :perched { return false }
   contest = @contest else return true
   if @verdict is some(verdict) { return verdict == :try_again }
@@ -192,6 +209,27 @@ pub fn Outing.can_go_back(self) -> Bool {
 
 // Puts the player back on the perch, aimed as they leapt.
 pub fn Outing.go_back(edit self) {
+  claim if not old @can_go_back() { identical(self, old self) }
+
+  // It's a new turn in the same wood and against the same line, with nothing else but the aim.
+  claim if old @can_go_back() {
+    @turn.is_players()
+      and @turn.phase == :perched
+      and @verdict is none
+      and @turn.flight.wood == old @turn.flight.wood
+      and identical(@turn.challenge, old @turn.challenge)
+      and identical(@turn.aim, old @turn.aim)
+      and @turn.flight.passes.is_empty()
+      and Landing.from(@turn) is none
+  }
+
+  // It never saves a letter, undoes a line or gives an extra try. All that it can do to a contest
+  // is to go from the player's first try at setting to their second.
+  claim (@contest is none) == (old @contest is none)
+  claim if old @can_go_back() and old @opening is some(before) {
+    @contest is some(after) and spends_first_try(before, after)
+  }
+
   if not @can_go_back() { return }
   (wood, aim, seed) = (@turn.flight.wood, @turn.aim, @turn.seed)
   self = match @contest {

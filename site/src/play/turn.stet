@@ -37,7 +37,7 @@ pub type Turn {
   claim if @challenge is some(set) { set.flight.wood == @flight.wood }
   claim (@hands is :player) == (@flight.squirrel == :you and @hands is not :replay(_))
   claim (@phase == :down) == @flight.is_over()
-  claim if @phase == :perched { @flight.trail.is_empty() }
+  claim if @phase == :perched { @flight.trail.is_empty() and @part_tick == 0.0 }
 
 // A turn keeps its squirrel, its wood, its lines and its seed, and what has been flown stays flown.
 // A replay stays a replay. Nothing but a reload interrupts it.
@@ -108,6 +108,13 @@ pub fn Turn.leap(edit self) {
   claim follows(self, old self)
   claim if old @phase == :perched { @phase == :flying } else { identical(self, old self) }
 
+  // Every leap is the same but for its aim, which for the player is where they were pointing.
+  claim if old @phase == :perched {
+    identical(@flight, Flight(@flight.wood, @flight.squirrel, @aim)) and @part_tick == 0.0
+  }
+
+  claim if @is_players() { identical(@aim, old @aim) }
+
   if @phase != :perched { return }
   if @planned_aim() is some(planned) { @aim = planned }
   @flight = Flight(@flight.wood, @flight.squirrel, @aim)
@@ -130,6 +137,9 @@ pub fn Turn.run(edit self, seconds: F64, controls: Controls) {
 
   // The player is never pushed off the perch.
   claim if @is_players() and old @phase == :perched { @phase == :perched }
+
+  // The aim stays as it was at the leap.
+  claim if old @phase != :perched { identical(@aim, old @aim) }
 
   @seconds_in_phase += seconds
   match @phase {

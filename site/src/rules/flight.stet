@@ -16,7 +16,7 @@ pub const landing_speed = 7000
 const leap_energy = 2 * gravity * perch_height + leap_speed * leap_speed
 
 // A trunk is clipped if it's hit once the squirrel has come level with it, which is too late to
-// grab. A flight is interrupted if the page was closed or reloaded before it ended.
+// grab. A flight is interrupted if it was given up, or the page was closed or reloaded, in midair.
 pub type Ending =
   | landed(Species)
   | too_fast(Species)
@@ -74,7 +74,7 @@ pub fn Flight.new(wood: Wood, squirrel: Squirrel, aim: F64) -> Flight {
   Flight { wood, squirrel, glider: Glider.leap(aim) }
 }
 
-// This stands in for a flight that was lost with the page.
+// This stands in for a flight that was left in the air, or lost with the page.
 pub fn Flight.interrupted(wood: Wood, squirrel: Squirrel) -> Flight {
   Flight { wood, squirrel, glider: Glider.leap(0.0), ending: :interrupted }
 }
