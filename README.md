@@ -115,83 +115,87 @@ Where the brief was silent, these were my choices.
 
 ## What's proved
 
-No proof rules out a panic. All but the one about a rival's thinking are about calls that return, so
-they don't rule out a turn that never ends.
+The proofs are about the game's rules. Three gaps apply to all of them:
 
-- **Nobody gains height for free.** On every tick of every flight, the energy of height and speed
-  together goes down, and any climb costs speed. No flight gets 2 m above the perch.
-- **Nor distance.** Every flight starts on the perch and never goes back, and each tick's move is as
-  long as the speed allows, to within 2 mm. That's for the first kilometer, and the farthest tree is
-  at 90 m. If a swoop leaves a squirrel under 0.15 m/s, it's proved to go no higher and no farther
-  than that, and how far it sinks on that tick is only tested.
-- **Everyone flies under the same air rules.** A flight only moves by one function, which is given
-  the controls and the squirrel's weight, and not who it is. Only a recording's replay can skip the
-  rounding. How that function turns and slows a squirrel, and so which way a move points, is only
-  tested.
+- **The page around the rules is only tested:** that it passes on your controls, landings and wins,
+  starts a flight only when you leap, and shows what the rules decided.
+- **Saving and loading are only tested:** that the contest, the trophies and the books are saved when
+  they should be, and come back whole, with every line, star and tick in its place.
+- **No proof rules out a panic,** or a turn that never ends.
+
+### Flying
+
+- **Nobody gains height for free.** On every tick, the energy of height and speed together goes
+  down, and any climb costs speed. No flight gets 2 m above the perch.
+- **Nobody gains distance for free.** Every flight starts on the perch and never goes back. Anywhere
+  in the wood, each tick's move is as long as the speed allows, to within 2 mm. How far a squirrel
+  sinks when it has all but stopped, under 0.15 m/s, is only tested.
+- **Everyone flies under the same air rules,** which know a squirrel's controls and weight, and not
+  who it is. Everyone's steering is rounded alike, except when a saved flight is flown again. How
+  the air turns and slows a squirrel is only tested.
 - **A flight ends as its path shows.** A landing is slow enough, above the ground, and within 1.1 m
   of the bark of the trunk that it names, which is still ahead. Each crash is real too. No flight
   goes on once it has met a trunk, a bough, the ground or the thicket, or could have landed. All of
   this is judged at the end of each tick.
 - **A flight lists just the passes that its path shows,** in the order of the trees. The move that
   ends it makes none. No line passes a tree twice, or passes one and then lands on it.
-- **A challenge comes from a completed flight,** even after a reload, when the flight is flown again
-  from its saved controls. Its passes and landing are exactly that flight's, and that same flight
-  would meet it. That says nothing of a squirrel of another weight.
-- **No line is set twice in a contest,** restored or not. A setter's landing sets a line just when
-  that's new, and it's then remembered with its setter. Each contest starts with none.
-- **A rival never thinks forever** about what to fly. How long it takes isn't proved.
+- **Going back to the perch keeps only the aim.** Outside a contest it works just when it's your own
+  turn and you've leapt. You get the same wood and line, aimed as you leapt, and nothing is ticked.
+  Every leap starts afresh from its aim. Letting go of what you held is only tested.
+- **No name tag is placed** across the window's edge, another tag or a panel. Finding the panels,
+  and that any tags show at all, are only tested.
+
+### Contests
+
+- **A challenge comes from a completed flight,** even after a reload. Its passes and landing are
+  exactly that flight's, and that same flight would meet it.
 - **Any flight that matches the list succeeds,** and no other does. It has to have the same landing,
-  and the listed passes in their order.
+  and the listed passes in their order. The list is all ticked just when the flight matches.
+- **No line is set twice in a contest.** A setter's landing sets a line just when that's new, and
+  it's then remembered with its setter. Each contest starts with none.
 - **A miss costs the squirrel who missed one letter,** and nothing else changes anyone's letters.
   Everyone who's still in is given each line in turn, except its setter, and nobody who's out is
   given a turn. A setter gets two tries.
 - **A contest is over just when you have four letters, or all your rivals have,** and is won just in
   the second case. Everyone starts with none.
-- **The turn that's being played is the one that's judged.** Its squirrel, wood and challenge are
-  those that the contest asked for. Its flight is judged once, and the next turn can't start until
-  it has been, or has been given up as a first try. Your own turn can't be skipped, and time alone
-  never starts it. The list for the screen has the challenge's items, and is all ticked just when
-  the flight meets it. That the page draws that turn and that list is only tested.
-- **Going back to the perch keeps only the aim.** Outside a contest it works just when it's your own
-  turn and you've leapt. It gives you a new turn in the same wood, against the same line, aimed as
-  you leapt, and ticks nothing. Every leap starts a flight afresh from its aim alone. The key, the
-  button and the letting go of what you held are only tested.
-- **Going back never saves a letter, undoes a line or gives an extra try.** All that it can do to a
-  contest is to go from your first try at setting to your second. That it's offered there, and that
-  the page then saves the contest, is only tested.
-- **Carrying on changes nobody's letters, tries or lines.** What's given to be kept is the contest
-  as it stands, so a judged flight isn't flown again. A player who had leapt gets a flight that's
-  down and didn't land, and any other turn that had begun keeps its seed. No true scorecard is
-  refused. It's only tested that the page saves at each turn, leap and verdict, that the saved text
-  reads back as the same contest and flight, and so that a rival's turn comes out the same.
-- **No name tag is placed** across the window's edge, another tag, or a panel that it's told of.
-  Finding the panels, that any tags show, and that they're painted whole are only tested.
+- **The turn that's being played is the one that's judged,** with the right squirrel, wood and line.
+  It's judged once, before the next turn can start. Your own flight can't be skipped.
+- **A rival never thinks forever** about what to fly. How long it takes isn't proved.
+- **Going back to the perch never saves a letter, undoes a line or gives an extra try.** It can only
+  take you from your first try at setting to your second. That it's offered there is only tested.
+- **Carrying on a kept contest changes nobody's letters, tries or lines,** and a judged flight isn't
+  flown again. If you had leapt, your flight counts as one that didn't land. That a rival's turn
+  comes out the same, and that a good save is never taken for a damaged one, are only tested.
 - **A trophy takes a win in that wood,** against that wood's own rivals. Each win is reported once,
-  and adding it to the trophies changes no other wood's. Only the functions that award a trophy,
-  switch the sound, and keep or forget the contest can write to the store that those are kept in,
-  and the last two write only the contest. That the page passes a win on, and that the browser keeps
-  it, is only tested.
-- **Only your own landing ticks a line.** It ticks just the lines in the book that it matches, and a
-  rival's turn or a replay never counts as yours. Any other line comes in unticked. That the page
-  passes each landing on, and that ticks are saved and read back as they were, is only tested.
-- **Every line in a book or from a link was flown to its landing in that wood,** by your weight or
-  else by a rival whose line some flight of your weight has matched. A link is only accepted if its
-  flight, flown again, is written as that very link. That a good link is accepted, and gives the
-  sender's path, is only tested.
-- **A book has each line once, and 50 at most.** A known line changes nothing, and a new one goes
-  first, pushing out only the oldest without a star. Starring and removing touch no other entry.
-  That the order outlasts a reload is only tested.
-- **No book or link writes the kept contest or a trophy.** Opening a link, changing a book, and
-  starting to watch or fly a line never write to their store. Watching and flying have no contest,
-  so they can't win one, and a contest's turn is never a replay. That a link in a contest's own tab
-  costs what a reload does is only tested.
+  and awarding it changes no other wood's trophy. That nothing else alters the saved trophies is only
+  tested.
 
-Four rules are checked on every call. A line being practiced, or offered to a book, is from the same
-wood. A rival's line is matched at the player's weight before it goes in a book or opens from a
-link. The line that a rival plans is new, and has been matched at the player's weight. The cue to
-flare has been tried on a copy of the flight, which landed on that tree and matched the line, or
-else set a new one. The last three have claims that the check is never skipped, but that the real
-turn then flies as the plan or the copy did is only tested.
+### Books and links
+
+- **Only your own landing ticks a line.** It ticks just the lines in the book that it matches, and a
+  rival's turn or a replay never counts as yours. Anyone else's line comes in unticked.
+- **Every line in a book or from a link was flown to its landing in that wood,** and some flight of
+  your weight has matched it. That a good link is accepted with the sender's path, and that a
+  damaged one is refused, are only tested.
+- **A book has each line once, and 50 at most.** Adding a line that's there already changes nothing.
+  A new one goes first, and pushes out only the oldest without a star. Starring and removing touch
+  no other entry.
+- **No book or link should touch the kept contest or a trophy.** That's proved for opening a link,
+  changing a book, and starting to watch or fly a line. It's only tested for opening a book, and for
+  playing on or leaving Watch, Fly or practice. So is the cost of a link in a contest's own tab.
+
+### Checked on every call
+
+The game tests these as it runs:
+
+- A line that's being practiced, or offered to a book, is from the same wood.
+- A rival's line is matched at your weight before it goes in a book or opens from a link.
+- The line that a rival plans is new, and has been matched at your weight.
+- The cue to flare is tried first on a copy of your flight, with the bank let go. The copy has to
+  land on that tree, and match the line or else set a new one.
+
+It's proved that the last three checks are never skipped. That the real turn then flies as the plan
+or the copy did is only tested.
 
 ## What's only tested
 
