@@ -1,0 +1,117 @@
+#!/usr/bin/env python3
+"""Leaving the game, and coming back by Back or Forward to a page that the browser had cached."""
+import time
+
+from support.chromium import Tab, expect, run
+from support.playing import crash, headline, letters, open_game, reach_an_attempt, wait_for_result
+
+# This counts the times that the tab has shown a page, and how many of those came from the cache.
+COUNTS = """addEventListener('pageshow', event => {
+  sessionStorage.shown = Number(sessionStorage.shown ?? 0) + 1;
+  sessionStorage.cached = Number(sessionStorage.cached ?? 0) + event.persisted;
+})"""
+
+
+def new_tab(browser):
+    tab = Tab(browser)
+    tab.add_to_each_page(COUNTS)
+    return open_game(tab)
+
+
+def move(tab, method, **params):
+    shown = tab.ask("sessionStorage.shown")
+    tab.send(method, **params)
+    tab.wait_until(f"sessionStorage.shown > {shown} && document.querySelector('h1, h2')")
+
+
+def leave(tab):
+    # A page isn't cached while it's writing to a book.
+    time.sleep(0.2)
+    move(tab, "Page.navigate", url=f"{tab.browser.address}/elsewhere")
+
+
+def travel(tab, steps):
+    """Goes Back, or Forward if the steps are above 0."""
+    history = tab.send("Page.getNavigationHistory")
+    entry = history["entries"][history["currentIndex"] + steps]
+    move(tab, "Page.navigateToHistoryEntry", entryId=entry["id"])
+
+
+def offer(tab):
+    """What the menu offers to carry on."""
+    assert tab.texts(".menu"), "this isn't the menu"
+    return tab.texts(".carry-on small")
+
+
+def carry_on(tab):
+    expect(len(offer(tab)), 1)
+    tab.click("Carry on the contest")
+
+
+def finish(tab):
+    assert tab.ask("sessionStorage.cached > 0"), "no page came from the cache, so this showed nothing"
+    tab.close()
+
+
+def back_offers_the_newer_contest(browser):
+    tab = new_tab(browser)
+    tab.click("Start the contest")
+    leave(tab)
+    open_game(tab)
+    tab.click("Moth Wood")
+    tab.click("Start the contest")
+    tab.click("Start a new one")
+    crash(tab)
+    travel(tab, -1)
+    travel(tab, -1)
+    expect(offer(tab), ["in Moth Wood"])
+    carry_on(tab)
+    expect(headline(tab), "One more try to set a line")
+    move(tab, "Page.reload")
+    expect(offer(tab), ["in Moth Wood"])
+    finish(tab)
+
+
+def facing_a_line(browser):
+    tab = new_tab(browser)
+    tab.click("Start the contest")
+    reach_an_attempt(tab)
+    expect(letters(tab)[0], "")
+    return tab
+
+
+def back_takes_back_no_letter(browser):
+    tab = facing_a_line(browser)
+    leave(tab)
+    carry_on(open_game(tab))
+    crash(tab)
+    travel(tab, -1)
+    travel(tab, -1)
+    carry_on(tab)
+    expect((letters(tab)[0], headline(tab).startswith("Match")), ("T", False))
+    finish(tab)
+
+
+def leaving_is_free_on_the_perch_and_a_miss_in_midair(browser):
+    tab = facing_a_line(browser)
+    attempt = tab.texts(".prompt h2, .words")
+    leave(tab)
+    travel(tab, -1)
+    carry_on(tab)
+    expect((letters(tab)[0], tab.texts(".prompt h2, .words")), ("", attempt))
+
+    tab.click("Leap")
+    tab.play(1)
+    leave(tab)
+    travel(tab, -1)
+    carry_on(tab)
+    wait_for_result(tab)
+    expect((letters(tab)[0], headline(tab)), ("T", "You missed, and took the T"))
+    finish(tab)
+
+
+run(
+    back_offers_the_newer_contest,
+    back_takes_back_no_letter,
+    leaving_is_free_on_the_perch_and_a_miss_in_midair,
+)
