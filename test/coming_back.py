@@ -1,9 +1,12 @@
 #!/usr/bin/env python3
 """Leaving the game, and coming back by Back or Forward to a page that the browser had cached."""
+import random
 import time
 
 from support.chromium import Tab, expect, run
-from support.playing import crash, headline, letters, open_game, reach_an_attempt, wait_for_result
+from support.playing import (
+    crash, go_on, headline, letters, open_game, reach_an_attempt, wait_for_result,
+)
 
 # This counts the times that the tab has shown a page, and how many of those came from the cache.
 COUNTS = """addEventListener('pageshow', event => {
@@ -110,8 +113,82 @@ def leaving_is_free_on_the_perch_and_a_miss_in_midair(browser):
     finish(tab)
 
 
+# On a slow network, a cached page could be on the screen for a long time before anything else is.
+HASTE = """addEventListener('pageshow', async event => {
+  if (!event.persisted) return;
+  await play(20);
+  document.activeElement.dispatchEvent(new KeyboardEvent('keydown', {code: 'Space', key: ' ', bubbles: true}));
+  document.querySelector('.primary')?.click();
+  await play(2);
+})"""
+
+
+def play_at_random(tab, dice):
+    """This starts at the menu, and may stop at any point of a contest."""
+    if offer(tab) and dice.random() < 0.6:
+        carry_on(tab)
+    else:
+        tab.click(dice.choice(["Bluebell Ride", "Amber Hollow"]))
+        tab.click("Start the contest")
+        if tab.texts("dialog"):
+            tab.click("Start a new one")
+
+    for _ in range(dice.randrange(14)):
+        if tab.texts(".prompt .primary") == ["Leap"] and dice.random() < 0.7:
+            crash(tab)
+        elif tab.texts(".prompt, .watching") and tab.texts(".prompt .primary") != ["See the standings"]:
+            go_on(tab)
+            tab.play(1)
+
+    for label in dice.choice([[], [], ["Pause"], ["Pause", "Give up the contest"]]):
+        tab.click(label)
+
+    # This stands in for a win.
+    trophies = dice.choice(['{"woods":[]}', '{"woods":["moth_wood"]}'])
+    tab.ask(f"localStorage.trophies = {trophies!r}")
+
+
+def menu_and_book(tab):
+    offer(tab)
+    menu = tab.texts(".menu")
+    tab.click("Line book")
+    tab.wait_until("document.querySelector('.book')")
+    book = tab.texts(".book")
+    tab.click("Close the book")
+    return menu, book
+
+
+def any_way_back_saves_nothing_and_shows_what_a_reload_does(browser):
+    for seed in range(3):
+        dice = random.Random(seed)
+        tab = new_tab(browser)
+        tab.add_to_each_page(HASTE)
+        move(tab, "Page.reload")
+
+        # The game is then at every other place in the tab's history.
+        for _ in range(2):
+            play_at_random(tab, dice)
+            leave(tab)
+            open_game(tab)
+
+        place = 2
+        for _ in range(4):
+            play_at_random(tab, dice)
+            saved = tab.ask("({...localStorage})")
+            steps = dice.choice([other - place for other in range(3) if other != place])
+            place += steps
+            time.sleep(0.2)
+            travel(tab, 2 * steps)
+            assert tab.ask("({...localStorage})") == saved, f"coming back saved something, with seed {seed}"
+            shown = menu_and_book(tab)
+            move(tab, "Page.reload")
+            expect(shown, menu_and_book(tab))
+        finish(tab)
+
+
 run(
     back_offers_the_newer_contest,
     back_takes_back_no_letter,
     leaving_is_free_on_the_perch_and_a_miss_in_midair,
+    any_way_back_saves_nothing_and_shows_what_a_reload_does,
 )
