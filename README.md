@@ -26,7 +26,7 @@ Enter presses whichever button has the focus. On the buttons at the top, Space s
 
     stet run --watch    # serves it at http://127.0.0.1:8080
     stet prove
-    stet test           # takes a few minutes, since it plays whole contests in Chromium
+    stet test --scripts # takes a few minutes, since it plays whole contests in Chromium
 
 It's written in Stet, whose pages are experimental. It has only been tried in Chromium.
 
@@ -55,6 +55,8 @@ Where the brief was silent, these were my choices.
   whose line to match wasn't really flown, is dropped with a notice.
 - **A reload** costs nothing on the perch. Once you've leapt, it counts as a flight that didn't
   land, even while paused. A rival's turn starts again, and comes out the same.
+- **Coming back by Back or Forward is a reload.** You get the menu, with the contest, the books and
+  the trophies as they were last saved.
 - **If the browser won't save,** you're told, and play goes on. The older save is removed, so a
   reload then ends the contest, and doesn't wind it back.
 - **With two tabs open, the later save stands,** so one tab can undo what was played in the other. A
@@ -227,6 +229,9 @@ page tests, but nobody has listened to them, and the difficulty was tuned with s
 
 rules/referee.stet says again what a pass and a landing are, for the claims to check wood.stet
 against, so the two mustn't share code.
+
+The scripts in test/ need Python 3. They drive the built site in Chromium, for what a page test
+can't set up. To run just one, try `stet build && SITE=site/tmp/site test/coming_back.py`.
 
 The page uses Stet's look, icons, dialogs and toasts. It leaves widgets/shortcuts, which runs a
 command on a press, because flying needs to know which keys are held. It leaves extra/data_table,

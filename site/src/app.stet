@@ -31,13 +31,21 @@ claim never uses Flight.advance_exactly except [Flight.advance, Recording.replay
 
 view Page() {
   <main class="dark" tabindex="-1" on.keydown={press(event)} on.keyup={release(event)}>
-    <Stage/>
-    if game.is_at_menu { <Menu/> } else { <Overlay/> }
-    if game.screen == :book { <LineBook/> }
-    if game.screen == :link and game.sent is some(feat) { <SentLine feat={feat}/> }
-    <dialog.ConfirmDialog/>
-    <toasts.ToastList/>
+    if game.screen == :stale {
+      <p class="empty">"The game is reloading. If it doesn’t, reload the page to play on."</p>
+    } else {
+      <Game/>
+    }
   </main>
+}
+
+view Game() {
+  <Stage/>
+  if game.is_at_menu { <Menu/> } else { <Overlay/> }
+  if game.screen == :book { <LineBook/> }
+  if game.screen == :link and game.sent is some(feat) { <SentLine feat={feat}/> }
+  <dialog.ConfirmDialog/>
+  <toasts.ToastList/>
 }
 
 fn press(event: KeyEvent) {

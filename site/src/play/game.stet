@@ -1,4 +1,5 @@
 // The state of the game, and everything that changes it.
+import browser
 import widgets/dialog
 import ../rules/challenge { Challenge }
 import ../rules/wood { Wood }
@@ -16,7 +17,8 @@ import ./sound
 // A result waits this long, so that a late press of the flare key doesn't dismiss it.
 const settling_seconds = 0.8
 
-pub type Screen = menu | book | link | playing | paused | standings
+// A page is stale once the player has left it.
+pub type Screen = menu | book | link | playing | paused | standings | stale
 
 pub var screen = Screen.menu
 var outing = demonstration(:bluebell_ride)
@@ -174,7 +176,7 @@ pub fn rehearse() {
 }
 
 pub fn pass_time(seconds: F64) {
-  if @screen == :paused { return }
+  if @screen is :paused | :stale { return }
   if @is_at_menu and Window.matches_media("(prefers-reduced-motion: reduce)") { return }
   (was_down, was_judged) = (@turn.phase == :down, @verdict is not none)
   win = @outing.run(seconds, input.controls)
@@ -232,4 +234,13 @@ task pause_when_away {
     await Window.wait_for(["blur"])
     if @is_player_flying { pause() } else { input.let_go() }
   }
+}
+
+// The browser may cache this page and show it again on Back or Forward, when what it knows could be
+// older than what's saved. So it plays no more, and makes way for a fresh one.
+task reload_on_coming_back {
+  await Window.wait_for(["pagehide"])
+  @screen = :stale
+  await Window.wait_for(["pageshow"])
+  window.location.reload()
 }
