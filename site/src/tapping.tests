@@ -1,7 +1,10 @@
 // Tapping a button while another finger is down.
 import test_tabs { BrowserTab, css, wait }
+import ./play/feats { pips_line }
 import ./play/kept { Kept }
-import ./playing { open_game, prompt, reload_and_carry_on, wait_for_result }
+import ./playing {
+  crash, land_on_oak, open_game, prompt, reload, reload_and_carry_on, wait_for_result,
+}
 import ./resuming { facing_pips_line }
 
 with test_tabs
@@ -77,4 +80,117 @@ test "Leap, Sound and Fly again each take one tap, while the finger that aimed g
   tab.finger_up()
   wait(2s)
   expect tab.is_visible("Leap") and tab.attribute("Sound", "aria-pressed") == "false"
+}
+
+type Scene = menu | perch | air | paused | landed | missed | replay | replayed
+
+// A finger goes down on the wood first, where no panel covers it.
+fn set_scene(tab: BrowserTab, scene: Scene, has_thumb_down: Bool) {
+  tab.store(:local, "sound", none)
+  reload(tab)
+  if scene is :missed | :replay | :replayed {
+    tab.visit("/#{pips_line().write()}")
+    tab.click(css(".sent button", text: if scene == :missed { "Fly" } else { "Watch" }))
+  } else if scene != :menu {
+    tab.click("Practice")
+  }
+
+  wait(600ms)
+  if scene is :air | :paused | :replayed { tab.press("space") }
+  if scene == :landed { land_on_oak(tab) }
+  if scene == :missed { crash(tab) }
+  wait(1s)
+  if has_thumb_down { tab.finger_down(css(wood), 3.0, 300.0) }
+  if scene == :paused { tab.press("p") }
+}
+
+// The scene's own buttons. Flare is held and not tapped, and the tools are the same in every scene.
+table buttons_in(scene: Scene) -> Str {
+  :menu   => ".start button"
+  :air    => ".tools button"
+  :paused => "dialog .row button"
+  else    => "footer button"
+}
+
+type Hand = mouse | lone_finger | thumb_stays | thumb_lifts_first
+
+fn shown_after_press(tab: BrowserTab, scene: Scene, button: Str, hand: Hand) -> Text {
+  set_scene(tab, scene, hand is :thumb_stays | :thumb_lifts_first)
+  match hand {
+    :mouse => tab.click(button)
+    :lone_finger => tab.tap(button)
+    :thumb_stays => {
+      tap_with_another(tab, button)
+      tab.finger_up()
+    }
+    :thumb_lifts_first => {
+      put_down(tab, button, 2)
+      for finger in [1, 2] { tab.finger_up(finger: finger) }
+    }
+  }
+
+  wait(1s)
+  tab.screen()
+}
+
+test "a tap on any button does just what a click does, whatever another finger is doing" {
+  set_time_limit(5m)
+  scene = each(Scene.menu, :perch, :air, :paused, :landed, :missed, :replay, :replayed)
+  tab = open_phone()
+  set_scene(tab, scene, false)
+  count = tab.count(css(buttons_in(scene)))
+  expect count > 0
+  for place in 1..=count {
+    button = css("{buttons_in(scene)}:nth-of-type({place})")
+    shown = Hand.all.map(hand => shown_after_press(tab, scene, button, hand))
+    expect (place, shown) == (place, Hand.all.map(_ => shown[0]))
+  }
+}
+
+test "no drag presses a button, wherever it starts and ends" {
+  set_time_limit(120s)
+  has_thumb_down = each(false, true)
+  tab = open_phone()
+  set_scene(tab, :air, has_thumb_down)
+  for button in ["Back to the perch", "Pause", "Sound"] {
+    // From the wood onto the button.
+    tab.finger_down(css(wood), 200.0, 300.0, finger: 2)
+    tab.finger_move(button, 19.0, 19.0, finger: 2)
+    tab.finger_up(finger: 2)
+
+    // From the button onto the wood, and then away and back again.
+    for comes_back in [false, true] {
+      put_down(tab, button, 2)
+      tab.finger_move(css(wood), 200.0, 300.0, finger: 2)
+      if comes_back { tab.finger_move(button, 19.0, 19.0, finger: 2) }
+      tab.finger_up(finger: 2)
+    }
+
+    expect (button, tab.count(css(".gauges")), tab.count(css("dialog"))) == (button, 1, 0)
+    expect tab.attribute("Sound", "aria-pressed") == "true"
+  }
+}
+
+test "lifting a finger that was down before the pause presses nothing, in the dialog or under it" {
+  set_time_limit(120s)
+  is_by_key = each(false, true)
+  tab = open_phone()
+  set_scene(tab, :perch, false)
+  tab.press("p")
+  boxes = tab.bounding_boxes(css("dialog .row button"))
+  tab.press("escape")
+  for place in 0..boxes.size + 3 {
+    wait(600ms)
+    if boxes.get(place) is some(box) {
+      tab.finger_down(css(wood), box.x + 20.0, box.y + 20.0)
+    } else {
+      put_down(tab, [css(wood), "Leap", "Sound"][place - boxes.size], 1)
+    }
+
+    if is_by_key { tab.press("p") } else { tap_with_another(tab, "Pause") }
+    tab.finger_up()
+    expect (place, tab.is_visible("Paused")) == (place, true)
+    tab.press("escape")
+    expect tab.is_visible("Leap") and tab.attribute("Sound", "aria-pressed") == "true"
+  }
 }
