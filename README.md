@@ -24,6 +24,9 @@ trophies, the sound setting, one unfinished contest and the line books.
 
 Enter presses whichever button has the focus. On the buttons at the top, Space still flies.
 
+A button takes a tap, just once, even while another finger is down. A drag presses nothing, and nor
+does a finger that lifts from a card or a dialog that has come up under it.
+
     stet run --watch    # serves it at http://127.0.0.1:8080
     stet prove
     stet test --scripts # takes a few minutes, since it plays whole contests in Chromium

@@ -82,6 +82,21 @@ test "Leap, Sound and Fly again each take one tap, while the finger that aimed g
   expect tab.is_visible("Leap") and tab.attribute("Sound", "aria-pressed") == "false"
 }
 
+test "with a thumb still down where Flare was, Fly again takes a tap, and a double tap as one" {
+  set_time_limit(120s)
+  tab = open_phone()
+  tab.click("Practice")
+  tab.press("space")
+  put_down(tab, "Flare", 1)
+  wait_for_result(tab)
+  tap_with_another(tab, "Fly again")
+  tap_with_another(tab, "Leap")
+  expect tab.is_visible("Leap")
+  wait(600ms)
+  tap_with_another(tab, "Leap")
+  expect tab.attribute("Flare", "aria-pressed") == "false"
+}
+
 type Scene = menu | perch | air | paused | landed | missed | replay | replayed
 
 // A finger goes down on the wood first, where no panel covers it.
@@ -90,6 +105,7 @@ fn set_scene(tab: BrowserTab, scene: Scene, has_thumb_down: Bool) {
   reload(tab)
   if scene is :missed | :replay | :replayed {
     tab.visit("/#{pips_line().write()}")
+    tab.set_frame_rate(10)
     tab.click(css(".sent button", text: if scene == :missed { "Fly" } else { "Watch" }))
   } else if scene != :menu {
     tab.click("Practice")
@@ -100,7 +116,7 @@ fn set_scene(tab: BrowserTab, scene: Scene, has_thumb_down: Bool) {
   if scene == :landed { land_on_oak(tab) }
   if scene == :missed { crash(tab) }
   wait(1s)
-  if has_thumb_down { tab.finger_down(css(wood), 3.0, 300.0) }
+  if has_thumb_down { tab.finger_down(css(wood), 3.0, 200.0) }
   if scene == :paused { tab.press("p") }
 }
 
@@ -137,6 +153,7 @@ test "a tap on any button does just what a click does, whatever another finger i
   set_time_limit(5m)
   scene = each(Scene.menu, :perch, :air, :paused, :landed, :missed, :replay, :replayed)
   tab = open_phone()
+  tab.resize(320, 480)
   set_scene(tab, scene, false)
   count = tab.count(css(buttons_in(scene)))
   expect count > 0

@@ -36,14 +36,12 @@ pub view Overlay() {
   if game.screen == :standings and game.contest is some(contest) { <Standings contest={contest}/> }
 }
 
-// A tap makes no click while another finger is steering or flaring.
 view BackToThePerch() {
   <button
     class="icon panel"
     aria-label="Back to the perch"
     title="Back to the perch (R)"
     on.click={game.go_back()}
-    on.pointerup={if event.touch { game.go_back() }}
   >
     <Icon name={icons.rotate_ccw}/>
   </button>
