@@ -16,6 +16,7 @@ import time
 # The game only gets a frame when a test gives it one, so a slow machine changes nothing.
 FRAMES = """{
   let waiting = [], now = 0;
+  window.real_frame = requestAnimationFrame.bind(window);
   window.requestAnimationFrame = callback => waiting.push(callback);
   window.play = async seconds => {
     for (let frame = 0; frame < seconds * 10; frame++) {
