@@ -1,12 +1,17 @@
 #!/usr/bin/env python3
 """Pinching on a phone."""
+import random
+
 from support.chromium import Tab, expect, run
-from support.playing import open_game
+from support.playing import crash, open_game
 
 
 def touch(tab, change, fingers):
-    points = [{"id": finger, "x": x, "y": y} for finger, (x, y) in fingers.items()]
+    """The fingers are in the screen's pixels, and Chromium wants the page's."""
+    scale = view(tab)[0]
+    points = [{"id": finger, "x": x / scale, "y": y / scale} for finger, (x, y) in fingers.items()]
     tab.send("Input.dispatchTouchEvent", type=f"touch{change}", touchPoints=points)
+    settle(tab)
 
 
 def slide(tab, *strokes):
@@ -16,19 +21,17 @@ def slide(tab, *strokes):
 
     for count in range(len(strokes)):
         touch(tab, "Start", dict(list(at(0).items())[:count + 1]))
-    for step in range(1, 11):
-        touch(tab, "Move", at(step / 10))
+    for step in range(1, 6):
+        touch(tab, "Move", at(step / 5))
 
 
 def settle(tab):
     """A zoom only reaches the page with the browser's next frames."""
-    for _ in range(3):
-        tab.ask("new Promise(real_frame)")
+    tab.ask("new Promise(done => real_frame(() => real_frame(done)))")
 
 
 def lift(tab):
     touch(tab, "End", {})
-    settle(tab)
 
 
 def view(tab):
@@ -36,9 +39,9 @@ def view(tab):
     return tab.ask("[visualViewport.scale, visualViewport.pageLeft, visualViewport.pageTop]")
 
 
-def middle(tab, selector):
+def middle(tab, selector, place=0):
     return tab.ask(f"""(box => [box.x + box.width / 2, box.y + box.height / 2])(
-        document.querySelector({selector!r}).getBoundingClientRect())""")
+        document.querySelectorAll({selector!r})[{place}].getBoundingClientRect())""")
 
 
 def zoom(tab, scale):
@@ -79,4 +82,78 @@ def a_pinch_on_the_wood_undoes_a_zoom_from_the_menu(browser):
     tab.close()
 
 
-run(a_pinch_on_the_wood_undoes_a_zoom_from_the_menu)
+def scenes_of_play(tab):
+    """Goes through a try at setting, and stops at each of its scenes."""
+    tab.click("Start the contest")
+    yield "the perch"
+    crash(tab)
+    yield "a result"
+    tab.click("Back to the perch")
+    tab.click("Leap")
+    yield "the air"
+
+
+def any_zoom_can_be_pinched_away_in_any_scene(browser):
+    dice = random.Random(0)
+    tab = open_phone(browser)
+
+    # A browser keeps the zoom across a reload, so the page can start out with one.
+    zoom(tab, 1.8)
+    tab.ask("document.body.replaceChildren()")
+    tab.send("Page.reload")
+    tab.wait_until("document.querySelector('.menu')")
+    tab.play(0.1)
+    settle(tab)
+    assert view(tab)[0] > 1, "the zoom didn't outlast the reload"
+    for scene in scenes_of_play(tab):
+        for scale in [None, 1.05, dice.uniform(1.1, 2), dice.uniform(2, 5)]:
+            if scale:
+                zoom(tab, scale)
+            pinch(tab)
+            expect((scene, scale, view(tab)), (scene, scale, [1, 0, 0]))
+    tab.close()
+
+
+def no_two_thumbs_zoom_or_scroll_play(browser):
+    dice = random.Random(0)
+    tab = open_phone(browser)
+
+    def anywhere():
+        return dice.uniform(10, 380), dice.uniform(10, 650)
+
+    for scene in scenes_of_play(tab):
+        count = len(tab.texts(".overlay button"))
+        starts = [(195, 330)] + [middle(tab, ".overlay button", place) for place in range(count)]
+        for start in starts:
+            # The first thumb is already sliding when the second comes down and pulls away from it.
+            first = (start[0] - 40, start[1] + (40 if start[1] < 330 else -40))
+            second = ((first[0] + 195) / 2 - 30, (first[1] + 330) / 2)
+            slide(tab, [start, first])
+            slide(tab, [first, first], [second, (10, 330)])
+            lift(tab)
+            slide(tab, [(195, 280), anywhere()], [start, anywhere()])
+            lift(tab)
+            expect((scene, start, view(tab)), (scene, start, [1, 0, 0]))
+    tab.close()
+
+
+def the_menu_and_the_book_zoom_and_the_fingers_press_nothing(browser):
+    tab = open_phone(browser)
+    for screen, button in [(".menu", ".start button"), (".book", ".book button")]:
+        if screen == ".book":
+            tab.click("Line book")
+            tab.wait_until("document.querySelector('.book')")
+        x, y = middle(tab, button)
+        slide(tab, [(x, y), (x, y)], [(x - 30, y), (x - 30, y + (200 if y < 330 else -200))])
+        lift(tab)
+        assert view(tab)[0] > 1.2 and tab.texts(screen), (screen, view(tab))
+        zoom(tab, 1)
+    tab.close()
+
+
+run(
+    a_pinch_on_the_wood_undoes_a_zoom_from_the_menu,
+    any_zoom_can_be_pinched_away_in_any_scene,
+    no_two_thumbs_zoom_or_scroll_play,
+    the_menu_and_the_book_zoom_and_the_fingers_press_nothing,
+)
