@@ -27,6 +27,9 @@ Enter presses whichever button has the focus. On the buttons at the top, Space s
 A button takes a tap, just once, even while another finger is down. A drag presses nothing, and nor
 does a finger that lifts from a card or a dialog that has come up under it.
 
+The menu and the book can be zoomed. While the page is zoomed in, a pinch on the wood zooms it out.
+When it isn't, steering and flaring never zoom or scroll it.
+
     stet run --watch    # serves it at http://127.0.0.1:8080
     stet prove
     stet test --scripts # takes a few minutes, since it plays whole contests in Chromium

@@ -19,6 +19,9 @@ main { color: var(--cream); outline: none; user-select: none; -webkit-user-selec
 h1, h2, h3 { font-family: var(--font-heading) }
 canvas { position: fixed; inset: 0; width: 100%; height: 100%; touch-action: none }
 
+/* Two thumbs on the wood mustn't start a zoom, but have to be able to undo one. */
+canvas.zoomed { touch-action: pinch-zoom }
+
 .panel { border: 1px solid #ffffff1f; border-radius: 1rem; background: #131e1adb; box-shadow: 0 4px 18px #0003 }
 .portrait { flex: none; width: 2.6rem; height: 2.6rem }
 button.primary { border-color: transparent; background: var(--gold); color: var(--ink); font-weight: 700 }

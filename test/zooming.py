@@ -62,6 +62,11 @@ def a_pinch_on_the_wood_undoes_a_zoom_from_the_menu(browser):
     tab = open_phone(browser)
     zoom(tab, 1.8)
     tab.click("Start the contest")
+
+    # One finger still steers.
+    slide(tab, [(200, 300), (100, 300)])
+    expect(len(tab.texts(".stick")), 1)
+    lift(tab)
     pinch(tab)
     expect(view(tab), [1, 0, 0])
 
@@ -109,7 +114,9 @@ def any_zoom_can_be_pinched_away_in_any_scene(browser):
         for scale in [None, 1.05, dice.uniform(1.1, 2), dice.uniform(2, 5)]:
             if scale:
                 zoom(tab, scale)
-            pinch(tab)
+            # The screen is only wide enough for one pinch to undo about 2.5 times.
+            for _ in range(2 if view(tab)[0] > 2 else 1):
+                pinch(tab)
             expect((scene, scale, view(tab)), (scene, scale, [1, 0, 0]))
     tab.close()
 

@@ -31,7 +31,13 @@ claim never uses Storage.set except [
 claim never uses Flight.advance_exactly except [Flight.advance, Recording.replay]
 
 view Page() {
-  <main class="dark" tabindex="-1" on.mount={taps.listen()} on.keydown={press(event)} on.keyup={release(event)}>
+  <main
+    class="dark"
+    tabindex="-1"
+    on.mount={taps.listen()}
+    on.keydown={press(event)}
+    on.keyup={release(event)}
+  >
     if game.screen == :stale {
       <p class="empty">"The game is reloading. If it doesn’t, reload the page to play on."</p>
     } else {

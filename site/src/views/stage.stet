@@ -17,8 +17,23 @@ const longest_frame = 0.1
 // Past this, a sharper picture isn't worth the slower frames.
 const most_pixels = 2_400_000.0
 
+// A pinch can stop a hair short of zooming right out.
+const least_zoom = 1.01
+
 pub view Stage() {
+  var is_zoomed = false
+
+  task watch_zoom {
+    viewport = window.visual_viewport else return
+    loop {
+      // The scale won't do, since it starts below 1 on a phone that asks for the desktop site.
+      @is_zoomed = viewport.width * least_zoom < F64(document.document_element.client_width)
+      _ = await viewport.next_resize()
+    }
+  }
+
   <canvas
+    class.zoomed={@is_zoomed}
     role="img"
     aria-label="The wood"
     on.mount={await animate(element)}
