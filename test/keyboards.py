@@ -53,4 +53,33 @@ def r_and_p_go_by_their_letters(browser):
             expect((layout, typed, effect(code, typed)), (layout, typed, wanted))
 
 
-run(r_and_p_go_by_their_letters)
+QWERTY = "QWERTYUIOPASDFGHJKLZXCVBNM"
+
+# What each layout types at those places, and which of its keys go back and pause.
+LAYOUTS = [
+    ("QWERTY", "qwertyuiopasdfghjklzxcvbnm", "r", "p"),
+    ("Dvorak", "',.pyfgcrlaoeuidhtn;qjkxbm", "r", "p"),
+    ("Colemak", "qwfpgjluy;arstdhneizxcvbkm", None, "p"),
+    ("AZERTY", "azertyuiopqsdfghjklwxcvbn,", "r", "p"),
+    ("Turkish F", "fgğıodrnhpuieaütkmljövcçzs", "r", "p"),
+    ("Latvian", "ūgjrmvnzēčšusildateņbīkpoā", "r", "p"),
+    ("Russian", "йцукенгшщзфывапролдячсмить", "к", "з"),
+    ("Greek", ";ςερτυθιοπασδφγηξκλζχψωβνμ", "ρ", "π"),
+    ("Thai", "ๆไำพะัีรนยฟหกดเ้่าสผปแอิืท", "พ", "ย"),
+]
+
+
+def each_key_of_each_layout_does_just_its_own_thing(browser):
+    effect = open_practice(browser)
+    steering = {"W": "flares", "A": "left", "S": "dives", "D": "right"}
+    for layout, keys, back, pause in LAYOUTS:
+        for place, key in zip(QWERTY, keys, strict=True):
+            wanted = steering.get(place) or {back: "goes back", pause: "pauses"}.get(key, "nothing")
+            for typed in {key, key.upper()}:
+                expect((layout, typed, effect(f"Key{place}", typed)), (layout, typed, wanted))
+
+    # A key that only starts an accent is no letter of any alphabet.
+    expect([effect(code, "Dead") for code in ["KeyR", "KeyP"]], ["nothing", "nothing"])
+
+
+run(r_and_p_go_by_their_letters, each_key_of_each_layout_does_just_its_own_thing)
