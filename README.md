@@ -24,6 +24,10 @@ trophies, the sound setting, one unfinished contest and the line books.
 
 Enter presses whichever button has the focus. On the buttons at the top, Space still flies.
 
+R and P go by the letter that a key types, in either case. The four keys where QWERTY has W, A, S
+and D always steer, whatever they type. So on Colemak R dives, and only the button goes back to the
+perch. With another alphabet, such as Russian, R and P go by their places on QWERTY.
+
 A button takes a tap, just once, even while another finger is down. A drag presses nothing, and nor
 does a finger that lifts from a card or a dialog that has come up under it.
 

@@ -57,13 +57,14 @@ view Game() {
 
 fn press(event: KeyEvent) {
   if event.ctrl or event.meta or event.alt or game.screen != :playing { return }
-  match event.code {
-    // A press only counts once, so one that begins as a leap doesn't become a flare by being held.
-    "Space" | "Escape" | "KeyP" | "KeyR" if event.repeat => {}
-    "Space" => if game.is_player_flying { input.hold_key(event) } else { game.go_on() }
-    "Escape" | "KeyP" => game.pause()
-    "KeyR" => game.go_back()
+  match (event.code, input.letter_of(event)) {
     _ if input.is_steering_key(event.code) => input.hold_key(event)
+
+    // A press only counts once, so one that begins as a leap doesn't become a flare by being held.
+    ("Space" | "Escape", _) | (_, "P" | "R") if event.repeat => {}
+    ("Space", _) => if game.is_player_flying { input.hold_key(event) } else { game.go_on() }
+    ("Escape", _) | (_, "P") => game.pause()
+    (_, "R") => game.go_back()
     else => return
   }
 

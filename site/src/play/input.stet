@@ -45,6 +45,23 @@ pub fn is_steering_key(code: Str) -> Bool {
   code is "ArrowLeft" | "ArrowRight" | "ArrowUp" | "ArrowDown" | "KeyA" | "KeyD" | "KeyW" | "KeyS"
 }
 
+// What a key types, as a capital. In another alphabet, it's QWERTY's letter in the same place.
+pub fn letter_of(event: KeyEvent) -> Text {
+  for typed in event.key.chars {
+    if is_of_another_alphabet(typed) { return event.code.strip_prefix("Key") else "" }
+  }
+
+  event.key.upper_ascii()
+}
+
+// Unicode's other alphabets start with Greek. The gaps are more Latin letters, and punctuation.
+fn is_of_another_alphabet(typed: Char) -> Bool {
+  typed >= '\u{370}' and typed is not '\u{1e00}'..='\u{1eff}' | '\u{2000}'..='\u{2bff}'
+}
+
+expect is_of_another_alphabet('к') and is_of_another_alphabet('ㄱ')
+expect not ['r', ';', 'ı', 'ẞ', '’'].any(is_of_another_alphabet)
+
 // The press that opened a dialog may still be down, and mustn't go on to close it.
 pub fn ignore_held_command(event: KeyEvent) {
   if event.repeat and event.code is "Space" | "Escape" { event.prevent_default() }
