@@ -30,6 +30,7 @@ DIFFERENCE = """async pictures => {
 HIDE = "it.style.visibility = it.style.visibility ? '' : 'hidden'"
 TAKE = "it.classList.toggle('taken')"
 TURN = "it.ariaCurrent = it.ariaCurrent != 'true'"
+PRESS = "it.ariaPressed = it.ariaPressed != 'true'"
 
 
 def set_theme(tab, theme):
@@ -71,7 +72,7 @@ def carry_on_with(tab, taken):
 
 def in_the_air(browser, width):
     """The player is on an attempt. They and Bramble each have a T."""
-    tab = Tab(browser, width, 640)
+    tab = Tab(browser, width, 640, is_phone=width < 1000)
     tab.add_to_each_page(STILL)
     open_game(tab).click("Start the contest")
     reach_an_attempt(tab)
@@ -110,4 +111,39 @@ def the_letters_the_turn_and_the_dial_are_plain(browser):
         tab.close()
 
 
-run(the_letters_the_turn_and_the_dial_are_plain)
+def marks_in(tab, part):
+    """One of each kind of thing that's drawn in this part of the page, and each state that it shows."""
+    kinds = tab.ask(f"""[...document.querySelectorAll(':is({part}) *')]
+        .filter(it => !it.firstElementChild && !it.closest('.portrait, .glyph') && it.checkVisibility())
+        .map(it => [it.localName, ...it.classList].join('.'))""")
+    marks = [(f":is({part}) {kind}", HIDE) for kind in dict.fromkeys(kinds)]
+    states = [(".taken", TAKE), ("[aria-current=true]", TURN), (".wood", PRESS), (".flare", PRESS), (".star", PRESS)]
+    return marks + [(f":is({part}) {it}", toggle) for it, toggle in states if tab.texts(f":is({part}) {it}")]
+
+
+def faded(tab, part):
+    """What's plain in the ordinary look, and all but gone in a contrast theme."""
+    marks = marks_in(tab, part)
+    counts = {}
+    for theme in ["dark", "light", None]:
+        set_theme(tab, theme)
+        save_picture(tab, f"contrast-{part.strip('.')}-{theme or 'ordinary'}")
+        counts[theme] = [pixels_changed(tab, *mark) for mark in marks]
+    assert max(counts[None]) > 100, "nothing was measured"
+    return [(theme, mark[0]) for theme in ["dark", "light"]
+            for mark, forced, usual in zip(marks, counts[theme], counts[None]) if usual >= 12 and forced < 6]
+
+
+def nothing_that_is_plain_fades_in_a_contrast_theme(browser):
+    tab = in_the_air(browser, 800)
+    found = faded(tab, ".overlay")
+    tab.click("Pause")
+    tab.click("Give up the contest")
+    found += faded(tab, ".menu")
+    tab.click("Line book")
+    tab.wait_until("document.querySelector('.entry')")
+    expect(found + faded(tab, ".book"), [])
+    tab.close()
+
+
+run(the_letters_the_turn_and_the_dial_are_plain, nothing_that_is_plain_fades_in_a_contrast_theme)
