@@ -74,6 +74,8 @@ Where the brief was silent, these were my choices.
 - **A tree's name tag** shows whole or not at all. It's left out if its tree is behind another
   trunk, or if the window's edge, a panel, a step's number or a nearer tag would cut it.
 - **The next curtain** is plain to see in every wood, and the trees show through it.
+- **In a contrast theme,** a taken letter is a solid tile, and a thick ring shows whose turn it is.
+  The dial takes the theme's colors, and the wood and its maps keep their own.
 - **Steering** is rounded to hundredths of a full bank or flare, for you and the rivals alike, so
   that a flight fits in a link. The line to match in an older kept contest stays as it was flown.
 

@@ -8,6 +8,13 @@ dd { margin: 0; font-size: 1.15rem; font-weight: 700; font-variant-numeric: tabu
 .slow dt { color: var(--good) }
 .slow .fill { background: var(--good) }
 
+/* A contrast theme drops backgrounds. The mark's edge keeps it apart from the fill. */
+@media (forced-colors: active) {
+  .dial { forced-color-adjust: none; outline: 1px solid CanvasText; background: Canvas }
+  .fill, .slow .fill { background: Highlight }
+  .limit { inset-block: -0.35rem; width: 3px; outline: 2px solid Canvas; background: CanvasText }
+}
+
 .cue {
   position: fixed; top: 33%; left: 50%; translate: -50% 0;
   margin: 0; padding: 0.35rem 1.1rem; border-radius: 2rem;

@@ -3,3 +3,5 @@
 .leader { fill: none; stroke: #ffffff47; stroke-width: 0.4 }
 .landing { fill: none; stroke: var(--beacon); stroke-width: 0.8 }
 text { fill: var(--cream); font-size: 7px; dominant-baseline: middle }
+
+@media (forced-colors: active) { .line-map { forced-color-adjust: none; background: var(--ink) } }

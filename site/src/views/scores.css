@@ -23,3 +23,11 @@ li > div { display: grid; line-height: 1.25 }
   .scores li { padding: 0.25rem 0.45rem; border-radius: 0.7rem }
   .scores :global(.portrait) { display: none }
 }
+
+/* A contrast theme drops colors and shadows, so a taken letter is a solid tile, and the turn a ring. */
+@media (forced-colors: active) {
+  .scores li[aria-current="true"] { outline: 5px solid Highlight; outline-offset: -4px }
+  .letters { gap: 1px; color: GrayText; font-weight: 400 }
+  .letters span { padding-inline: 0.1em }
+  .taken { forced-color-adjust: none; background: CanvasText; color: Canvas; font-weight: 800 }
+}
