@@ -1,7 +1,6 @@
 #!/usr/bin/env python3
 """Leaving the game, and coming back by Back or Forward to a page that the browser had cached."""
 import random
-import time
 
 from support.chromium import Tab, expect, run
 from support.playing import (
@@ -21,15 +20,24 @@ def new_tab(browser):
     return open_game(tab)
 
 
+# The browser asks before leaving a page that's writing to a book. A read waits for those writes.
+WAIT_FOR_WRITES = """(async () => {
+  for (const {name} of await indexedDB.databases()) {
+    const database = await new Promise(done => indexedDB.open(name).onsuccess = event => done(event.target.result));
+    await new Promise(done => database.transaction(database.objectStoreNames).oncomplete = done);
+    database.close();
+  }
+})()"""
+
+
 def move(tab, method, **params):
+    tab.ask(WAIT_FOR_WRITES)
     shown = tab.ask("sessionStorage.shown")
     tab.send(method, **params)
     tab.wait_until(f"sessionStorage.shown > {shown} && document.querySelector('h1, h2')")
 
 
 def leave(tab):
-    # A page isn't cached while it's writing to a book.
-    time.sleep(0.2)
     move(tab, "Page.navigate", url=f"{tab.browser.address}/elsewhere")
 
 
@@ -177,7 +185,6 @@ def any_way_back_saves_nothing_and_shows_what_a_reload_does(browser):
             saved = tab.ask("({...localStorage})")
             steps = dice.choice([other - place for other in range(3) if other != place])
             place += steps
-            time.sleep(0.2)
             travel(tab, 2 * steps)
             assert tab.ask("({...localStorage})") == saved, f"coming back saved something, with seed {seed}"
             shown = menu_and_book(tab)

@@ -27,6 +27,17 @@ FRAMES = """{
   };
 }"""
 
+# The rivals fly the same way on every run.
+LUCK = """{
+  let seed = 1;
+  Math.random = () => (seed = seed * 48271 % 2147483647) / 2147483647;
+  crypto.getRandomValues = numbers => {
+    const bytes = new Uint8Array(numbers.buffer, numbers.byteOffset, numbers.byteLength);
+    bytes.forEach((_, i) => bytes[i] = Math.random() * 256);
+    return numbers;
+  };
+}"""
+
 
 class Site(http.server.SimpleHTTPRequestHandler):
     """Serves the game, and any address with "elsewhere" in it as another page."""
@@ -103,7 +114,7 @@ class Tab:
         self.send("Emulation.setDeviceMetricsOverride",
                   width=width, height=height, deviceScaleFactor=1, mobile=is_phone)
         self.send("Emulation.setTouchEmulationEnabled", enabled=is_phone, maxTouchPoints=5)
-        self.add_to_each_page(FRAMES)
+        self.add_to_each_page(FRAMES + LUCK)
 
     def send(self, method, **params):
         return self.browser.send(method, self.session, **params)
