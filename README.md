@@ -63,6 +63,7 @@ Where the brief was silent, these were my choices.
 - **A contest outlasts a reload,** and the menu offers to carry it on. Winning, losing or giving up
   removes it, starting another asks first, and practice leaves it alone. One that's damaged, or
   whose line to match wasn't really flown, is dropped with a notice.
+- **Giving up doesn't ask first.**
 - **A reload** costs nothing on the perch. Once you've leapt, it counts as a flight that didn't
   land, even while paused. A rival's turn starts again, and comes out the same.
 - **Coming back by Back or Forward is a reload.** You get the menu, with the contest, the books and
@@ -76,6 +77,7 @@ Where the brief was silent, these were my choices.
 - **The next curtain** is plain to see in every wood, and the trees show through it.
 - **In a contrast theme,** a taken letter is a solid tile, and a thick ring shows whose turn it is.
   The dial takes the theme's colors, and the wood and its maps keep their own.
+- **Large text or a very low window can crowd the panels.**
 - **Steering** is rounded to hundredths of a full bank or flare, for you and the rivals alike, so
   that a flight fits in a link. The line to match in an older kept contest stays as it was flown.
 
@@ -123,7 +125,7 @@ Where the brief was silent, these were my choices.
   and a link's flight is flown again by the browser that opens it. If that changes a pass, the
   landing or the ruling on your reach, the link is refused there, though it was honestly made.
 - **A change to the air, the woods or the rivals' steering** may spoil old links and book entries,
-  since each is flown again when it's read.
+  since each is flown again when it's read. A spoiled entry is dropped for good, even with a star.
 - **In a contest's own tab,** opening a link costs what a reload would, even if it's refused.
   Nothing else about a book or a link changes the kept contest.
 
@@ -218,6 +220,9 @@ dots and warnings, the words, the map, the controls, that every score can be rea
 and that a trunk and a curtain are drawn where the rules have them. A kept contest is dropped if
 it's cut short or breaks a rule, but an edit that leaves a lawful contest, such as one letter fewer,
 isn't noticed. Nor is an edit to a book entry's star, tick or place.
+
+Coming back by Back or Forward, taps with a second finger, zooming, other keyboards and contrast
+themes are only tested, in Chromium. The touch screen, the layouts and the colors are emulated.
 
 It's only tested that Watch flies the very flight, that the next curtain is plain, and that a link
 fits in 4,000 characters. The longest flight that a search could find takes under 3,500, which
