@@ -211,3 +211,14 @@ test "lifting a finger that was down before the pause presses nothing, in the di
     expect tab.is_visible("Leap") and tab.attribute("Sound", "aria-pressed") == "true"
   }
 }
+
+test "a finger whose button has gone doesn't press the one that comes up in its place" {
+  set_time_limit(120s)
+  tab = open_phone()
+  set_scene(tab, :perch, false)
+  put_down(tab, "Leap", 1)
+  tab.press("space")
+  tab.press("r")
+  tab.finger_up()
+  expect tab.is_visible("Leap")
+}
