@@ -30,6 +30,7 @@ pub fn listen() {
   document.on_touchstart(event => put_down(event), passive: true)
   document.on_touchmove(event => move(event), passive: true)
   document.on_touchend(event => lift(event), passive: false)
+  document.on_click(event => drop_stray_click(event), capture: true)
 
   // The browser has taken the fingers over, as for a pinch.
   document.on_pointercancel(_ => @taps.clear())
@@ -37,6 +38,7 @@ pub fn listen() {
 
 fn put_down(event: TouchEvent) {
   @is_crowded = event.touches.size > 1
+  if not @is_crowded { @taps.clear() }
   for finger in event.changed_touches {
     (x, y) = (finger.client_x, finger.client_y)
     element = document.element_from_point(x, y) else continue
@@ -64,6 +66,13 @@ fn lift(event: TouchEvent) {
       click(button)
     }
   }
+}
+
+// A finger isn't heard to lift if its button has gone, and its click would fall on what's there
+// now.
+fn drop_stray_click(event: browser.PointerEvent) {
+  has_lost_its_button = @taps.any((_, tap) => not tap.element.is_connected)
+  if event.pointer_type == "touch" and has_lost_its_button { event.stop_propagation() }
 }
 
 // A double tap mustn't press the button that its first half brought up. Stet sees to that, but only
