@@ -1,5 +1,7 @@
 import test_tabs { BrowserTab, css, wait }
-import ./playing { land_on_oak, open_game, open_practice, prompt, wait_for_cue, wait_for_result }
+import ./support/playing {
+  land_on_oak, open_game, open_practice, prompt, wait_for_cue, wait_for_result,
+}
 
 with test_tabs
 

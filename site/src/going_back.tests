@@ -1,13 +1,13 @@
 // Going back to the perch, with the keys.
 import test_tabs { BrowserTab, becomes_true, css, wait }
 import ./play/luck { Luck }
-import ./playing {
+import ./support/playing {
   SameLuck, crash, follow_map, land_on_oak, letters, open_game, open_practice, prompt, reload,
   reload_and_carry_on, wait_for_cue, wait_for_result,
 }
-import ./reading { book, button, leave, open_book, pips, read_book, shelve, straight }
-import ./resuming { everything_shown, facing_pips_line, open_with }
-import ./play/feats { pips_line, straight_line }
+import ./support/reading { book, button, leave, open_book, pips, read_book, shelve, straight }
+import ./support/resuming { everything_shown, facing_pips_line, open_with }
+import ./support/sample_lines { pips_line, straight_line }
 
 with test_tabs
 

@@ -1,11 +1,11 @@
 // Tapping a button while another finger is down.
 import test_tabs { BrowserTab, css, wait }
-import ./play/feats { pips_line }
 import ./play/kept { Kept }
-import ./playing {
+import ./support/playing {
   crash, land_on_oak, open_game, prompt, reload, reload_and_carry_on, wait_for_result,
 }
-import ./resuming { facing_pips_line }
+import ./support/resuming { facing_pips_line }
+import ./support/sample_lines { pips_line }
 
 with test_tabs
 

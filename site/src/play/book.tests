@@ -1,6 +1,8 @@
 import ../rules/air { Controls }
-import ../rules/flying { round_the_birch }
-import ./feats { feat_of, pips_line, rivals_lines, straight_line, wide_of_the_birch }
+import ../support/flying { round_the_birch }
+import ../support/sample_lines {
+  feat_of, pips_line, rivals_lines, straight_line, wide_of_the_birch,
+}
 import ./turn { Turn }
 
 fn straight_turn(flares: Bool) -> Turn {

@@ -1,4 +1,4 @@
-import ../rules/flying { coast, curl_left, fly_to, round_the_birch }
+import ../support/flying { coast, curl_left, fly_to, round_the_birch }
 
 fn miss(attempt: Flight) -> Text {
   challenge = Challenge.from(fly_to(:oak, :you)) else panic("it didn't land")

@@ -4,7 +4,7 @@ import ../rivals/rival { Rival }
 import ../rules/air { Glider }
 import ../rules/contest { Contest }
 import ../rules/flight { Flight }
-import ./feats { bad_texts, feat_of, pips_line, straight_line, too_high_for_you }
+import ../support/sample_lines { bad_texts, feat_of, pips_line, straight_line, too_high_for_you }
 import ./meet { rivals_in }
 
 // This leaves 500 of a link's 4,000 characters for the page's own address.

@@ -1,4 +1,4 @@
-import ../rules/flying { fly_to }
+import ../support/flying { fly_to }
 
 fn line_to(tree: Species) -> Challenge {
   Challenge.from(fly_to(tree, :you)) else panic("it didn't land")

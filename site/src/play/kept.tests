@@ -1,6 +1,6 @@
 import ../rules/air { Controls }
 import ../rules/flight { Flight }
-import ../rules/flying { coast, fly_to, round_the_birch }
+import ../support/flying { coast, fly_to, round_the_birch }
 
 // The player has set the straight line, and Pip has missed it. Bramble has set another, which is
 // the player's to match.

@@ -1,11 +1,9 @@
 import test_tabs { BrowserTab, becomes_true, css, wait }
-import ../playing {
-  crash, follow_map, letters, open_game, prompt, reload, used_lines, wait_for_result,
-}
-import ../reading { book, button, close_book, leave, open_book, pips, read_book, shelve, straight }
-import ../resuming { everything_shown, facing_pips_line, open_with }
+import ../support/playing { crash, letters, open_game, prompt, reload, used_lines, wait_for_result }
+import ../support/reading { book, button, leave, open_book, pips, read_book, shelve, straight }
+import ../support/resuming { everything_shown, facing_pips_line, open_with }
+import ../support/sample_lines { bad_texts, pips_line, rivals_lines, straight_line }
 import ./copier { Copier }
-import ./feats { bad_texts, pips_line, rivals_lines, straight_line }
 
 with test_tabs
 

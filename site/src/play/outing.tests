@@ -1,10 +1,10 @@
 import ../rivals/course { Course, Waypoint }
 import ../rivals/pilot { Pilot }
 import ../rivals/plan { pilot_for }
-import ../resuming { facing_pips_line }
 import ../rules/line { Pass }
-import ../rules/flying { fly_to }
 import ../rules/used { setter_of }
+import ../support/flying { fly_to }
+import ../support/resuming { facing_pips_line }
 
 // Flies the player's turn straight ahead, with a flare if it's to land on the oak.
 fn Outing.fly_straight(edit self, flares: Bool) {

@@ -1,12 +1,12 @@
 import test_tabs { BrowserTab, css, wait }
-import ../playing {
+import ../support/flying { round_the_birch }
+import ../support/playing {
   SameLuck, crash, follow_map, land_on_oak, letters, open_game, prompt, reload, reload_and_carry_on,
   skip_to_player, wait_for_result,
 }
-import ../reading { book, button, leave, open_book, pips, read_book, shelve, straight }
-import ../rules/flying { round_the_birch }
+import ../support/reading { book, button, leave, open_book, pips, read_book, shelve, straight }
+import ../support/sample_lines { feat_of, rivals_lines, straight_line, wide_of_the_birch }
 import ./commentary { capitalized, feat_title }
-import ./feats { feat_of, rivals_lines, straight_line, wide_of_the_birch }
 import ./luck { Luck }
 
 // With this seed, Pip's first line is the one onto the maple.

@@ -1,5 +1,5 @@
-import ../rules/flying { fly_to }
 import ../rules/line { Pass }
+import ../support/flying { fly_to }
 
 fn set_line(rival: Rival, wood: Wood, seed: Int) -> Challenge? {
   Challenge.from(pilot_for(rival, wood, none, seed).fly(wood, rival.squirrel))

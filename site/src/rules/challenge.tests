@@ -1,4 +1,4 @@
-import ./flying { coast, fly_to }
+import ../support/flying { coast, fly_to }
 
 fn oak_challenge() -> Challenge {
   Challenge.from(fly_to(:oak, :you)) else panic("it didn't land")

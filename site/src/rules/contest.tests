@@ -1,5 +1,5 @@
 import ../rivals/plan { pilot_for }
-import ./flying { coast, fly_to, round_the_birch }
+import ../support/flying { coast, fly_to, round_the_birch }
 
 fn trio() -> Contest { Contest(:bluebell_ride, [:pip, :bramble]) }
 

@@ -1,5 +1,5 @@
+import ../support/flying { coast, curl_left, fly_to, hold_from }
 import ./energy
-import ./flying { coast, curl_left, fly_to, hold_from }
 
 type Stick = Int where -2 <= it <= 2
 

@@ -1,6 +1,6 @@
 import ../rivals/plan { pilot_for }
 import ../rivals/rival { Rival }
-import ./flying { fly_to }
+import ../support/flying { fly_to }
 
 test "a recording that has been through JSON replays as the very same flight" (
   wood: Wood,

@@ -1,8 +1,8 @@
 import ../rivals/plan { pilot_for }
 import ../rules/air { Controls }
-import ../rules/flying { fly_to }
 import ../rules/line { Species }
 import ../rules/wood { Wood }
+import ../support/flying { fly_to }
 
 test "a gate is drawn where its pass counts" {
   var gates = 0

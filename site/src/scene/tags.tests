@@ -1,6 +1,6 @@
 import ../rules/air { Controls }
 import ../rules/challenge { Challenge }
-import ../rules/flying { fly_to }
+import ../support/flying { fly_to }
 import ./stance { camera_for }
 
 fn after_leap(seconds: F64, challenge: Challenge? = none) -> (Lens, Turn) {

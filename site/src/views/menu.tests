@@ -1,13 +1,13 @@
 import test_tabs { css, wait }
 import ../play/kept { Kept }
 import ../play/luck { Luck }
-import ../playing {
+import ../rules/contest { Contest }
+import ../support/flying { coast }
+import ../support/playing {
   SameLuck, crash, fumbling_seed, land_on_oak, letters, open_game, prompt, reload,
   reload_and_carry_on, used_lines, wait_for_result,
 }
-import ../resuming { daring_flight, everything_shown, facing_pips_line, open_with }
-import ../rules/contest { Contest }
-import ../rules/flying { coast }
+import ../support/resuming { daring_flight, everything_shown, facing_pips_line, open_with }
 
 with test_tabs
 

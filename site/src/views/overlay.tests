@@ -1,7 +1,7 @@
 import test_tabs { BrowserTab, css, wait }
-import ../play/feats { rivals_lines }
-import ../playing { crash, open_game, open_practice, prompt, wait_for_result }
-import ../reading { button, open_book, shelve }
+import ../support/playing { crash, open_game, open_practice, prompt, wait_for_result }
+import ../support/reading { button, open_book, shelve }
+import ../support/sample_lines { rivals_lines }
 
 with test_tabs
 

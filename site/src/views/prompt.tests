@@ -1,5 +1,5 @@
 import test_tabs { css, wait }
-import ../playing { land_on_oak, open_practice, prompt }
+import ../support/playing { land_on_oak, open_practice, prompt }
 
 test "Space does what Enter does, on each button of a result's card" with test_tabs {
   set_time_limit(120s)

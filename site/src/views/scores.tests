@@ -1,10 +1,10 @@
 import test_tabs { BrowserTab, css, wait }
 import ../play/luck { Luck }
-import ../playing {
+import ../rules/wood { Wood }
+import ../support/playing {
   SameLuck, fly_along, follow_map, fumbling_seed, land_on_oak, letters, open_game, prompt,
   wait_for_result,
 }
-import ../rules/wood { Wood }
 
 with test_tabs
 

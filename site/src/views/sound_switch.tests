@@ -1,5 +1,5 @@
 import test_tabs { wait }
-import ../playing { open_practice }
+import ../support/playing { open_practice }
 
 test "the sound stays off after a reload, and the space bar doesn't switch it back" with test_tabs {
   tab = open_practice()

@@ -1,15 +1,15 @@
 import test_tabs { BoundingBox, BrowserTab, TestColor, css, wait }
 import ../play/feat { Feat }
-import ../play/feats { rivals_lines }
 import ../play/meet { meet_in }
 import ../play/turn { Turn }
-import ../playing { land_on_oak, open_game, open_practice }
 import ../rules/air { Controls }
 import ../rules/space { point }
 import ../rules/wood { Wood }
 import ../scene/area { Area }
 import ../scene/markers { gate_for }
 import ../scene/tags { Tag, tags_for }
+import ../support/playing { land_on_oak, open_game, open_practice }
+import ../support/sample_lines { rivals_lines }
 
 with test_tabs
 

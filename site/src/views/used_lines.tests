@@ -1,6 +1,6 @@
 import test_tabs { BrowserTab, becomes_true, css, wait }
 import ../play/luck { Luck }
-import ../playing {
+import ../support/playing {
   SameLuck, crash, fly_along, land_on_oak, letters, open_game, prompt, skip_to_player, used_lines,
   wait_for_result,
 }

@@ -1,5 +1,5 @@
 import test_tabs { BrowserTab, css }
-import ../playing { land_on_oak, open_practice }
+import ../support/playing { land_on_oak, open_practice }
 
 with test_tabs
 

@@ -1,19 +1,19 @@
-// Feats, true and forged, for the other tests to use.
+// Lines, true and forged, for the tests to put in books and links.
 import codec
 import crc { crc32 }
 import random
+import ../play/feat { Feat }
+import ../play/meet { meet_in }
 import ../rivals/course { Course, Waypoint }
 import ../rivals/pilot { Pilot }
+import ../rivals/plan { pilot_for }
 import ../rules/challenge { Challenge }
 import ../rules/flight { Flight }
-import ../rules/flying { coast, fly_to }
 import ../rules/line { Species }
+import ../rules/squirrel { Squirrel }
 import ../rules/used { UsedLine }
 import ../rules/wood { Wood }
-import ../rivals/plan { pilot_for }
-import ./meet { meet_in }
-import ../rules/squirrel { Squirrel }
-import ./feat { Feat }
+import ./flying { coast, fly_to }
 
 pub fn feat_of(flight: Flight) -> Feat {
   Feat.from(Challenge.from(flight) else panic("it didn't land")) else panic("it's out of reach")
@@ -81,7 +81,8 @@ fn forged(name: Str, flight: Flight) -> Text {
   resealed("{name}.{flight.squirrel.name}.{codec.base64_url(bytes)}.")
 }
 
-// The ticket's five bad links. All but the first have a true checksum.
+// Texts that no link may open with: one cut short, one that names another landing, a crash, a line
+// beyond the player's reach, and noise. All but the first have a true checksum.
 pub fn bad_texts() -> List<Text> {
   feat = straight_line(:you)
   text = feat.write()

@@ -1,8 +1,8 @@
 // Steps for the page tests, which play as a person would: by watching the page and pressing keys.
 import random
 import test_tabs { BrowserTab, becomes_true, css, open_blank_tab, wait }
-import ./play/luck { Luck }
-import ./rivals/pilot { Slips }
+import ../play/luck { Luck }
+import ../rivals/pilot { Slips }
 
 pub data SameLuck { always: Int }
 

@@ -1,10 +1,10 @@
 // Flights for the other tests to use.
-import ./air { Controls }
-import ./flight { Flight }
-import ./line { Species }
-import ./space { bearing, point }
-import ./squirrel { Squirrel }
-import ./wood { Wood }
+import ../rules/air { Controls }
+import ../rules/flight { Flight }
+import ../rules/line { Species }
+import ../rules/space { bearing, point }
+import ../rules/squirrel { Squirrel }
+import ../rules/wood { Wood }
 
 pub fn coast(squirrel: Squirrel, aim: F64 = 0.0) -> Flight {
   var flight = Flight(:bluebell_ride, squirrel, aim)

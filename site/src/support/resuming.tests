@@ -1,11 +1,11 @@
 // Contests that are under way, for the page tests to carry on.
 import test_tabs { BrowserTab, css }
-import ./play/kept { Kept }
+import ../play/kept { Kept }
+import ../rivals/plan { pilot_for }
+import ../rules/contest { Contest }
+import ../rules/flight { Flight }
+import ./flying { coast, fly_to }
 import ./playing { letters, open_game, reload_and_carry_on }
-import ./rivals/plan { pilot_for }
-import ./rules/contest { Contest }
-import ./rules/flight { Flight }
-import ./rules/flying { coast, fly_to }
 
 // A try at a new line, with more passes than the straight one.
 pub fn daring_flight(contest: Contest) -> Flight {

@@ -1,6 +1,6 @@
 // Steps for the page tests that fill a line book, or read one.
 import test_tabs { BrowserTab, becomes_true, css, wait }
-import ./play/feat { Feat }
+import ../play/feat { Feat }
 
 pub const straight = "Left of the birch, under the beech bough and onto the oak."
 pub const pips = "Pip’s line: Left of the birch, right of the aspen and onto the maple."
