@@ -1,21 +1,18 @@
 import test_tabs { BrowserTab, css, wait }
 import ./support/playing {
-  land_on_oak, open_game, open_practice, prompt, wait_for_cue, wait_for_result,
+  flyer, land_on_oak, open_game, open_practice, prompt, wait_for_cue, wait_for_result,
 }
+import ./support/sentences { straight, unflared }
 
 with test_tabs
 
-const oak_line = "Left of the birch, under the beech bough and onto the oak."
-
 fn gauges(tab: BrowserTab) -> List<Text> { tab.texts(css(".gauges dd")) }
-
-fn flyer_on_map(tab: BrowserTab) -> Text { tab.attribute(css(".flyer"), "transform") else "" }
 
 test "a flare on cue lands, and the page puts the flight into words" {
   set_time_limit(120s)
   tab = open_practice()
   land_on_oak(tab)
-  expect prompt(tab) == ["Landed!", oak_line]
+  expect prompt(tab) == ["Landed!", straight]
   tab.click("Fly again")
   expect tab.is_visible("Leap")
 }
@@ -29,7 +26,7 @@ test "with no flare, the page says how much too fast it was" {
   // After 3.4 seconds of flight, the squirrel has settled into its glide.
   expect gauges(tab) == ["19 m", "9.6 m/s"]
   wait_for_result(tab)
-  expect prompt(tab) == ["Thud!", "Hit the oak at 9.4 m/s. Flare sooner, to get down to 7.0 m/s."]
+  expect prompt(tab) == ["Thud!", unflared]
 }
 
 test "a space bar that's held from the leap doesn't flare, or dismiss the result" {
@@ -44,7 +41,7 @@ test "a space bar that's held from the leap doesn't flare, or dismiss the result
   wait_for_result(tab)
   tab.key_repeat("space")
   tab.key_up("space")
-  expect prompt(tab) == ["Landed!", oak_line]
+  expect prompt(tab) == ["Landed!", straight]
   tab.press("space")
   expect tab.is_visible("Leap")
 }
@@ -62,7 +59,7 @@ test "aiming to the left and banking to the right cross the wood" {
   tab.key_up("d")
   wait_for_result(tab)
   expect prompt(tab) == ["Thud!", "Strayed into the thicket."]
-  expect flyer_on_map(tab).starts_with("translate(27.")
+  expect flyer(tab).starts_with("translate(27.")
 }
 
 test "a pause stops the flight, and lets go of the keys" {
@@ -137,7 +134,7 @@ test "dragging upward flares" {
   wait_for_cue(tab, "oak")
   tab.point_at(css("canvas"), 240.0, 220.0)
   wait_for_result(tab)
-  expect prompt(tab) == ["Landed!", oak_line]
+  expect prompt(tab) == ["Landed!", straight]
 }
 
 test "dragging to the left banks to the left" {
@@ -148,7 +145,7 @@ test "dragging to the left banks to the left" {
   tab.pointer_down()
   tab.point_at(css("canvas"), 170.0, 305.0)
   wait_for_result(tab)
-  expect flyer_on_map(tab).starts_with("translate(-27.")
+  expect flyer(tab).starts_with("translate(-27.")
 }
 
 test "an interrupted touch lets go of the stick, and the Flare button doesn't stay down" {
@@ -168,7 +165,7 @@ test "an interrupted touch lets go of the stick, and the Flare button doesn't st
   tab.finger_down("Flare", 40.0, 40.0)
   wait_for_result(tab)
   tab.finger_up()
-  expect prompt(tab) == ["Landed!", oak_line]
+  expect prompt(tab) == ["Landed!", straight]
   tab.tap("Fly again")
 
   // A tap in the same place any sooner would be taken for a double press.

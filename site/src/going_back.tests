@@ -2,21 +2,15 @@
 import test_tabs { BrowserTab, becomes_true, css, wait }
 import ./play/luck { Luck }
 import ./support/playing {
-  SameLuck, crash, follow_map, land_on_oak, letters, open_game, open_practice, prompt, reload,
-  reload_and_carry_on, wait_for_cue, wait_for_result,
+  SameLuck, crash, flyer, follow_map, land_on_oak, letters, open_game, open_practice, prompt,
+  reload, reload_and_carry_on, wait_for_cue, wait_for_result,
 }
-import ./support/reading { book, button, leave, open_book, pips, read_book, shelve, straight }
+import ./support/reading { book, button, leave, open_book, read_book, sent_button, shelve }
 import ./support/resuming { everything_shown, facing_pips_line, open_with }
 import ./support/sample_lines { pips_line, straight_line }
+import ./support/sentences { pips, straight, unflared }
 
 with test_tabs
-
-const unflared = "Hit the oak at 9.4 m/s. Flare sooner, to get down to 7.0 m/s."
-
-// Where the map has the squirrel, and which way it points. The menu has no map.
-fn flyer(tab: BrowserTab) -> Text? {
-  if tab.count(css(".menu")) == 0 { tab.attribute(css(".flyer"), "transform") } else { none }
-}
 
 fn aim_right(tab: BrowserTab) {
   tab.key_down("right")
@@ -30,10 +24,15 @@ fn untouched_path(tab: BrowserTab) -> Text? {
   tab.attribute(css(".track"), "points")
 }
 
+// The menu has no map.
+fn words_and_flyer(tab: BrowserTab) -> (Text, Text?) {
+  (tab.screen(), if tab.count(css(".menu")) == 0 { flyer(tab) } else { none })
+}
+
 fn expect_r_to_do_nothing(tab: BrowserTab) {
-  before = (tab.screen(), flyer(tab))
+  before = words_and_flyer(tab)
   tab.press("r")
-  expect (tab.screen(), flyer(tab)) == before and tab.count(css(".tools button")) < 3
+  expect words_and_flyer(tab) == before and tab.count(css(".tools button")) < 3
 }
 
 test "R goes back to the perch with the same aim, and the next leap is like a first one" {
@@ -87,7 +86,7 @@ test "R keeps the line from a book or a link, as it was before the leap, and it 
   expect prompt(tab)[0] == "Matched!"
   tab.click(way_back)
   wait(600ms)
-  if is_link { tab.click(css(".sent button", text: "Line book")) }
+  if is_link { tab.click(sent_button("Line book")) }
   expect book(tab) == ["1 of 1 flown", "+{pips}"]
 }
 

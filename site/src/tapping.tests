@@ -2,10 +2,12 @@
 import test_tabs { BrowserTab, css, wait }
 import ./play/kept { Kept }
 import ./support/playing {
-  crash, land_on_oak, open_game, prompt, reload, reload_and_carry_on, wait_for_result,
+  crash, flyer, land_on_oak, open_game, prompt, reload, reload_and_carry_on, wait_for_result,
 }
+import ./support/reading { open_link, sent_button }
 import ./support/resuming { facing_pips_line }
 import ./support/sample_lines { pips_line }
+import ./support/sentences { unflared }
 
 with test_tabs
 
@@ -26,9 +28,6 @@ fn tap_with_another(tab: BrowserTab, target: Str) {
   put_down(tab, target, 2)
   tab.finger_up(finger: 2)
 }
-
-// Where the map has the squirrel, and which way it points.
-fn flyer(tab: BrowserTab) -> Text? { tab.attribute(css(".flyer"), "transform") }
 
 test "Pause takes a tap while a thumb is on the wood or on Flare, and lets go of that thumb" {
   set_time_limit(120s)
@@ -55,7 +54,7 @@ test "Pause takes a tap while a thumb is on the wood or on Flare, and lets go of
   tab.tap("Carry on")
   expect tab.attribute("Flare", "aria-pressed") == "false" and tab.count(css(".stick")) == 0
   wait_for_result(tab)
-  expect prompt(tab)[1] == "Hit the oak at 9.4 m/s. Flare sooner, to get down to 7.0 m/s."
+  expect prompt(tab)[1] == unflared
 }
 
 test "Leap, Sound and Fly again each take one tap, while the finger that aimed goes on steering" {
@@ -74,7 +73,7 @@ test "Leap, Sound and Fly again each take one tap, while the finger that aimed g
 
   // It leapt to the right, and ends on the left.
   wait_for_result(tab)
-  expect flyer(tab)?.starts_with("translate(-") == true
+  expect flyer(tab).starts_with("translate(-")
   tap_with_another(tab, "Fly again")
   wait(2s)
   tab.finger_up()
@@ -104,9 +103,8 @@ fn set_scene(tab: BrowserTab, scene: Scene, has_thumb_down: Bool) {
   tab.store(:local, "sound", none)
   reload(tab)
   if scene is :missed | :replay | :replayed {
-    tab.visit("/#{pips_line().write()}")
-    tab.set_frame_rate(10)
-    tab.click(css(".sent button", text: if scene == :missed { "Fly" } else { "Watch" }))
+    open_link(tab, pips_line().write())
+    tab.click(sent_button(if scene == :missed { "Fly" } else { "Watch" }))
   } else if scene != :menu {
     tab.click("Practice")
   }

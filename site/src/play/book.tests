@@ -1,20 +1,15 @@
-import ../rules/air { Controls }
 import ../support/flying { round_the_birch }
 import ../support/sample_lines {
   feat_of, pips_line, rivals_lines, straight_line, wide_of_the_birch,
 }
+import ../support/turns { fly_straight }
+import ./outing { Outing }
 import ./turn { Turn }
 
 fn straight_turn(flares: Bool) -> Turn {
-  var turn = Turn(:bluebell_ride, :you, none, 0)
-  turn.leap()
-  while turn.phase != :down {
-    turn.run(0.02, Controls {
-      pitch: if flares and turn.flight.glider.z > 52.0 { 1.0 } else { 0.0 },
-    })
-  }
-
-  turn
+  var outing = Outing.for_fun(:bluebell_ride, :you, none, 0)
+  fly_straight(edit outing, flares)
+  outing.turn
 }
 
 fn straight_landing() -> Landing {

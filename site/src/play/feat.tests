@@ -1,11 +1,8 @@
 import random
-import ../rivals/plan { pilot_for }
-import ../rivals/rival { Rival }
 import ../rules/air { Glider }
-import ../rules/contest { Contest }
 import ../rules/flight { Flight }
 import ../support/sample_lines { bad_texts, feat_of, pips_line, straight_line, too_high_for_you }
-import ./meet { rivals_in }
+import ../support/turns { play_out }
 
 // This leaves 500 of a link's 4,000 characters for the page's own address.
 const longest_text = 3500
@@ -27,14 +24,10 @@ test "every line from ten contests in each wood reads back as the very same flig
   wood = each(Wood.bluebell_ride, :amber_hollow, :moth_wood)
   var rng = random.new(2), lines = 0
   for _ in 0..10 {
-    var contest = Contest(wood, rivals_in(wood))
-    while not contest.is_over() {
-      flyer = contest.up_next()
-      skill = Rival.of(flyer) else Rival.conker
-      flight = pilot_for(skill, wood, contest.challenge, rng.below(1_000_000), used: contest.used)
-        .fly(wood, flyer)
-      if contest.judge(flight) != :line_set { continue }
-      expect_to_travel(feat_of(flight))
+    (_, turns) = play_out(wood, :conker, edit rng)
+    for turn in turns {
+      if turn.verdict != :line_set { continue }
+      expect_to_travel(feat_of(turn.flight))
       lines += 1
     }
   }

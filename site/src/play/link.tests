@@ -1,8 +1,11 @@
 import test_tabs { BrowserTab, becomes_true, css, wait }
 import ../support/playing { crash, letters, open_game, prompt, reload, used_lines, wait_for_result }
-import ../support/reading { book, button, leave, open_book, pips, read_book, shelve, straight }
+import ../support/reading {
+  book, button, leave, open_book, open_link, read_book, sent_button, shelve,
+}
 import ../support/resuming { everything_shown, facing_pips_line, open_with }
 import ../support/sample_lines { bad_texts, pips_line, rivals_lines, straight_line }
+import ../support/sentences { pips, straight }
 import ./copier { Copier }
 
 with test_tabs
@@ -10,8 +13,6 @@ with test_tabs
 const refusal = "That link is damaged, or its line can’t be flown here."
 
 fn sent(tab: BrowserTab) -> List<Text> { tab.texts(css(".sent :is(h2, h3, p)")) }
-
-fn sent_button(label: Str) -> Text { css(".sent button", text: label) }
 
 // The path on the map, once this button has played a replay.
 fn watched_path(tab: BrowserTab, watch: Str) -> Text {
@@ -22,13 +23,6 @@ fn watched_path(tab: BrowserTab, watch: Str) -> Text {
   tab.press("space")
   wait(600ms)
   path
-}
-
-// In a tab that has the page, this changes the address without a reload.
-fn open_link(tab: BrowserTab, text: Str) {
-  tab.visit("/#{text}")
-  tab.set_frame_rate(10)
-  wait(600ms)
 }
 
 test "links open in a new browser as the same lines, and add them once, with no star or tick" {

@@ -1,27 +1,21 @@
 import random
-import ../rivals/plan { pilot_for }
-import ../rules/contest { Contest }
+import ../support/turns { play_out }
 
 data Tally { wins: Int = 0, rivals_tries: Int = 0, rivals_repeats: Int = 0 }
 
-// Plays contests with ordinary luck, for a player who steers as well as this rival does.
 fn play(contests: Int, wood: Wood, skill: Rival) -> Tally {
   var rng = random.new(1), tally = Tally {}
   for _ in 0..contests {
-    var contest = Contest(wood, rivals_in(wood)), lines = Set<Text>()
-    while not contest.is_over() {
-      flyer = contest.up_next()
-      seed = rng.below(1_000_000)
-      pilot =
-        pilot_for(Rival.of(flyer) else skill, wood, contest.challenge, seed, used: contest.used)
-      flight = pilot.fly(wood, flyer)
-      words = flight.line()?.words() else ""
-      if contest.challenge is none and flyer != :you {
+    (contest, turns) = play_out(wood, skill, edit rng)
+    var lines = Set<Text>()
+    for turn in turns {
+      words = turn.flight.line()?.words() else ""
+      if turn.was_setting and turn.flight.squirrel != :you {
         tally.rivals_tries += 1
         if lines.has(words) { tally.rivals_repeats += 1 }
       }
 
-      if contest.judge(flight) == :line_set {
+      if turn.verdict == :line_set {
         expect not lines.has(words)
         lines.add(words)
       }

@@ -5,22 +5,13 @@ import ../rules/line { Pass }
 import ../rules/used { setter_of }
 import ../support/flying { fly_to }
 import ../support/resuming { facing_pips_line }
-
-// Flies the player's turn straight ahead, with a flare if it's to land on the oak.
-fn Outing.fly_straight(edit self, flares: Bool) {
-  @hurry()
-  while @turn.phase != :down {
-    _ = @run(0.02, Controls {
-      pitch: if flares and @turn.flight.glider.z > 52.0 { 1.0 } else { 0.0 },
-    })
-  }
-}
+import ../support/turns { fly_straight }
 
 fn Outing.letters(self) -> List<Int> { @contest?.entrants.map(entrant => entrant.letters) else [] }
 
 test "a line that's set is the one that the next rival is shown and judged by" (seed: u8) {
   var outing = Outing.contest_in(:bluebell_ride, 0)
-  outing.fly_straight(true)
+  fly_straight(edit outing, true)
   expect outing.verdict == :line_set and outing.turn.challenge is none
 
   outing.next_turn(seed)
@@ -44,7 +35,7 @@ test "a flight can't be left behind in the air, or before it has been judged" {
   outing.next_turn(0)
   expect outing.turn.phase == :flying
 
-  outing.fly_straight(true)
+  fly_straight(edit outing, true)
   outing.next_turn(0)
   outing.hurry()
   outing.next_turn(0)
@@ -53,7 +44,7 @@ test "a flight can't be left behind in the air, or before it has been judged" {
 
 test "practice is never judged" {
   var outing = Outing.for_fun(:bluebell_ride, :you, Challenge.from(fly_to(:oak, :you)), 0)
-  outing.fly_straight(false)
+  fly_straight(edit outing, false)
   expect outing.verdict is none and outing.contest is none
 }
 
@@ -241,7 +232,7 @@ test "after going back from any flight, the next is the one that a first leap wo
 test "going back does nothing on the perch, in a rival's turn or in a replay" {
   set = Challenge.from(fly_to(:oak, :you)) else panic("it lands")
   var contest = Outing.contest_in(:bluebell_ride, 0)
-  contest.fly_straight(true)
+  fly_straight(edit contest, true)
   contest.next_turn(0)
   var outing = each(
     Outing.for_fun(:bluebell_ride, :you, none, 0),
@@ -280,13 +271,13 @@ test "going back from a setter's first try leaves just the second, which has to 
 
 test "a line that's been set can't be taken back, and nor can an attempt" {
   var setting = Outing.contest_in(:bluebell_ride, 0)
-  setting.fly_straight(true)
+  fly_straight(edit setting, true)
   expect setting.verdict == :line_set
   setting.expect_no_way_back()
 
   var attempt = Outing.carry_on(Kept(facing_pips_line(1), :not_begun), 0)
   attempt.hurry()
   attempt.expect_no_way_back()
-  attempt.fly_straight(each(false, true))
+  fly_straight(edit attempt, each(false, true))
   attempt.expect_no_way_back()
 }

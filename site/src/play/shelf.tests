@@ -4,8 +4,9 @@ import ../support/playing {
   SameLuck, crash, follow_map, land_on_oak, letters, open_game, prompt, reload, reload_and_carry_on,
   skip_to_player, wait_for_result,
 }
-import ../support/reading { book, button, leave, open_book, pips, read_book, shelve, straight }
+import ../support/reading { book, button, leave, open_book, read_book, shelve }
 import ../support/sample_lines { feat_of, rivals_lines, straight_line, wide_of_the_birch }
+import ../support/sentences { pips, straight }
 import ./commentary { capitalized, feat_title }
 import ./luck { Luck }
 

@@ -50,6 +50,11 @@ pub fn open_practice(has_touch: Bool = false) -> BrowserTab {
 
 pub fn prompt(tab: BrowserTab) -> List<Text> { tab.texts(css(".prompt h2, .prompt p")) }
 
+// Where the map has the squirrel, and which way it points.
+pub fn flyer(tab: BrowserTab) -> Text {
+  tab.attribute(css(".flyer"), "transform") else panic("the flyer has no place")
+}
+
 pub fn letters(tab: BrowserTab) -> List<Text> {
   List.filled_by(tab.count(css(".scores li")), i => {
     tab.texts(css(".scores li:nth-child({i + 1}) .taken")).join("")
@@ -130,7 +135,7 @@ pub fn fly_along(tab: BrowserTab, path: [(F64, F64)]) {
 }
 
 fn key_to_hold(tab: BrowserTab, path: [(F64, F64)]) -> Text? {
-  [x, z, leftward] = numbers(tab.attribute(css(".flyer"), "transform") else "") else return none
+  [x, z, leftward] = numbers(flyer(tab)) else return none
   end = try path.last()
   if end.1 - z < 6.0 and tab.count(css(".cue.welcome")) == 1 { return "up" }
 

@@ -1,9 +1,6 @@
-// Steps for the page tests that fill a line book, or read one.
+// Steps for the page tests that fill a line book, read one, or open a link.
 import test_tabs { BrowserTab, becomes_true, css, wait }
 import ../play/feat { Feat }
-
-pub const straight = "Left of the birch, under the beech bough and onto the oak."
-pub const pips = "Pip’s line: Left of the birch, right of the aspen and onto the maple."
 
 // Saves a line as the page would have.
 pub fn shelve(tab: BrowserTab, feat: Feat, place: Int, is_starred: Bool = false) {
@@ -50,3 +47,13 @@ pub fn read_book(tab: BrowserTab) -> List<Text> {
   close_book(tab)
   shown
 }
+
+// In a tab that has the page, this changes the address without a reload.
+pub fn open_link(tab: BrowserTab, text: Str) {
+  tab.visit("/#{text}")
+  tab.set_frame_rate(10)
+  wait(600ms)
+}
+
+// One of the buttons in a link's dialog.
+pub fn sent_button(label: Str) -> Text { css(".sent button", text: label) }

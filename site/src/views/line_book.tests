@@ -2,10 +2,9 @@ import test_tabs { BoundingBox, BrowserTab, css, wait }
 import ../support/playing {
   crash, fly_along, land_on_oak, open_game, open_practice, prompt, reload, wait_for_result,
 }
-import ../support/reading {
-  book, button, close_book, leave, open_book, pips, read_book, shelve, straight,
-}
+import ../support/reading { book, button, close_book, leave, open_book, read_book, shelve }
 import ../support/sample_lines { pips_line, rivals_lines, straight_line, wide_of_the_birch }
+import ../support/sentences { pips, straight }
 
 with test_tabs
 

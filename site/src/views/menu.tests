@@ -8,6 +8,7 @@ import ../support/playing {
   reload_and_carry_on, used_lines, wait_for_result,
 }
 import ../support/resuming { daring_flight, everything_shown, facing_pips_line, open_with }
+import ../support/sentences { straight }
 
 with test_tabs
 
@@ -21,7 +22,7 @@ test "a reload on the perch costs nothing, and practice leaves the contest alone
   expect prompt(tab)[0] == "Match Pip’s line" and letters(tab) == ["T", "T", "T"]
   expect tab.count(css(".gate")) == 2 and tab.count(css(".guide")) == 1
   expect lines.size == 2
-  expect lines[1] == "Pip: Left of the birch, under the beech bough and onto the oak."
+  expect lines[1] == "Pip: {straight}"
 
   reload(tab)
   expect tab.is_focused(carry_on)

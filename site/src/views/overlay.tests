@@ -2,6 +2,7 @@ import test_tabs { BrowserTab, css, wait }
 import ../support/playing { crash, open_game, open_practice, prompt, wait_for_result }
 import ../support/reading { button, open_book, shelve }
 import ../support/sample_lines { rivals_lines }
+import ../support/sentences { unflared }
 
 with test_tabs
 
@@ -12,7 +13,7 @@ fn expect_an_unflared_leap(tab: BrowserTab) {
   tab.tap("Leap")
   expect tab.attribute("Flare", "aria-pressed") == "false"
   wait_for_result(tab)
-  expect prompt(tab) == ["Thud!", "Hit the oak at 9.4 m/s. Flare sooner, to get down to 7.0 m/s."]
+  expect prompt(tab) == ["Thud!", unflared]
 }
 
 test "the help gives the key, and the button shows from the leap until the player goes on" {

@@ -5,6 +5,7 @@ import ../support/playing {
   SameLuck, fly_along, follow_map, fumbling_seed, land_on_oak, letters, open_game, prompt,
   wait_for_result,
 }
+import ../support/sentences { straight }
 
 with test_tabs
 
@@ -26,8 +27,7 @@ test "the player's line goes to each rival in turn, and then a rival sets one" {
   tab = open_game()
   tab.click("Start the contest")
   land_on_oak(tab)
-  expect prompt(tab)
-    == ["You set a line", "Left of the birch, under the beech bough and onto the oak."]
+  expect prompt(tab) == ["You set a line", straight]
   expect not tab.is_visible("Match this line")
 
   for i, name in ["Pip", "Bramble"] {

@@ -9,6 +9,7 @@ import ../scene/area { Area }
 import ../scene/markers { gate_for }
 import ../scene/tags { Tag, tags_for }
 import ../support/playing { land_on_oak, open_game, open_practice }
+import ../support/reading { open_link, sent_button }
 import ../support/sample_lines { rivals_lines }
 
 with test_tabs
@@ -66,8 +67,8 @@ test "from the perch, the first curtain is plain to see, and the trees show thro
   bare.click("Practice")
   for it in [tab, bare] { it.resize(width, height) }
   for feat in by_first_pass(wood) {
-    tab.visit("/#{feat.write()}")
-    tab.click(css(".sent button", text: "Fly"))
+    open_link(tab, feat.write())
+    tab.click(sent_button("Fly"))
     wait(600ms)
 
     // These are the points across the curtain, at two heights, that no panel covers.

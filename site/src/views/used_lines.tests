@@ -4,11 +4,11 @@ import ../support/playing {
   SameLuck, crash, fly_along, land_on_oak, letters, open_game, prompt, skip_to_player, used_lines,
   wait_for_result,
 }
+import ../support/sentences { straight }
 
 with test_tabs, Luck = SameLuck { always: 1 }
 
-const straight = "left of the birch, under the beech bough and onto the oak."
-const refusal = "You’ve set that line already: {straight}"
+const refusal = "You’ve set that line already: {straight.lower_ascii()}"
 
 // The player sets the straight line, and misses the rivals' lines, until it's their turn to set.
 fn open_second_round() -> BrowserTab {
@@ -40,7 +40,7 @@ test "a setter who repeats a line is warned, gets one more try, and then loses t
   set_time_limit(240s)
   tab = open_second_round()
   (before, lines) = (letters(tab), used_lines(tab))
-  expect lines[0] == "You: Left of the birch, under the beech bough and onto the oak."
+  expect lines[0] == "You: {straight}"
   expect lines.map(line => line.cut(':').0[..]) == ["You", "Pip", "Bramble"]
 
   repeat_straight_line(tab)
