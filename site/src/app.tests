@@ -1,6 +1,7 @@
 import test_tabs { BrowserTab, css, wait }
 import ./support/playing {
-  flyer, land_on_oak, open_game, open_practice, prompt, wait_for_cue, wait_for_result,
+  flyer, hold_until_it_repeats, land_on_oak, open_game, open_practice, prompt, wait_for_cue,
+  wait_for_result, wait_out_double_press,
 }
 import ./support/sentences { straight, unflared }
 
@@ -79,10 +80,7 @@ test "a pause stops the flight, and lets go of the keys" {
 test "an Escape that's held down stays paused" {
   tab = open_practice()
   tab.click("Leap")
-  tab.key_down("escape")
-  wait(500ms)
-  tab.key_repeat("escape")
-  tab.key_up("escape")
+  hold_until_it_repeats(tab, "escape")
   expect tab.is_visible("Paused")
 }
 
@@ -151,9 +149,7 @@ test "dragging to the left banks to the left" {
 test "an interrupted touch lets go of the stick, and the Flare button doesn't stay down" {
   set_time_limit(120s)
   tab = open_practice(has_touch: true)
-
-  // Leap is where Practice was, and a tap there any sooner would be taken for a double press.
-  wait(1s)
+  wait_out_double_press()
   tab.tap("Leap")
   tab.finger_down(css("canvas"), 300.0, 300.0)
   tab.finger_move(css("canvas"), 300.0, 380.0)
@@ -167,9 +163,7 @@ test "an interrupted touch lets go of the stick, and the Flare button doesn't st
   tab.finger_up()
   expect prompt(tab) == ["Landed!", straight]
   tab.tap("Fly again")
-
-  // A tap in the same place any sooner would be taken for a double press.
-  wait(1s)
+  wait_out_double_press()
   tab.tap("Leap")
   expect tab.attribute("Flare", "aria-pressed") == "false"
 }

@@ -1,11 +1,8 @@
 // Going back to the perch, with the keys.
 import test_tabs { BrowserTab, becomes_true, css, wait }
 import ./play/luck { Luck }
-import ./support/playing {
-  SameLuck, crash, flyer, follow_map, land_on_oak, letters, open_game, open_practice, prompt,
-  reload, reload_and_carry_on, wait_for_cue, wait_for_result,
-}
-import ./support/reading { book, button, leave, open_book, read_book, sent_button, shelve }
+import ./support/playing { SameLuck, crash, flyer, follow_map, land_on_oak, letters, open_game, open_practice, prompt, reload, reload_and_carry_on, wait_for_cue, wait_for_result, wait_for_screen, wait_out_double_press }
+import ./support/reading { book, button, close_book, leave, open_book, read_book, sent_button, shelve }
 import ./support/resuming { everything_shown, facing_pips_line, open_with }
 import ./support/sample_lines { pips_line, straight_line }
 import ./support/sentences { pips, straight, unflared }
@@ -69,12 +66,12 @@ test "R keeps the line from a book or a link, as it was before the leap, and it 
   }
 
   tab.click(css("dialog button", text: "Fly"))
-  wait(600ms)
+  wait_for_screen()
   (shown, curtain) = (everything_shown(tab), tab.color_at(css("canvas"), 210.0, 320.0))
   tab.click("Leap")
   expect becomes_true(5s, () => tab.count(css(".line .made")) == 1)
   tab.press("r")
-  wait(600ms)
+  wait_for_screen()
   expect prompt(tab)[0] == "Match Pip’s line" and everything_shown(tab) == shown
   expect tab.count(css(".line .ahead")) == 3 and tab.count(css(".made, .missed")) == 0
   expect tab.attribute(css(".track"), "points") == "0.00,0.00"
@@ -85,7 +82,7 @@ test "R keeps the line from a book or a link, as it was before the leap, and it 
   follow_map(tab)
   expect prompt(tab)[0] == "Matched!"
   tab.click(way_back)
-  wait(600ms)
+  wait_out_double_press()
   if is_link { tab.click(sent_button("Line book")) }
   expect book(tab) == ["1 of 1 flown", "+{pips}"]
 }
@@ -95,7 +92,7 @@ test "R keeps the player's own line to match" {
   tab = open_practice()
   land_on_oak(tab)
   tab.click("Match this line")
-  wait(600ms)
+  wait_out_double_press()
   shown = everything_shown(tab)
   crash(tab)
   tab.press("r")
@@ -122,7 +119,7 @@ test "a flight that's left just before the oak ticks nothing, and one that had l
   wait(3s)
   expect tab.texts(css(".prompt button")) == ["Back to the book", "Leap"]
   tab.click("Back to the book")
-  wait(600ms)
+  wait_out_double_press()
   expect book(tab) == ["0 of 1 flown", "Bramble’s line: {straight}"]
 
   fly_and_flare_on_cue(tab)
@@ -196,8 +193,7 @@ test "R does nothing at the menu, in the book, on the perch, in a replay, or whi
   wait_for_result(tab)
   expect_r_to_do_nothing(tab)
   leave(tab)
-  tab.click("Close the book")
-  wait(600ms)
+  close_book(tab)
 
   tab.click("Practice")
   aim_right(tab)

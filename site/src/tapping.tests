@@ -3,6 +3,7 @@ import test_tabs { BrowserTab, css, wait }
 import ./play/kept { Kept }
 import ./support/playing {
   crash, flyer, land_on_oak, open_game, prompt, reload, reload_and_carry_on, wait_for_result,
+  wait_out_double_press,
 }
 import ./support/reading { open_link, sent_button }
 import ./support/resuming { facing_pips_line }
@@ -61,7 +62,7 @@ test "Leap, Sound and Fly again each take one tap, while the finger that aimed g
   set_time_limit(120s)
   tab = open_phone()
   tab.click("Practice")
-  wait(600ms)
+  wait_out_double_press()
   put_down(tab, css(wood), 1)
   tab.finger_move(css(wood), 215.0, 332.0)
   wait(300ms)
@@ -91,7 +92,7 @@ test "with a thumb still down where Flare was, Fly again takes a tap, and a doub
   tap_with_another(tab, "Fly again")
   tap_with_another(tab, "Leap")
   expect tab.is_visible("Leap")
-  wait(600ms)
+  wait_out_double_press()
   tap_with_another(tab, "Leap")
   expect tab.attribute("Flare", "aria-pressed") == "false"
 }
@@ -109,7 +110,7 @@ fn set_scene(tab: BrowserTab, scene: Scene, has_thumb_down: Bool) {
     tab.click("Practice")
   }
 
-  wait(600ms)
+  wait_out_double_press()
   if scene is :air | :paused | :replayed { tab.press("space") }
   if scene == :landed { land_on_oak(tab) }
   if scene == :missed { crash(tab) }
@@ -195,7 +196,7 @@ test "lifting a finger that was down before the pause presses nothing, in the di
   boxes = tab.bounding_boxes(css("dialog .row button"))
   tab.press("escape")
   for place in 0..boxes.size + 3 {
-    wait(600ms)
+    wait_out_double_press()
     if boxes.get(place) is some(box) {
       tab.finger_down(css(wood), box.x + 20.0, box.y + 20.0)
     } else {

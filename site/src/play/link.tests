@@ -1,5 +1,8 @@
 import test_tabs { BrowserTab, becomes_true, css, wait }
-import ../support/playing { crash, letters, open_game, prompt, reload, used_lines, wait_for_result }
+import ../support/playing {
+  crash, letters, open_game, prompt, reload, used_lines, wait_for_result, wait_for_screen,
+  wait_out_double_press,
+}
 import ../support/reading {
   book, button, leave, open_book, open_link, read_book, sent_button, shelve,
 }
@@ -21,7 +24,7 @@ fn watched_path(tab: BrowserTab, watch: Str) -> Text {
   wait_for_result(tab)
   path = tab.attribute(css(".track"), "points") else panic("there's no path")
   tab.press("space")
-  wait(600ms)
+  wait_out_double_press()
   path
 }
 
@@ -42,7 +45,7 @@ test "links open in a new browser as the same lines, and add them once, with no 
 
   sender.close()
   tab = open_game(address: "/#{texts[0]}", browser: "friend")
-  wait(600ms)
+  wait_for_screen()
   expect sent(tab)
     == ["A line in Bluebell Ride", "A friend’s line", straight, "It’s in your line book."]
   expect watched_path(tab, sent_button("Watch")) == paths[0]

@@ -1,8 +1,8 @@
 import test_tabs { BrowserTab, css, wait }
 import ../support/flying { round_the_birch }
 import ../support/playing {
-  SameLuck, crash, follow_map, land_on_oak, letters, open_game, prompt, reload, reload_and_carry_on,
-  skip_to_player, wait_for_result,
+  SameLuck, crash, fly_again, follow_map, land_on_oak, letters, open_game, prompt, reload,
+  reload_and_carry_on, skip_to_player, wait_for_result, wait_out_double_press,
 }
 import ../support/reading { book, button, leave, open_book, read_book, shelve }
 import ../support/sample_lines { feat_of, rivals_lines, straight_line, wide_of_the_birch }
@@ -44,8 +44,7 @@ test "each line of a contest goes in as it's set, and Pip's is only ticked by ma
   // Flying again is against the same line.
   tab.click(button(1, "Fly"))
   crash(tab)
-  tab.click("Fly again")
-  wait(600ms)
+  fly_again(tab)
   follow_map(tab)
   expect prompt(tab)[0] == "Matched!" and tab.is_visible("Keep this line")
   leave(tab)
@@ -89,7 +88,7 @@ fn let_wisp_set(tab: BrowserTab) {
   for _ in 0..2 {
     crash(tab)
     tab.press("space")
-    wait(600ms)
+    wait_out_double_press()
   }
 
   tab.click("Skip")

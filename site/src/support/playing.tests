@@ -31,6 +31,21 @@ pub fn open_game(has_touch: Bool = false, address: Str = "/", browser: Str = "ta
   tab
 }
 
+// When a press puts another button in its place, the page ignores presses there for half a second,
+// since they could be the rest of a double press.
+pub fn wait_out_double_press() { wait(600ms) }
+
+// Gives a new screen time to read its book, finish opening, and be painted. This outlasts a double
+// press too.
+pub fn wait_for_screen() { wait(600ms) }
+
+pub fn hold_until_it_repeats(tab: BrowserTab, key: Str) {
+  tab.key_down(key)
+  wait(600ms)
+  tab.key_repeat(key)
+  tab.key_up(key)
+}
+
 pub fn reload(tab: BrowserTab) {
   tab.reload()
   tab.set_frame_rate(10)
@@ -39,7 +54,7 @@ pub fn reload(tab: BrowserTab) {
 pub fn reload_and_carry_on(tab: BrowserTab) {
   reload(tab)
   tab.click("Carry on the contest")
-  wait(600ms)
+  wait_out_double_press()
 }
 
 pub fn open_practice(has_touch: Bool = false) -> BrowserTab {
@@ -95,6 +110,11 @@ pub fn crash(tab: BrowserTab) {
   tab.key_up("down")
 }
 
+pub fn fly_again(tab: BrowserTab) {
+  tab.click("Fly again")
+  wait_out_double_press()
+}
+
 // Goes on from a result's card, and skips each rival's flight, until the player is on the perch.
 pub fn skip_to_player(tab: BrowserTab) {
   tab.press("space")
@@ -104,8 +124,7 @@ pub fn skip_to_player(tab: BrowserTab) {
     tab.press("space")
   }
 
-  // A click in the same place any sooner would be taken for a double press.
-  wait(600ms)
+  wait_out_double_press()
 }
 
 // Attempts a challenge with the keys alone, by following the dotted path on the map.

@@ -1,6 +1,7 @@
 // Steps for the page tests that fill a line book, read one, or open a link.
-import test_tabs { BrowserTab, becomes_true, css, wait }
+import test_tabs { BrowserTab, becomes_true, css }
 import ../play/feat { Feat }
+import ./playing { wait_for_screen, wait_out_double_press }
 
 // Saves a line as the page would have.
 pub fn shelve(tab: BrowserTab, feat: Feat, place: Int, is_starred: Bool = false) {
@@ -17,13 +18,13 @@ pub fn open_book(tab: BrowserTab) {
 
 pub fn close_book(tab: BrowserTab) {
   tab.click("Close the book")
-  wait(600ms)
+  wait_out_double_press()
 }
 
 pub fn leave(tab: BrowserTab) {
   tab.click("Pause")
   tab.click(css("dialog .row button:not(.primary)"))
-  wait(600ms)
+  wait_out_double_press()
 }
 
 // One of an entry's buttons, counting from 1 at the top.
@@ -52,7 +53,7 @@ pub fn read_book(tab: BrowserTab) -> List<Text> {
 pub fn open_link(tab: BrowserTab, text: Str) {
   tab.visit("/#{text}")
   tab.set_frame_rate(10)
-  wait(600ms)
+  wait_for_screen()
 }
 
 // One of the buttons in a link's dialog.

@@ -1,17 +1,13 @@
-import test_tabs { BoundingBox, BrowserTab, css, wait }
+import test_tabs { BoundingBox, BrowserTab, css }
 import ../support/playing {
-  crash, fly_along, land_on_oak, open_game, open_practice, prompt, reload, wait_for_result,
+  crash, fly_again, fly_along, hold_until_it_repeats, land_on_oak, open_game, open_practice, prompt,
+  reload, wait_for_result, wait_for_screen, wait_out_double_press,
 }
 import ../support/reading { book, button, close_book, leave, open_book, read_book, shelve }
 import ../support/sample_lines { pips_line, rivals_lines, straight_line, wide_of_the_birch }
 import ../support/sentences { pips, straight }
 
 with test_tabs
-
-fn fly_again(tab: BrowserTab) {
-  tab.click("Fly again")
-  wait(600ms)
-}
 
 test "a landing in practice can be kept, once, and can still be set in a contest" {
   set_time_limit(120s)
@@ -76,10 +72,7 @@ test "watching a flight of the player's weight ticks nothing, and it can't be ke
   wait_for_result(tab)
 
   // A space bar that's held down mustn't go on to press Fly.
-  tab.key_down("space")
-  wait(600ms)
-  tab.key_repeat("space")
-  tab.key_up("space")
+  hold_until_it_repeats(tab, "space")
   expect book(tab) == ["0 of 1 flown", "Your line: {straight}"]
   close_book(tab)
   tab.click("Practice")
@@ -202,7 +195,7 @@ test "at 320 by 640, all of a full book can be read, and each button reached by 
   set_time_limit(5m)
   tab = open_full_book()
   open_book(tab)
-  wait(600ms)
+  wait_for_screen()
   pages = tab.bounding_box(css(".pages"))
   expect is_inside(pages, BoundingBox { x: 0.0, y: 0.0, width: 320.0, height: 640.0 })
   expect not tab.overflows_horizontally(css(".pages"))
@@ -233,7 +226,7 @@ test "at 320 by 640, all of a full book can be read, and each button reached by 
   tab.tap(button(50, "Star"))
   expect book(tab)[50].starts_with("*")
   tab.tap(button(50, "Remove"))
-  wait(600ms)
+  wait_out_double_press()
   tab.tap(button(49, "Copy link"))
   expect book(tab)[0] == "0 of 49 flown" and tab.copied() is not none
 }

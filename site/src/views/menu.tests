@@ -4,8 +4,8 @@ import ../play/luck { Luck }
 import ../rules/contest { Contest }
 import ../support/flying { coast }
 import ../support/playing {
-  SameLuck, crash, fumbling_seed, land_on_oak, letters, open_game, prompt, reload,
-  reload_and_carry_on, used_lines, wait_for_result,
+  SameLuck, crash, fumbling_seed, hold_until_it_repeats, land_on_oak, letters, open_game, prompt,
+  reload, reload_and_carry_on, used_lines, wait_for_result, wait_out_double_press,
 }
 import ../support/resuming { daring_flight, everything_shown, facing_pips_line, open_with }
 import ../support/sentences { straight }
@@ -157,22 +157,19 @@ test "starting another contest asks first, and giving up removes the kept one" {
 
   // A key that's held down mustn't go on to answer the question.
   tab.focus("Start the contest")
-  tab.key_down("enter")
-  wait(600ms)
-  tab.key_repeat("enter")
-  tab.key_up("enter")
+  hold_until_it_repeats(tab, "enter")
   expect tab.is_visible("That gives up your unfinished contest in Bluebell Ride.")
   tab.click("Keep it")
   expect tab.is_visible(carry_on) and tab.stored(:local, "contest") == kept
 
-  wait(600ms)
+  wait_out_double_press()
   tab.click("Start the contest")
   tab.click("Start a new one")
   reload(tab)
   expect tab.texts(css(".start .primary small")) == ["in Moth Wood"]
   tab.click(carry_on)
   expect letters(tab) == ["", "", "", ""] and used_lines(tab).is_empty()
-  wait(600ms)
+  wait_out_double_press()
   tab.click("Pause")
   tab.click("Give up the contest")
   expect not tab.is_visible(carry_on) and tab.stored(:local, "contest") is none

@@ -1,5 +1,8 @@
 import test_tabs { BrowserTab, css, wait }
-import ../support/playing { crash, open_game, open_practice, prompt, wait_for_result }
+import ../support/playing {
+  crash, hold_until_it_repeats, open_game, open_practice, prompt, wait_for_result,
+  wait_out_double_press,
+}
 import ../support/reading { button, open_book, shelve }
 import ../support/sample_lines { rivals_lines }
 import ../support/sentences { unflared }
@@ -27,7 +30,7 @@ test "the help gives the key, and the button shows from the leap until the playe
   crash(tab)
   tab.click(back)
   expect prompt(tab)[0] == "Practice"
-  wait(600ms)
+  wait_out_double_press()
   crash(tab)
   tab.click("Fly again")
   expect not tab.is_visible(back)
@@ -38,10 +41,7 @@ test "on the button, Space still flares, and an Enter that's held doesn't go on 
   tab.press("space")
   tab.press_in(back, "space")
   expect tab.is_focused(back)
-  tab.key_down("enter")
-  wait(1s)
-  tab.key_repeat("enter")
-  tab.key_up("enter")
+  hold_until_it_repeats(tab, "enter")
   expect tab.is_visible("Leap")
 }
 
@@ -120,6 +120,6 @@ test "in the biggest contest, the button covers nothing and moves nothing, from 
     expect (width, tab.bounding_boxes(steady)) == (width, before)
     tab.click("Pause")
     tab.click("Give up the contest")
-    wait(600ms)
+    wait_out_double_press()
   }
 }

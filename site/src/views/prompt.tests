@@ -1,5 +1,5 @@
-import test_tabs { css, wait }
-import ../support/playing { land_on_oak, open_practice, prompt }
+import test_tabs { css }
+import ../support/playing { fly_again, land_on_oak, open_practice, prompt }
 
 test "Space does what Enter does, on each button of a result's card" with test_tabs {
   set_time_limit(120s)
@@ -9,8 +9,7 @@ test "Space does what Enter does, on each button of a result's card" with test_t
   for key in ["enter", "space"] {
     tab.press_in("Keep this line", key)
     expect tab.is_focused("Kept") and prompt(tab)[0] == "Landed!"
-    tab.click("Fly again")
-    wait(600ms)
+    fly_again(tab)
     land_on_oak(tab)
   }
 

@@ -2,8 +2,8 @@ import test_tabs { BrowserTab, css, wait }
 import ../play/luck { Luck }
 import ../rules/wood { Wood }
 import ../support/playing {
-  SameLuck, fly_along, follow_map, fumbling_seed, land_on_oak, letters, open_game, prompt,
-  wait_for_result,
+  SameLuck, fly_along, follow_map, fumbling_seed, hold_until_it_repeats, land_on_oak, letters,
+  open_game, prompt, wait_for_result, wait_out_double_press,
 }
 import ../support/sentences { straight }
 
@@ -80,10 +80,7 @@ test "a player who never lands spells THUD a letter at a time, and can play agai
   ]
 
   // A space bar that's held down mustn't go on to press "Play again".
-  tab.key_down("space")
-  wait(600ms)
-  tab.key_repeat("space")
-  tab.key_up("space")
+  hold_until_it_repeats(tab, "space")
   expect tab.is_visible("Outflown, this time")
   expect tab.texts(css(".standings li:last-child :is(b, small)")) == ["You", "matched 0 lines"]
   tab.click("Play again")
@@ -118,7 +115,7 @@ test "a player who follows the map can win, and keeps the trophy"
       go_on(tab)
       wait_for_result(tab)
     } else {
-      wait(600ms)
+      wait_out_double_press()
       if tab.count(css(".guide")) == 1 {
         follow_map(tab)
       } else {

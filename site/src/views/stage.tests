@@ -8,7 +8,7 @@ import ../rules/wood { Wood }
 import ../scene/area { Area }
 import ../scene/markers { gate_for }
 import ../scene/tags { Tag, tags_for }
-import ../support/playing { land_on_oak, open_game, open_practice }
+import ../support/playing { land_on_oak, open_game, open_practice, wait_for_screen }
 import ../support/reading { open_link, sent_button }
 import ../support/sample_lines { rivals_lines }
 
@@ -69,7 +69,7 @@ test "from the perch, the first curtain is plain to see, and the trees show thro
   for feat in by_first_pass(wood) {
     open_link(tab, feat.write())
     tab.click(sent_button("Fly"))
-    wait(600ms)
+    wait_for_screen()
 
     // These are the points across the curtain, at two heights, that no panel covers.
     gate = gate_for(feat.line().passes[0], feat.challenge, turn.flight)
