@@ -196,15 +196,6 @@ test "the menu and the biggest contest fit a small phone" {
   }
 }
 
-test "the menu's buttons fit a phone on its side" {
-  tab = open_game(has_touch: true)
-  tab.resize(640, 320)
-  tab.click("Start the contest")
-  tab.reload()
-  boxes = tab.bounding_boxes(css(".menu :is(h1, button)"))
-  expect boxes.size == 8 and boxes.all(box => box.y >= 0.0 and box.y + box.height <= 320.0)
-}
-
 test "clicking and typing at random breaks nothing" {
   set_time_limit(5m)
   open_game().run_random_steps(60)

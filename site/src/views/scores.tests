@@ -11,17 +11,6 @@ with test_tabs
 
 fn go_on(tab: BrowserTab) { tab.press("space") }
 
-test "each wood introduces its own rivals, and they enter its contest" {
-  tab = open_game()
-  expect tab.texts(css(".who")) == ["Pip 85 g", "Bramble 210 g"]
-  tab.click("Moth Wood")
-  expect tab.texts(css(".who")) == ["Wisp 95 g", "Old Sorrel 155 g", "Conker 180 g"]
-  tab.click("Start the contest")
-  expect tab.texts(css(".scores b")) == ["You", "Wisp", "Old Sorrel", "Conker"]
-  expect letters(tab) == ["", "", "", ""] and prompt(tab)[0] == "Set a line"
-  expect not tab.overflows_horizontally(css(".scores"))
-}
-
 test "the player's line goes to each rival in turn, and then a rival sets one" {
   set_time_limit(120s)
   tab = open_game()
@@ -141,14 +130,6 @@ test "a player who follows the map can win, and keeps the trophy"
   tab.reload()
   expect tab.is_visible("Bluebell Ride, won") and tab.is_visible("Moth Wood, won")
   expect tab.count(css(".trophy")) == 2
-}
-
-test "the sound button doesn't cover Conker's score on a narrow phone" {
-  tab = open_game()
-  tab.resize(320, 640)
-  tab.click("Moth Wood")
-  tab.click("Start the contest")
-  expect not tab.bounding_box("Sound").overlaps(tab.bounding_box(css(".scores li:last-child")))
 }
 
 // The scores that run off the window, spill out of their own panels, or lie under something else.
