@@ -1,14 +1,14 @@
 // Tapping a button while another finger is down.
 import test_tabs { BrowserTab, css, wait }
-import ./play/kept { Kept }
-import ./support/playing {
+import ./kept { Kept }
+import ../support/playing {
   crash, flyer, land_on_oak, open_game, prompt, reload, reload_and_carry_on, wait_for_result,
   wait_out_double_press,
 }
-import ./support/reading { open_link, sent_button }
-import ./support/resuming { facing_pips_line }
-import ./support/sample_lines { pips_line }
-import ./support/sentences { unflared }
+import ../support/reading { open_link, sent_button }
+import ../support/resuming { facing_pips_line }
+import ../support/sample_lines { pips_line }
+import ../support/sentences { unflared }
 
 with test_tabs
 
@@ -20,13 +20,13 @@ fn open_phone() -> BrowserTab {
   tab
 }
 
-fn put_down(tab: BrowserTab, target: Str, finger: Int) {
+fn touch(tab: BrowserTab, target: Str, finger: Int) {
   box = tab.bounding_box(target)
   tab.finger_down(target, box.width / 2.0, box.height / 2.0, finger: finger)
 }
 
 fn tap_with_another(tab: BrowserTab, target: Str) {
-  put_down(tab, target, 2)
+  touch(tab, target, 2)
   tab.finger_up(finger: 2)
 }
 
@@ -39,13 +39,13 @@ test "Pause takes a tap while a thumb is on the wood or on Flare, and lets go of
   wait(1s)
   kept = tab.stored(:local, "contest")
   if each(false, true) {
-    put_down(tab, "Flare", 1)
+    touch(tab, "Flare", 1)
   } else {
-    put_down(tab, css(wood), 1)
+    touch(tab, css(wood), 1)
     tab.finger_move(css(wood), 260.0, 260.0)
   }
 
-  put_down(tab, "Pause", 2)
+  touch(tab, "Pause", 2)
   for finger in each([2, 1], [1, 2]) { tab.finger_up(finger: finger) }
   place = flyer(tab)
   wait(10s)
@@ -63,7 +63,7 @@ test "Leap, Sound and Fly again each take one tap, while the finger that aimed g
   tab = open_phone()
   tab.click("Practice")
   wait_out_double_press()
-  put_down(tab, css(wood), 1)
+  touch(tab, css(wood), 1)
   tab.finger_move(css(wood), 215.0, 332.0)
   wait(300ms)
   tap_with_another(tab, "Leap")
@@ -87,7 +87,7 @@ test "with a thumb still down where Flare was, Fly again takes a tap, and a doub
   tab = open_phone()
   tab.click("Practice")
   tab.press("space")
-  put_down(tab, "Flare", 1)
+  touch(tab, "Flare", 1)
   wait_for_result(tab)
   tap_with_another(tab, "Fly again")
   tap_with_another(tab, "Leap")
@@ -139,7 +139,7 @@ fn shown_after_press(tab: BrowserTab, scene: Scene, button: Str, hand: Hand) -> 
       tab.finger_up()
     }
     :thumb_lifts_first => {
-      put_down(tab, button, 2)
+      touch(tab, button, 2)
       for finger in [1, 2] { tab.finger_up(finger: finger) }
     }
   }
@@ -176,7 +176,7 @@ test "no drag presses a button, wherever it starts and ends" {
 
     // From the button onto the wood, and then away and back again.
     for comes_back in [false, true] {
-      put_down(tab, button, 2)
+      touch(tab, button, 2)
       tab.finger_move(css(wood), 200.0, 300.0, finger: 2)
       if comes_back { tab.finger_move(button, 19.0, 19.0, finger: 2) }
       tab.finger_up(finger: 2)
@@ -200,7 +200,7 @@ test "lifting a finger that was down before the pause presses nothing, in the di
     if boxes.get(place) is some(box) {
       tab.finger_down(css(wood), box.x + 20.0, box.y + 20.0)
     } else {
-      put_down(tab, [css(wood), "Leap", "Sound"][place - boxes.size], 1)
+      touch(tab, [css(wood), "Leap", "Sound"][place - boxes.size], 1)
     }
 
     if is_by_key { tab.press("p") } else { tap_with_another(tab, "Pause") }
@@ -215,7 +215,7 @@ test "a finger whose button has gone doesn't press the one that comes up in its 
   set_time_limit(120s)
   tab = open_phone()
   set_scene(tab, :perch, false)
-  put_down(tab, "Leap", 1)
+  touch(tab, "Leap", 1)
   tab.press("space")
   tab.press("r")
   tab.finger_up()
