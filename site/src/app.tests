@@ -1,7 +1,9 @@
 import test_tabs { BrowserTab, css, wait }
 import ./support/playing {
-  land_on_oak, open_game, open_practice, prompt, wait_for_cue, wait_for_result,
+  flyer, land_on_oak, open_game, open_practice, prompt, wait_for_cue, wait_for_result,
 }
+import ./support/reading { open_link, sent_button }
+import ./support/sample_lines { pips_line }
 import ./support/sentences { straight, unflared }
 
 with test_tabs
@@ -54,6 +56,31 @@ test "leaving the window in midair pauses the flight, and lets go of the keys" {
   tab.show()
   tab.click("Carry on")
   wait_for_cue(tab, "oak")
+}
+
+test "leaving the window on the perch stops the aim turning, and doesn't pause" {
+  tab = open_practice()
+  ahead = flyer(tab)
+  tab.key_down("right")
+  wait(200ms)
+  tab.hide()
+  tab.show()
+  aimed = flyer(tab)
+  wait(1s)
+  expect flyer(tab) == aimed and aimed != ahead and tab.count(css("dialog")) == 0
+}
+
+test "leaving the window doesn't pause a replay" {
+  set_time_limit(120s)
+  tab = open_game()
+  open_link(tab, pips_line().write())
+  tab.click(sent_button("Watch"))
+  wait(3s)
+  tab.hide()
+  tab.show()
+  expect tab.count(css("dialog")) == 0
+  wait_for_result(tab)
+  expect prompt(tab)[0] == "That was Pip’s line"
 }
 
 test "the menu and the biggest contest fit a small phone" {

@@ -4,7 +4,7 @@ import ../support/playing {
   flyer, hold_until_it_repeats, open_game, open_practice, prompt, wait_for_cue, wait_for_result,
   wait_out_double_press,
 }
-import ../support/sentences { straight }
+import ../support/sentences { straight, unflared }
 
 with test_tabs
 
@@ -22,6 +22,16 @@ test "aiming to the left and banking to the right cross the wood" {
   wait_for_result(tab)
   expect prompt(tab) == ["Thud!", "Strayed into the thicket."]
   expect flyer(tab).starts_with("translate(27.")
+}
+
+test "keys that pull against each other cancel out" {
+  set_time_limit(120s)
+  tab = open_practice()
+  for key in ["left", "d", "w", "down"] { tab.key_down(key) }
+  wait(1s)
+  tab.click("Leap")
+  wait_for_result(tab)
+  expect prompt(tab) == ["Thud!", unflared] and flyer(tab).starts_with("translate(0 ")
 }
 
 test "dragging upward flares" {

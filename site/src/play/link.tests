@@ -148,6 +148,67 @@ test "a link's line can be watched and flown, even if a book that's all stars ha
   expect tab.count(css(".entry")) == 50 and tab.stored_file("lines/{feats[0].name()}") is none
 }
 
+// This leaves the pause dialog open.
+fn way_out(tab: BrowserTab) -> List<Text> {
+  tab.click("Pause")
+  tab.texts(css("dialog .row button:not(.primary)"))
+}
+
+test "a miss at a link's line can be kept, and practice afterward has no line to match" {
+  set_time_limit(120s)
+  tab = open_game()
+  open_link(tab, pips_line().write())
+  tab.click(sent_button("Fly"))
+
+  // There's no cue to flare, since the oak isn't this line's landing.
+  tab.click("Leap")
+  expect becomes_true(15s, () => tab.texts(css(".cue")) == ["Mind the oak!"])
+  tab.key_down("up")
+  wait_for_result(tab)
+  tab.key_up("up")
+  expect prompt(tab) == ["Missed!", "Passed too far from the aspen."]
+  expect tab.texts(css(".prompt button")) == ["Keep this line", "Back to the link", "Fly again"]
+  tab.click("Keep this line")
+  tab.click("Back to the link")
+  expect sent(tab)[1] == "Pip’s line"
+  tab.press("escape")
+  expect tab.count(css("dialog")) == 0 and tab.count(css(".menu")) == 1
+
+  wait_out_double_press()
+  tab.click("Practice")
+  expect prompt(tab)[0] == "Practice" and tab.count(css(".line li")) == 0
+  expect way_out(tab) == ["Leave practice"]
+  tab.click("Leave practice")
+  wait_out_double_press()
+  open_book(tab)
+  expect book(tab) == ["1 of 2 flown", "*+Your line: {straight}", pips]
+  expect not tab.is_focused(button(2, "Fly"))
+}
+
+test "Fly and Watch lead back to the link, until the player goes on to the book" {
+  set_time_limit(120s)
+  tab = open_game()
+  open_link(tab, pips_line().write())
+  tab.click(sent_button("Fly"))
+  tab.click("Leap")
+  wait(1s)
+  expect way_out(tab) == ["Back to the link"]
+  tab.click(css("dialog button", text: "Back to the link"))
+  expect sent(tab)[..2] == ["A line in Bluebell Ride", "Pip’s line"]
+
+  wait_out_double_press()
+  tab.click(sent_button("Line book"))
+  expect tab.is_focused(button(1, "Fly"))
+  wait_out_double_press()
+  tab.click(button(1, "Watch"))
+  expect way_out(tab) == ["Back to the book"]
+  tab.click("Carry on")
+  wait_for_result(tab)
+  expect tab.texts(css(".prompt button")) == ["Watch again", "Back to the book"]
+  tab.click("Back to the book")
+  expect book(tab) == ["0 of 1 flown", pips] and sent(tab).is_empty()
+}
+
 data NoClipboard {}
 
 NoClipboard is Copier {

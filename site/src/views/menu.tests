@@ -1,7 +1,8 @@
-import test_tabs { css }
+import test_tabs { css, wait }
 import ../support/playing {
   hold_until_it_repeats, letters, open_game, prompt, reload, used_lines, wait_out_double_press,
 }
+import ../support/reading { read_book }
 import ../support/resuming { facing_pips_line, open_with }
 
 with test_tabs
@@ -51,4 +52,11 @@ test "the menu's buttons fit a phone on its side" {
   tab.reload()
   boxes = tab.bounding_boxes(css(".menu :is(h1, button)"))
   expect boxes.size == 8 and boxes.all(box => box.y >= 0.0 and box.y + box.height <= 320.0)
+}
+
+test "the flights behind the menu save nothing, and add no line to the book" {
+  set_time_limit(120s)
+  tab = open_game()
+  wait(30s)
+  expect tab.stored_keys(:local).is_empty() and read_book(tab) == ["0 of 0 flown"]
 }

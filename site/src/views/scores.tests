@@ -77,6 +77,22 @@ test "a player who never lands spells THUD a letter at a time, and can play agai
   expect tab.stored(:local, "trophies") is none
 }
 
+test "Escape at the standings shows the menu, with the same wood and no contest to carry on" {
+  set_time_limit(240s)
+  tab = open_game()
+  tab.click("Amber Hollow")
+  tab.click("Start the contest")
+  tab.key_down("down")
+  while not tab.is_visible("Outflown, this time") {
+    go_on(tab)
+    if tab.count(css("dialog")) == 0 { wait_for_result(tab) }
+  }
+
+  tab.press("escape")
+  expect tab.count(css("dialog")) == 0 and tab.attribute("Amber Hollow", "aria-pressed") == "true"
+  expect tab.texts(css(".start button")) == ["Start the contest", "Practice", "Line book"]
+}
+
 test "giving up in midair leaves nothing of the contest behind" {
   tab = open_game()
   tab.click("Start the contest")

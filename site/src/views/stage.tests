@@ -8,9 +8,10 @@ import ../rules/wood { Wood }
 import ../scene/area { Area }
 import ../scene/markers { gate_for }
 import ../scene/tags { Tag, tags_for }
-import ../support/playing { land_on_oak, open_game, open_practice, wait_for_screen }
+import ../support/playing { land_on_oak, open_game, open_practice, prompt, wait_for_screen }
 import ../support/reading { open_link, sent_button }
 import ../support/sample_lines { rivals_lines }
+import ../support/sentences { straight }
 
 with test_tabs
 
@@ -32,6 +33,20 @@ test "the birch is drawn where the rules have it, and slides left when the playe
 
   // Now the camera has turned by 0.4, so it's 6.4 meters to the left and 28.7 deep.
   expect is_white_bark(color(tab, 127.0, 330.0))
+}
+
+test "with reduced motion, the rival behind the menu stays on the perch, but practice still flies" {
+  set_time_limit(120s)
+  is_reduced = each(false, true)
+  tab = open_game()
+  tab.set_reduced_motion(is_reduced)
+  wait(5s)
+
+  // The birch is only here when it's seen from the perch.
+  expect is_white_bark(color(tab, 290.0, 330.0)) == is_reduced
+  tab.click("Practice")
+  land_on_oak(tab)
+  expect prompt(tab) == ["Landed!", straight]
 }
 
 test "a challenge hangs its curtain on the side to be passed, and not on the other" {
