@@ -1,5 +1,5 @@
 """Drives the built site in Chromium, for what a page test can't set up: the back/forward cache, a
-keyboard's layout, a zoom that lasts, and forced colors."""
+keyboard's layout, a zoom that lasts, forced colors, and sound."""
 import contextlib
 import fcntl
 import functools
