@@ -50,7 +50,7 @@ view Game() {
   <Stage/>
   if game.is_at_menu { <Menu/> } else { <Overlay/> }
   if game.screen == :book { <LineBook/> }
-  if game.screen == :link and game.sent is some(feat) { <SentLine feat={feat}/> }
+  if game.screen is :link(feat) { <SentLine feat={feat}/> }
   <dialog.ConfirmDialog/>
   <toasts.ToastList/>
 }

@@ -7,7 +7,7 @@ import ./outing { Outing }
 import ./turn { Turn }
 
 fn straight_turn(flares: Bool) -> Turn {
-  var outing = Outing.for_fun(:bluebell_ride, :you, none, 0)
+  var outing = Outing.practice(:bluebell_ride, none, 0)
   fly_straight(edit outing, flares)
   outing.turn
 }

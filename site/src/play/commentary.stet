@@ -5,6 +5,7 @@ import ../rules/contest { Contest, Verdict, letters_to_lose, penalty_word }
 import ../rules/squirrel { Squirrel }
 import ../rules/used { setter_of }
 import ./feat { Feat }
+import ./mode { Mode }
 import ./turn { Turn }
 
 pub data Remark { headline: Text, detail: Text }
@@ -78,7 +79,8 @@ pub fn after_replay(feat: Feat, flight: Flight) -> Remark {
   Remark { headline: "That was {whose_line(feat)}", detail: ending_words(flight) }
 }
 
-pub fn line_title(turn: Turn) -> Text {
+pub fn line_title(mode: Mode, turn: Turn) -> Text {
+  if mode is :watch(feat, _) | :fly(feat, _) { return feat_title(feat) }
   setter = turn.challenge?.flight.squirrel else turn.flight.squirrel
   "{capitalized(whose(setter))} {if turn.challenge is none { "new " } else { "" }}line"
 }
@@ -176,4 +178,14 @@ fn penalty_words(squirrel: Squirrel, contest: Contest) -> Text {
 pub fn next_words(contest: Contest) -> Text {
   if contest.is_over() { return "See the standings" }
   "{capitalized(whose(contest.up_next()))} turn"
+}
+
+// The words on a button that leaves play.
+pub fn leaving_words(mode: Mode) -> Text {
+  match mode {
+    :contest(_) => "Give up the contest"
+    :watch(_, :book) | :fly(_, :book) => "Back to the book"
+    :watch(_, :link) | :fly(_, :link) => "Back to the link"
+    else => "Leave practice"
+  }
 }

@@ -2,6 +2,7 @@
 import browser
 import widgets/dialog
 import ../rules/challenge { Challenge }
+import ../rules/line { Line }
 import ../rules/wood { Wood }
 import ./feat { Feat }
 import ./forecast { cue_for }
@@ -9,6 +10,7 @@ import ./input
 import ./landing { Landing }
 import ./luck { Luck }
 import ./meet { meet_in, rivals_in }
+import ./mode { Origin }
 import ./outing { Outing }
 import ./saved
 import ./shelf
@@ -18,20 +20,17 @@ import ./sound
 const settling_seconds = 0.8
 
 // A page is stale once the player has left it.
-pub type Screen = menu | book | link | playing | paused | standings | stale
+pub type Screen = menu | book | link(Feat) | playing | paused | standings | stale
 
 pub var screen = Screen.menu
 var outing = demonstration(:bluebell_ride)
 
-// The line in the link that was opened, until the player goes on to the book or the menu.
-pub var sent: Feat? = none
+// The book opens at the line that was last watched or flown, until the player is back at the menu.
+pub var place_in_book: Line? = none
 
-// The line that's being watched or flown. It stays on the way back, to keep the place in the book.
-pub var studied: Feat? = none
-
-pub live is_at_menu = @screen is :menu | :book | :link
+pub live is_at_menu = @screen is :menu | :book | :link(_)
+pub live mode = @outing.mode
 pub live turn = @outing.turn
-pub live contest = @outing.contest
 pub live verdict = @outing.verdict
 pub live wood = @turn.flight.wood
 pub live is_player_flying = @turn.is_players() and @turn.phase == :flying
@@ -45,20 +44,21 @@ pub live cue = if @is_player_flying {
 }
 
 // In practice, the player can attempt the line that they've just flown, or just attempted.
-pub live line_to_rehearse = if @is_settled and @contest is none and @studied is none {
+pub live line_to_rehearse = if @is_settled and @mode is :practice {
   @turn.challenge else Challenge.from(@turn.flight)
 } else {
   none
 }
 
-pub live way_back = if @sent is none { "Back to the book" } else { "Back to the link" }
+pub live landing_to_keep = if @is_settled and @mode is :practice | :fly(_, _) {
+  Landing.from(@turn)
+} else {
+  none
+}
 
-pub live landing_to_keep = if @is_settled and @contest is none { Landing.from(@turn) } else { none }
-
-// Behind the menu, the wood's rivals fly for fun.
 fn demonstration(place: Wood) -> Outing {
   rivals = rivals_in(place)
-  Outing.for_fun(place, rivals[Random.below(rivals.size)], none, Luck.seed())
+  Outing.demonstration(place, rivals[Random.below(rivals.size)], Luck.seed())
 }
 
 pub fn show_menu(place: Wood) {
@@ -69,14 +69,12 @@ pub fn show_menu(place: Wood) {
 
 pub fn open_book() {
   @screen = :book
-  @sent = none
   shelf.open(@wood)
 }
 
 pub fn back_to_menu() {
   @screen = :menu
-  @sent = none
-  @studied = none
+  @place_in_book = none
 }
 
 // This drops whatever was on the screen, as a reload would. A contest has been kept already.
@@ -92,31 +90,28 @@ pub fn open_link(text: Str) {
   }
 
   show_menu(feat.wood())
-  @screen = :link
-  @sent = feat
+  @screen = :link(feat)
   shelf.add_sent_line(feat)
 }
 
-pub fn watch(feat: Feat) { study(feat, Outing.watching(feat.challenge)) }
+pub fn watch(feat: Feat, origin: Origin) { study(feat, Outing.watching(feat, origin)) }
 
-pub fn fly(feat: Feat) {
-  study(feat, Outing.for_fun(feat.wood(), :you, copy feat.challenge, Luck.seed()))
-}
+pub fn fly(feat: Feat, origin: Origin) { study(feat, Outing.flying(feat, origin, Luck.seed())) }
 
 fn study(feat: Feat, take outing: Outing) {
-  proved require outing.contest is none
+  proved require outing.contest() is none
   claim never uses Storage.set
 
   sound.wake()
   @screen = :playing
   @outing = outing
-  @studied = feat
+  @place_in_book = feat.line()
 }
 
-fn stop_studying() {
+fn stop_studying(feat: Feat, origin: Origin) {
   @outing = demonstration(@wood)
   input.let_go()
-  if @sent is none { open_book() } else { @screen = :link }
+  if origin == :book { open_book() } else { @screen = :link(feat) }
 }
 
 pub fn start_practice() {
@@ -157,19 +152,20 @@ fn enter(take outing: Outing) {
 
 // This has to follow whatever a reload mustn't undo: a turn's start, a leap, and a verdict.
 fn keep() {
-  if @contest is none { return }
+  if @mode is not :contest(_) { return }
   if @outing.to_keep() is some(kept) { saved.keep_contest(kept) } else { saved.forget_contest() }
 }
 
 // Leaves practice or a replay, or gives up the contest.
 pub fn leave() {
-  if @contest is not none { saved.forget_contest() }
-  if @studied is none { show_menu(@wood) } else { stop_studying() }
+  if @mode is :contest(_) { saved.forget_contest() }
+  match copy @mode {
+    :watch(feat, origin) | :fly(feat, origin) => stop_studying(feat, origin)
+    else => show_menu(@wood)
+  }
 }
 
-fn practice(challenge: Challenge?) {
-  @outing = Outing.for_fun(@wood, :you, challenge, Luck.seed())
-}
+fn practice(challenge: Challenge?) { @outing = Outing.practice(@wood, challenge, Luck.seed()) }
 
 pub fn rehearse() {
   if @line_to_rehearse is some(challenge) { practice(challenge) }
@@ -199,14 +195,16 @@ pub fn go_on() {
   }
 
   if not @is_settled { return }
-  match @contest?.is_over() {
-    none if @turn.is_replay() => stop_studying()
-    none => practice(@studied?.challenge)
-    some(true) => @screen = :standings
-    some(false) => {
+  match @mode {
+    :contest(contest) if contest.is_over() => @screen = :standings
+    :contest(_) => {
       @outing.next_turn(Luck.seed())
       keep()
     }
+    :practice => practice(none)
+    :fly(feat, origin) => @outing = Outing.flying(feat, origin, Luck.seed())
+    :watch(_, _) => leave()
+    :demonstration => return
   }
 }
 

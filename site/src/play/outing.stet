@@ -1,26 +1,30 @@
-// What is being played: the turn on the screen, and the contest that it belongs to. Keeping the two
-// in one value lets the claims say that they never get out of step.
+// The turn on the screen, and the contest or other mode that it belongs to. Keeping the two in one
+// value lets the claims say that they never get out of step.
 import ../rules/air { Controls }
 import ../rules/challenge { Challenge }
 import ../rules/contest { Contest, Scorecard, Verdict }
 import ../rules/flight { Flight }
 import ../rules/squirrel { Squirrel }
 import ../rules/wood { Wood }
+import ./feat { Feat }
 import ./kept { Kept, Progress }
 import ./landing { Landing }
 import ./meet { rivals_in }
+import ./mode { Mode, Origin }
 import ./turn { Turn, follows }
 import ./win { Win }
 
 pub type Outing {
   pub readonly turn: Turn,
-  // There's no contest in practice, or behind the menu.
-  pub readonly contest: Contest?,
+  pub readonly mode: Mode,
   // What the contest made of this turn, once it's down.
   pub readonly verdict: Verdict? = none,
   // The contest as it stood when this turn began.
   opening: ProofOnly<Contest?>,
 }
+  // Watch is always a replay, and nothing else is.
+  claim (@mode is :watch(_, _)) == @turn.is_replay()
+
   // The squirrel and the lines on the screen are those that the contest asked for.
   claim if @opening is some(opening) { is_turn_in(@turn, opening) }
 
@@ -28,12 +32,12 @@ pub type Outing {
   claim if @verdict is some(verdict) {
     @turn.phase == :down
       and @opening is some(opening)
-      and @contest is some(contest)
+      and @contest() is some(contest)
       and if judged(opening, @turn.flight) returns judgment {
         identical((contest, verdict), judgment)
       }
   } else {
-    identical(@contest, @opening)
+    identical(@contest(), @opening)
   }
 
   // The verdict is about the challenge on the screen.
@@ -43,11 +47,11 @@ pub type Outing {
 
   // A setter who is told to try again has used their first try, and nothing else has changed.
   claim if @verdict == some(:try_again) {
-    @opening is some(before) and @contest is some(after) and spends_first_try(before, after)
+    @opening is some(before) and @contest() is some(after) and spends_first_try(before, after)
   }
 
   // A contest is always against its wood's own rivals.
-  claim if @contest is some(contest) { contest.has_rivals(rivals_in(contest.wood)) }
+  claim if @contest() is some(contest) { contest.has_rivals(rivals_in(contest.wood)) }
 
 spec fn is_turn_in(turn: Turn, contest: Contest) -> Bool {
   not contest.is_over()
@@ -74,22 +78,46 @@ fn judged(take contest: Contest, flight: Flight) -> (Contest, Verdict) {
   (contest, verdict)
 }
 
-// A turn that counts for nothing.
-pub fn Outing.for_fun(wood: Wood, squirrel: Squirrel, challenge: Challenge?, seed: Int) -> Outing {
-  require if challenge is some(set) { set.flight.wood == wood }
-  claim result.contest is none and not result.turn.is_replay()
-
-  Outing { turn: Turn(wood, squirrel, challenge, seed), contest: none, opening: proof_only(none) }
+pub fn Outing.contest(self) -> read Contest? {
+  if @mode is :contest(contest) { contest } else { none }
 }
 
-pub fn Outing.watching(challenge: Challenge) -> Outing {
-  claim result.contest is none and not result.turn.is_players()
+// A turn that counts for nothing.
+fn for_fun(
+  take mode: Mode,
+  wood: Wood,
+  squirrel: Squirrel,
+  challenge: Challenge?,
+  seed: Int,
+) -> Outing {
+  proved require mode is :demonstration | :practice | :fly(_, _)
+  require if challenge is some(set) { set.flight.wood == wood }
+  claim result.contest() is none and not result.turn.is_replay()
 
-  Outing { turn: Turn.replay_of(challenge), contest: none, opening: proof_only(none) }
+  Outing { turn: Turn(wood, squirrel, challenge, seed), mode, opening: proof_only(none) }
+}
+
+pub fn Outing.demonstration(wood: Wood, rival: Squirrel, seed: Int) -> Outing {
+  for_fun(:demonstration, wood, rival, none, seed)
+}
+
+pub fn Outing.practice(wood: Wood, challenge: Challenge?, seed: Int) -> Outing {
+  for_fun(:practice, wood, :you, challenge, seed)
+}
+
+pub fn Outing.flying(feat: Feat, origin: Origin, seed: Int) -> Outing {
+  for_fun(:fly(feat, origin), feat.wood(), :you, copy feat.challenge, seed)
+}
+
+pub fn Outing.watching(feat: Feat, origin: Origin) -> Outing {
+  claim result.contest() is none and not result.turn.is_players()
+
+  turn = Turn.replay_of(feat.challenge)
+  Outing { turn, mode: :watch(feat, origin), opening: proof_only(none) }
 }
 
 pub fn Outing.contest_in(wood: Wood, seed: Int) -> Outing {
-  claim result.contest is some(contest) and identical(contest, Contest(wood, rivals_in(wood)))
+  claim result.contest() is some(contest) and identical(contest, Contest(wood, rivals_in(wood)))
 
   next_in(Contest(wood, rivals_in(wood)), seed)
 }
@@ -98,15 +126,15 @@ fn next_in(take contest: Contest, seed: Int) -> Outing {
   proved require not contest.is_over(), contest.has_rivals(rivals_in(contest.wood))
 
   turn = Turn(contest.wood, contest.up_next(), contest.challenge, seed, used: contest.used)
-  Outing { turn, opening: proof_only(some(contest)), contest }
+  Outing { turn, opening: proof_only(some(contest)), mode: :contest(contest) }
 }
 
 // What the browser has to keep, for a reload to change nothing that has happened.
 pub fn Outing.to_keep(self) -> Kept? {
-  claim (result is not none) == (@contest is some(contest) and not contest.is_over())
-  claim if result is some(kept) { identical(some(kept.contest), @contest) }
+  claim (result is not none) == (@contest() is some(contest) and not contest.is_over())
+  claim if result is some(kept) { identical(some(kept.contest), @contest()) }
 
-  contest = try @contest
+  contest = try @contest()
   if contest.is_over() { return none }
   progress: Progress = if @verdict is not none {
     :not_begun
@@ -121,7 +149,7 @@ pub fn Outing.to_keep(self) -> Kept? {
 
 // The seed is only for a turn that hadn't begun.
 pub fn Outing.carry_on(kept: Kept, seed: Int) -> Outing {
-  claim identical(result.contest, some(kept.contest)) and result.verdict is none
+  claim identical(result.contest(), some(kept.contest)) and result.verdict is none
 
   var outing = next_in(kept.contest, if kept.progress is :begun(first) { first } else { seed })
   if kept.progress == :player_leapt { outing.turn.interrupt() }
@@ -133,7 +161,7 @@ pub proof fn reload_is_fair(before: Outing, seed: Int) {
   spec after = before.to_keep().map(kept => Outing.carry_on(kept, seed))
 
   // Nobody's letters, tries or lines change, so a flight that was judged isn't flown again.
-  claim if after is some(outing) { identical(outing.contest, before.contest) }
+  claim if after is some(outing) { identical(outing.contest(), before.contest()) }
 
   // A player who had leapt gets no new flight, but one that's down and didn't land. Any other turn
   // starts from the perch, and one that had begun has the seed that it had.
@@ -149,7 +177,7 @@ pub proof fn reload_is_fair(before: Outing, seed: Int) {
 
 // The player leaps, or a rival's flight or a replay is skipped.
 pub fn Outing.hurry(edit self) {
-  claim identical(@contest, old @contest) and @verdict == old @verdict
+  claim identical(@contest(), old @contest()) and @verdict == old @verdict
   claim follows(@turn, old @turn)
 
   // It never flies the player's turn for them.
@@ -166,9 +194,9 @@ pub fn Outing.hurry(edit self) {
 // this returns the win, and no later call does.
 pub fn Outing.run(edit self, seconds: F64, controls: Controls) -> Win? {
   claim identical(@opening, old @opening) and follows(@turn, old @turn)
-  claim (@verdict is not none) == (@contest is not none and @turn.phase == :down)
+  claim (@verdict is not none) == (@contest() is not none and @turn.phase == :down)
   claim result?.wood
-    == (if old @verdict is none and @contest is some(contest) and contest.is_won() {
+    == (if old @verdict is none and @contest() is some(contest) and contest.is_won() {
       some(contest.wood)
     } else {
       none
@@ -176,33 +204,33 @@ pub fn Outing.run(edit self, seconds: F64, controls: Controls) -> Win? {
 
   @turn.run(seconds, controls)
   if @turn.phase != :down or @verdict is not none { return none }
-  (contest, verdict) = judged(try @contest, @turn.flight)
+  (contest, verdict) = judged(try @contest(), @turn.flight)
   win = Win.from(contest)
-  @contest = contest
+  @mode = :contest(contest)
   @verdict = verdict
   win
 }
 
 // Moves a contest on to its next turn. No flight can be left behind until it has been judged.
 pub fn Outing.next_turn(edit self, seed: Int) {
-  claim identical(@contest, old @contest)
-  claim if old @verdict is not none and @contest is some(contest) and not contest.is_over() {
+  claim identical(@contest(), old @contest())
+  claim if old @verdict is not none and @contest() is some(contest) and not contest.is_over() {
     @verdict is none and @turn.phase == :perched
   } else {
     identical(self, old self)
   }
 
-  contest = @contest else return
+  contest = @contest() else return
   if @verdict is not none and not contest.is_over() { self = next_in(contest, seed) }
 }
 
 // A contest never takes a flight back, so there the player has to have a second try to go back for.
 pub fn Outing.can_go_back(self) -> Bool {
   claim if result { @turn.is_players() and @turn.phase != :perched }
-  claim if @contest is none and @turn.is_players() and @turn.phase != :perched { result }
+  claim if @contest() is none and @turn.is_players() and @turn.phase != :perched { result }
 
   if not @turn.is_players() or @turn.phase == :perched { return false }
-  contest = @contest else return true
+  contest = @contest() else return true
   if @verdict is some(verdict) { return verdict == :try_again }
   @turn.phase == :flying and contest.challenge is none and not contest.is_second_try
 }
@@ -225,19 +253,19 @@ pub fn Outing.go_back(edit self) {
 
   // It never saves a letter, undoes a line or gives an extra try. All that it can do to a contest
   // is to go from the player's first try at setting to their second.
-  claim (@contest is none) == (old @contest is none)
+  claim (@contest() is none) == (old @contest() is none)
   claim if old @can_go_back() and old @opening is some(before) {
-    @contest is some(after) and spends_first_try(before, after)
+    @contest() is some(after) and spends_first_try(before, after)
   }
 
   if not @can_go_back() { return }
   (wood, aim, seed) = (@turn.flight.wood, @turn.aim, @turn.seed)
-  self = match @contest {
-    none => Outing.for_fun(wood, :you, copy @turn.challenge, seed)
-    some(contest) if @verdict is not none => next_in(contest, seed)
+  self = match @mode {
+    :contest(contest) if @verdict is not none => next_in(contest, seed)
 
     // A try that's left in the air didn't land, just as after a reload.
-    some(contest) => next_in(judged(contest, Flight.interrupted(wood, :you)).0, seed)
+    :contest(contest) => next_in(judged(contest, Flight.interrupted(wood, :you)).0, seed)
+    else => for_fun(@mode, wood, :you, copy @turn.challenge, seed)
   }
 
   @turn.aim_at(aim)

@@ -5,9 +5,12 @@ import ../rules/line { Pass }
 import ../rules/used { setter_of }
 import ../support/flying { fly_to }
 import ../support/resuming { facing_pips_line }
+import ../support/sample_lines { feat_of }
 import ../support/turns { fly_straight }
 
-fn Outing.letters(self) -> List<Int> { @contest?.entrants.map(entrant => entrant.letters) else [] }
+fn Outing.letters(self) -> List<Int> {
+  @contest()?.entrants.map(entrant => entrant.letters) else []
+}
 
 test "a line that's set is the one that the next rival is shown and judged by" (seed: u8) {
   var outing = Outing.contest_in(:bluebell_ride, 0)
@@ -43,9 +46,9 @@ test "a flight can't be left behind in the air, or before it has been judged" {
 }
 
 test "practice is never judged" {
-  var outing = Outing.for_fun(:bluebell_ride, :you, Challenge.from(fly_to(:oak, :you)), 0)
+  var outing = Outing.practice(:bluebell_ride, Challenge.from(fly_to(:oak, :you)), 0)
   fly_straight(edit outing, false)
-  expect outing.verdict is none and outing.contest is none
+  expect outing.verdict is none and outing.contest() is none
 }
 
 // A line may be too high or too tight for a heavy rival, whatever the seed.
@@ -92,7 +95,7 @@ fn Outing.rig_next_turn(edit self, verdict: Verdict) {
         continue
       }
 
-      is_hard = trial.contest?.challenge is some(set) and not suits_every_rival(set)
+      is_hard = trial.contest()?.challenge is some(set) and not suits_every_rival(set)
       if is_hard and verdict == :matched { continue }
     }
 
@@ -107,14 +110,14 @@ fn play_contest(wood: Wood, rivals_attempts: Verdict) -> (Outing, List<Wood>) {
   var outing = Outing.contest_in(wood, 0), won = List<Wood>()
   loop {
     is_setting = outing.turn.challenge is none
-    pilot = steady_pilot(outing.contest else panic("it's a contest"))
+    pilot = steady_pilot(outing.contest() else panic("it's a contest"))
     won += outing.play_turn(flight => if is_setting {
       pilot.steer(flight)
     } else {
       Controls { pitch: -1.0 }
     })
 
-    if outing.contest?.is_over() == true { return (outing, won) }
+    if outing.contest()?.is_over() == true { return (outing, won) }
     expect won.is_empty()
     outing.rig_next_turn(rivals_attempts)
   }
@@ -185,9 +188,9 @@ test "a contest comes out the same wherever it's reloaded" (
     }
 
     _ = reloading.play_turn(flight => pilot.steer(flight))
-    expect reloading.verdict == plain.verdict and reloading.contest == plain.contest
+    expect reloading.verdict == plain.verdict and reloading.contest() == plain.contest()
     expect is_lost or reloading.turn.flight == plain.turn.flight
-    if plain.contest?.is_over() == true {
+    if plain.contest()?.is_over() == true {
       expect reloading.to_keep() is none
       return
     }
@@ -213,7 +216,7 @@ test "after going back from any flight, the next is the one that a first leap wo
   steering: List<(i8, i8, u8)>,
 ) {
   set_time_limit(120s)
-  var first = Outing.for_fun(wood, :you, none, 0)
+  var first = Outing.practice(wood, none, 0)
   first.aim_and_leap(F64(aim) / 128.0)
   var again = copy first
   for (bank, pitch, frames) in steering {
@@ -230,14 +233,13 @@ test "after going back from any flight, the next is the one that a first leap wo
 }
 
 test "going back does nothing on the perch, in a rival's turn or in a replay" {
-  set = Challenge.from(fly_to(:oak, :you)) else panic("it lands")
   var contest = Outing.contest_in(:bluebell_ride, 0)
   fly_straight(edit contest, true)
   contest.next_turn(0)
   var outing = each(
-    Outing.for_fun(:bluebell_ride, :you, none, 0),
-    Outing.for_fun(:bluebell_ride, :pip, none, 0),
-    Outing.watching(set),
+    Outing.practice(:bluebell_ride, none, 0),
+    Outing.demonstration(:bluebell_ride, :pip, 0),
+    Outing.watching(feat_of(fly_to(:oak, :you)), :book),
     contest,
   )
 
@@ -251,7 +253,7 @@ fn Outing.expect_no_way_back(self) {
   var after = copy self
   after.go_back()
   expect not @can_go_back() and after.turn == @turn
-  expect after.contest == @contest and after.verdict == @verdict
+  expect after.contest() == @contest() and after.verdict == @verdict
 }
 
 test "going back from a setter's first try leaves just the second, which has to be flown out" {
@@ -260,7 +262,7 @@ test "going back from a setter's first try leaves just the second, which has to 
   _ = outing.run(each(1.0, 30.0), Controls {})
   outing.go_back()
   expect outing.turn.phase == :perched and outing.turn.aim == 0.35 and outing.verdict is none
-  expect outing.contest?.is_second_try == true and outing.letters() == [0, 0, 0]
+  expect outing.contest()?.is_second_try == true and outing.letters() == [0, 0, 0]
 
   outing.hurry()
   outing.expect_no_way_back()

@@ -9,7 +9,7 @@ pub view Help() {
     <li>"or drag"</li>
     <li>
       <kbd>"R"</kbd>" back to the perch"
-      if game.contest is not none { ", only to give up a first try at setting" }
+      if game.mode is :contest(_) { ", only to give up a first try at setting" }
     </li>
   </ul>
   <ul class="help with-touch">

@@ -66,8 +66,8 @@ view Row(entry: Entry) {
       if entry.is_flown { <p class="flown"><Icon name={icons.check}/>"Flown"</p> }
     </LineSummary>
     <div class="actions" role="group" aria-label={@line.words()}>
-      <button on.click={game.watch(entry.feat)}><Icon name={icons.eye}/>"Watch"</button>
-      <button autofocus={game.studied?.line() == @line} on.click={game.fly(entry.feat)}>
+      <button on.click={game.watch(entry.feat, :book)}><Icon name={icons.eye}/>"Watch"</button>
+      <button autofocus={game.place_in_book == @line} on.click={game.fly(entry.feat, :book)}>
         <Icon name={icons.wind}/>"Fly"
       </button>
       <button

@@ -2,13 +2,13 @@
 import icons { Icon }
 import ../play/checklist { checklist }
 import ../play/game
-import ../play/commentary { feat_title, line_title }
+import ../play/commentary { line_title }
 
 pub view LineList() {
   live steps = checklist(game.turn)
 
   <section class="line panel" aria-label="The line">
-    <h2>{game.studied.map(feat_title) else line_title(game.turn)}</h2>
+    <h2>{line_title(game.mode, game.turn)}</h2>
     if @steps.is_empty() { <p>"Trees passed closely are listed here."</p> }
     <ol>
       for i, step in @steps key i {

@@ -1,6 +1,7 @@
 // Everything that lies over the wood during play.
 import icons { Icon }
 import widgets/dialog
+import ../play/commentary { leaving_words }
 import ../play/game
 import ../play/input
 import ./gauges { Coach, FlareButton, Stick }
@@ -14,7 +15,7 @@ import ./wood_map { WoodMap }
 
 pub view Overlay() {
   <div class="overlay">
-    if game.contest is some(contest) { <Scoreboard contest={contest}/> }
+    if game.mode is :contest(contest) { <Scoreboard contest={contest}/> }
     <div class="tools">
       // It goes first, so that the others don't move under a finger as it comes and goes.
       if game.can_go_back { <BackToThePerch/> }
@@ -33,7 +34,7 @@ pub view Overlay() {
     if game.turn.is_players() { <Stick/> }
   </div>
   if game.screen == :paused { <Paused/> }
-  if game.screen == :standings and game.contest is some(contest) { <Standings contest={contest}/> }
+  if game.screen == :standings and game.mode is :contest(contest) { <Standings contest={contest}/> }
 }
 
 view BackToThePerch() {
@@ -58,17 +59,9 @@ view Paused() {
       <Help/>
       <div class="row">
         <button class="primary" autofocus on.click={game.resume()}>"Carry on"</button>
-        <button on.click={game.leave()}>
-          if game.contest is not none {
-            "Give up the contest"
-          } else if game.studied is none {
-            "Leave practice"
-          } else {
-            {game.way_back}
-          }
-        </button>
+        <button on.click={game.leave()}>{leaving_words(game.mode)}</button>
       </div>
-      if game.contest is some(contest) { <UsedLines used={contest.used}/> }
+      if game.mode is :contest(contest) { <UsedLines used={contest.used}/> }
     </div>
   </dialog.Dialog>
 }

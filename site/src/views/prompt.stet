@@ -7,23 +7,29 @@ import ../play/shelf
 import ./gauges { Gauges }
 import ./help { Help }
 
-live watched = if game.turn.is_replay() { game.studied } else { none }
-
-live before = match game.contest {
-  some(contest) => commentary.before_turn(game.turn, contest)
-  none => game.studied.map(commentary.before_study) else commentary.before_practice(game.turn)
+live before = match game.mode {
+  :contest(contest) => commentary.before_turn(game.turn, contest)
+  :fly(feat, _) => commentary.before_study(feat)
+  else => commentary.before_practice(game.turn)
 }
 
-live after = match (game.contest, game.verdict) {
-  (some(contest), some(verdict)) => commentary.after_turn(game.turn, verdict, contest)
-  _ if @watched is some(feat) => commentary.after_replay(feat, game.turn.flight)
+live during = match game.mode {
+  :watch(feat, _) => commentary.during_replay(feat)
+  else => commentary.during_rival_turn(game.turn)
+}
+
+live after = match game.mode {
+  :contest(contest) if game.verdict is some(verdict) => {
+    commentary.after_turn(game.turn, verdict, contest)
+  }
+  :watch(feat, _) => commentary.after_replay(feat, game.turn.flight)
   else => commentary.after_practice(game.turn)
 }
 
-live next = if @watched is none {
-  game.contest.map(commentary.next_words) else "Fly again"
-} else {
-  game.way_back
+live next = match game.mode {
+  :contest(contest) => commentary.next_words(contest)
+  :watch(_, _) => commentary.leaving_words(game.mode)
+  else => "Fly again"
 }
 
 pub view Prompt() {
@@ -51,10 +57,10 @@ view Card(remark: Remark, next: Str) {
       if game.line_to_rehearse is not none {
         <Choice on.press={game.rehearse()}>"Match this line"</Choice>
       }
-      if @watched is some(feat) {
-        <Choice on.press={game.watch(feat)}>"Watch again"</Choice>
-      } else if game.studied is not none {
-        <Choice on.press={game.leave()}>{game.way_back}</Choice>
+      if game.mode is :watch(feat, origin) {
+        <Choice on.press={game.watch(feat, origin)}>"Watch again"</Choice>
+      } else if game.mode is :fly(_, _) {
+        <Choice on.press={game.leave()}>{commentary.leaving_words(game.mode)}</Choice>
       }
       <button class="primary" aria-describedby="remark" autofocus on.click={game.go_on()}>
         {next}
@@ -88,9 +94,7 @@ view Keep(landing: Landing) {
 
 view Watching() {
   <section class="watching panel">
-    <p id="remark">
-      {@watched.map(commentary.during_replay) else commentary.during_rival_turn(game.turn)}
-    </p>
+    <p id="remark">{@during}</p>
     <button aria-describedby="remark" autofocus on.click={game.go_on()}>"Skip"</button>
   </section>
 }

@@ -22,10 +22,10 @@ pub view SentLine(feat: Feat) {
         if @is_in_book { <p class="muted">"It’s in your line book."</p> }
       </LineSummary>
       <div class="actions">
-        <button class="primary" autofocus on.click={game.watch(feat)}>
+        <button class="primary" autofocus on.click={game.watch(feat, :link)}>
           <Icon name={icons.eye}/>"Watch"
         </button>
-        <button on.click={game.fly(feat)}><Icon name={icons.wind}/>"Fly"</button>
+        <button on.click={game.fly(feat, :link)}><Icon name={icons.wind}/>"Fly"</button>
         <button on.click={game.open_book()}>"Line book"</button>
         <button on.click={game.back_to_menu()}>"Menu"</button>
       </div>
