@@ -11,13 +11,16 @@ import ./landing { Landing }
 import ./luck { Luck }
 import ./meet { meet_in, rivals_in }
 import ./mode { Origin }
-import ./outing { Outing }
+import ./outing { News, Outing }
 import ./saved
 import ./shelf
 import ./sound
 
 // A result waits this long, so that a late press of the flare key doesn't dismiss it.
 const settling_seconds = 0.8
+
+// Behind the menu, the next rival takes the perch this long after a flight has ended.
+const rest_seconds = 2.0
 
 // A page is stale once the player has left it.
 pub type Screen = menu | book | link(Feat) | playing | paused | standings | stale
@@ -173,18 +176,27 @@ pub fn rehearse() {
 
 pub fn pass_time(seconds: F64) {
   if @screen is :paused | :stale { return }
-  if @is_at_menu and Window.matches_media("(prefers-reduced-motion: reduce)") { return }
-  (was_down, was_judged) = (@turn.phase == :down, @verdict is not none)
-  win = @outing.run(seconds, input.controls)
-  if @verdict is not none and not was_judged { keep() }
-  if win is some(won) { saved.award_trophy(won) }
-  if @turn.phase != :down { return }
-  if not was_down and Landing.from(@turn) is some(landing) { shelf.tick(landing) }
-  if not was_judged and @verdict == :line_set { shelf.add_set_line(@turn) }
+  if @mode is :demonstration {
+    run_demonstration(seconds)
+  } else {
+    record(@outing.run(seconds, input.controls))
+  }
+}
 
-  // The Flare button goes with the flight, and so never hears the finger lift.
-  input.press_flare(false)
-  if @is_at_menu and @turn.seconds_in_phase > 2.0 { @outing = demonstration(@wood) }
+fn run_demonstration(seconds: F64) {
+  if Window.matches_media("(prefers-reduced-motion: reduce)") { return }
+  _ = @outing.run(seconds, input.controls)
+  if @turn.phase == :down and @turn.seconds_in_phase > rest_seconds {
+    @outing = demonstration(@wood)
+  }
+}
+
+// Brings the kept contest, the trophies and the book up to date.
+fn record(news: News) {
+  if news.verdict is not none { keep() }
+  if news.win is some(win) { saved.award_trophy(win) }
+  if news.landing is some(landing) { shelf.tick(landing) }
+  if news.verdict == :line_set { shelf.add_set_line(@turn) }
 }
 
 // Does the one thing that comes next, for the main button and the space bar.

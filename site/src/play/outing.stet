@@ -190,25 +190,33 @@ pub fn Outing.hurry(edit self) {
   if @turn.is_players() { @turn.leap() } else { @turn.skip() }
 }
 
-// Lets time pass, and has the contest judge a flight that has ended. If that wins the contest,
-// this returns the win, and no later call does.
-pub fn Outing.run(edit self, seconds: F64, controls: Controls) -> Win? {
+// What came of some time passing. The landing is only ever the player's own.
+pub data News { landing: Landing? = none, verdict: Verdict? = none, win: Win? = none }
+
+// Lets time pass, and has the contest judge a flight that has ended. A landing, a verdict or a win
+// is reported by the call that it happens in, and by no later one.
+pub fn Outing.run(edit self, seconds: F64, controls: Controls) -> News {
   claim identical(@opening, old @opening) and follows(@turn, old @turn)
   claim (@verdict is not none) == (@contest() is not none and @turn.phase == :down)
-  claim result?.wood
+  claim identical(result.landing, if old @turn.phase == :down { none } else { Landing.from(@turn) })
+  claim result.verdict == (if old @verdict is none { @verdict } else { none })
+  claim result.win?.wood
     == (if old @verdict is none and @contest() is some(contest) and contest.is_won() {
       some(contest.wood)
     } else {
       none
     })
 
+  was_down = @turn.phase == :down
   @turn.run(seconds, controls)
-  if @turn.phase != :down or @verdict is not none { return none }
-  (contest, verdict) = judged(try @contest(), @turn.flight)
+  if @turn.phase != :down or @verdict is not none { return News {} }
+  landing = if was_down { none } else { Landing.from(@turn) }
+  opening = @contest() else return News { landing }
+  (contest, verdict) = judged(opening, @turn.flight)
   win = Win.from(contest)
   @mode = :contest(contest)
   @verdict = verdict
-  win
+  News { landing, verdict, win }
 }
 
 // Moves a contest on to its next turn. No flight can be left behind until it has been judged.

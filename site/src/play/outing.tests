@@ -77,7 +77,7 @@ fn Outing.play_turn(edit self, steer: fn(Flight) -> Controls) -> List<Wood> {
   var won = List<Wood>()
   @hurry()
   while @turn.phase != :down or @turn.seconds_in_phase < 1.0 {
-    if @run(0.02, steer(@turn.flight)) is some(win) { won.push(win.wood) }
+    if @run(0.02, steer(@turn.flight)).win is some(win) { won.push(win.wood) }
   }
 
   won

@@ -36,6 +36,12 @@ pub view Coach() {
 // On a touch screen, one thumb steers and the other holds this. Its touch makes no click, which
 // would fall on Leap if the player had gone back to the perch by then.
 pub view FlareButton() {
+  // The button goes with the flight, and so may never hear the finger lift.
+  task let_go_when_gone {
+    on_exit(() => input.press_flare(false))
+    await until false
+  }
+
   <button
     class="flare"
     aria-pressed={input.is_flare_pressed}
