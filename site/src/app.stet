@@ -6,6 +6,7 @@ import ./play/game
 import ./play/input
 import ./play/luck { Dice, Luck }
 import ./play/saved
+import ./play/screens
 import ./play/taps
 import ./rules/flight { Flight }
 import ./rules/recording { Recording }
@@ -38,7 +39,7 @@ view Page() {
     on.keydown={press(event)}
     on.keyup={release(event)}
   >
-    if game.screen == :stale {
+    if screens.current == :stale {
       <p class="empty">"The game is reloading. If it doesn’t, reload the page to play on."</p>
     } else {
       <Game/>
@@ -48,23 +49,23 @@ view Page() {
 
 view Game() {
   <Stage/>
-  if game.is_at_menu { <Menu/> } else { <Overlay/> }
-  if game.screen == :book { <LineBook/> }
-  if game.screen is :link(feat) { <SentLine feat={feat}/> }
+  if screens.has_menu { <Menu/> } else { <Overlay/> }
+  if screens.current == :book { <LineBook/> }
+  if screens.current is :link(feat) { <SentLine feat={feat}/> }
   <dialog.ConfirmDialog/>
   <toasts.ToastList/>
 }
 
 fn press(event: KeyEvent) {
-  if event.ctrl or event.meta or event.alt or game.screen != :playing { return }
+  if event.ctrl or event.meta or event.alt or screens.current != :playing { return }
   match (event.code, input.letter_of(event)) {
     _ if input.is_steering_key(event.code) => input.hold_key(event)
 
     // A press only counts once, so one that begins as a leap doesn't become a flare by being held.
     ("Space" | "Escape", _) | (_, "P" | "R") if event.repeat => {}
-    ("Space", _) => if game.is_player_flying { input.hold_key(event) } else { game.go_on() }
-    ("Escape", _) | (_, "P") => game.pause()
-    (_, "R") => game.go_back()
+    ("Space", _) => if game.is_player_flying { input.hold_key(event) } else { screens.go_on() }
+    ("Escape", _) | (_, "P") => screens.pause()
+    (_, "R") => game.go_back_to_perch()
     else => return
   }
 
@@ -75,5 +76,5 @@ fn release(event: KeyEvent) {
   input.release_key(event.code)
 
   // Some browsers click the focused button when the space bar comes up.
-  if event.code == "Space" and game.screen == :playing { event.prevent_default() }
+  if event.code == "Space" and screens.current == :playing { event.prevent_default() }
 }

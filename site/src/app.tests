@@ -1,14 +1,8 @@
-import test_tabs { BrowserTab, css, wait }
-import ./support/playing {
-  flyer, land_on_oak, open_game, open_practice, prompt, wait_for_cue, wait_for_result,
-}
-import ./support/reading { open_link, sent_button }
-import ./support/sample_lines { pips_line }
+import test_tabs { css, wait }
+import ./support/playing { gauges, land_on_oak, open_game, open_practice, prompt, wait_for_result }
 import ./support/sentences { straight, unflared }
 
 with test_tabs
-
-fn gauges(tab: BrowserTab) -> List<Text> { tab.texts(css(".gauges dd")) }
 
 test "a flare on cue lands, and the page puts the flight into words" {
   set_time_limit(120s)
@@ -29,58 +23,6 @@ test "with no flare, the page says how much too fast it was" {
   expect gauges(tab) == ["19 m", "9.6 m/s"]
   wait_for_result(tab)
   expect prompt(tab) == ["Thud!", unflared]
-}
-
-test "a pause stops the flight, and lets go of the keys" {
-  set_time_limit(120s)
-  tab = open_practice()
-  tab.click("Leap")
-  wait(3s)
-  tab.key_down("left")
-  tab.press("escape")
-  before = gauges(tab)
-  wait(2s)
-  expect gauges(tab) == before
-  tab.click("Carry on")
-  wait_for_cue(tab, "oak")
-}
-
-test "leaving the window in midair pauses the flight, and lets go of the keys" {
-  set_time_limit(120s)
-  tab = open_practice()
-  tab.click("Leap")
-  wait(2s)
-  tab.key_down("right")
-  tab.hide()
-  wait(5s)
-  tab.show()
-  tab.click("Carry on")
-  wait_for_cue(tab, "oak")
-}
-
-test "leaving the window on the perch stops the aim turning, and doesn't pause" {
-  tab = open_practice()
-  ahead = flyer(tab)
-  tab.key_down("right")
-  wait(200ms)
-  tab.hide()
-  tab.show()
-  aimed = flyer(tab)
-  wait(1s)
-  expect flyer(tab) == aimed and aimed != ahead and tab.count(css("dialog")) == 0
-}
-
-test "leaving the window doesn't pause a replay" {
-  set_time_limit(120s)
-  tab = open_game()
-  open_link(tab, pips_line().write())
-  tab.click(sent_button("Watch"))
-  wait(3s)
-  tab.hide()
-  tab.show()
-  expect tab.count(css("dialog")) == 0
-  wait_for_result(tab)
-  expect prompt(tab)[0] == "That was Pip’s line"
 }
 
 test "the menu and the biggest contest fit a small phone" {

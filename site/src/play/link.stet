@@ -2,7 +2,7 @@
 import browser
 import router
 import ./feat { Feat }
-import ./game
+import ./screens
 
 pub fn link_to(feat: Feat) -> Text {
   "{window.location.origin}{window.location.pathname}#{feat.write()}"
@@ -17,5 +17,5 @@ task follow_links {
 
   // A reload mustn't bring back a line that has been removed since.
   router.replace("/")
-  game.open_link(text)
+  screens.open_link(text)
 }

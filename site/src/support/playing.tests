@@ -65,6 +65,8 @@ pub fn open_practice(has_touch: Bool = false) -> BrowserTab {
 
 pub fn prompt(tab: BrowserTab) -> List<Text> { tab.texts(css(".prompt h2, .prompt p")) }
 
+pub fn gauges(tab: BrowserTab) -> List<Text> { tab.texts(css(".gauges dd")) }
+
 // Where the map has the squirrel, and which way it points.
 pub fn flyer(tab: BrowserTab) -> Text {
   tab.attribute(css(".flyer"), "transform") else panic("the flyer has no place")

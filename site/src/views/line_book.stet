@@ -9,6 +9,7 @@ import ../play/game
 import ../play/input
 import ../play/link { link_to }
 import ../play/meet { meet_in }
+import ../play/screens
 import ../play/shelf
 import ./line_summary { LineSummary }
 
@@ -20,7 +21,7 @@ view Pages(book: Book) {
   <dialog.Dialog
     class="book"
     aria-label="Line book"
-    on.close={game.back_to_menu()}
+    on.close={screens.close_book_or_link()}
     on.keydown={input.ignore_held_command(event)}
   >
     <header>
@@ -28,7 +29,11 @@ view Pages(book: Book) {
         "{meet_in(book.wood).title} line book "
         <small>"{book.lines_flown()} of {book.entries.size} flown"</small>
       </h2>
-      <button class="icon ghost" aria-label="Close the book" on.click={game.back_to_menu()}>
+      <button
+        class="icon ghost"
+        aria-label="Close the book"
+        on.click={screens.close_book_or_link()}
+      >
         <Icon name={icons.x}/>
       </button>
     </header>
@@ -66,8 +71,8 @@ view Row(entry: Entry) {
       if entry.is_flown { <p class="flown"><Icon name={icons.check}/>"Flown"</p> }
     </LineSummary>
     <div class="actions" role="group" aria-label={@line.words()}>
-      <button on.click={game.watch(entry.feat, :book)}><Icon name={icons.eye}/>"Watch"</button>
-      <button autofocus={game.place_in_book == @line} on.click={game.fly(entry.feat, :book)}>
+      <button on.click={screens.watch(entry.feat, :book)}><Icon name={icons.eye}/>"Watch"</button>
+      <button autofocus={screens.place_in_book == @line} on.click={screens.fly(entry.feat, :book)}>
         <Icon name={icons.wind}/>"Fly"
       </button>
       <button

@@ -3,6 +3,7 @@ import icons { Icon }
 import ../play/game
 import ../play/meet { meet_in }
 import ../play/saved
+import ../play/screens
 import ../rivals/rival { reputation }
 import ../rules/contest { penalty_word }
 import ../rules/squirrel { Squirrel }
@@ -38,19 +39,19 @@ pub view Menu() {
           aria-label="Carry on the contest"
           aria-describedby="kept-wood"
           autofocus
-          on.click={game.carry_on_contest()}
+          on.click={screens.carry_on_contest()}
         >
           "Carry on the contest"
           <small id="kept-wood">"in {meet_in(kept.contest.wood).title}"</small>
         </button>
-        <button on.click={game.start_contest()}>"Start the contest"</button>
+        <button on.click={screens.start_contest()}>"Start the contest"</button>
       } else {
-        <button class="primary" autofocus on.click={game.start_contest()}>
+        <button class="primary" autofocus on.click={screens.start_contest()}>
           "Start the contest"
         </button>
       }
-      <button on.click={game.start_practice()}>"Practice"</button>
-      <button on.click={game.open_book()}>"Line book"</button>
+      <button on.click={screens.start_practice()}>"Practice"</button>
+      <button on.click={screens.open_book()}>"Line book"</button>
     </div>
   </section>
 }
@@ -60,7 +61,7 @@ view WoodButton(wood: Wood) {
     class="plain wood wood-{wood.name}"
     aria-label="{meet_in(wood).title}{if saved.has_won(wood) { ", won" } else { "" }}"
     aria-pressed={wood == game.wood}
-    on.click={if wood != game.wood { game.show_menu(wood) }}
+    on.click={if wood != game.wood { screens.open_menu_in(wood) }}
   >
     if saved.has_won(wood) {
       <span class="trophy"><Icon name={icons.trophy}/>"Won"</span>

@@ -4,6 +4,7 @@ import widgets/dialog
 import ../play/commentary { leaving_words }
 import ../play/game
 import ../play/input
+import ../play/screens
 import ./gauges { Coach, FlareButton, Stick }
 import ./help { Help }
 import ./line_list { LineList }
@@ -18,23 +19,25 @@ pub view Overlay() {
     if game.mode is :contest(contest) { <Scoreboard contest={contest}/> }
     <div class="tools">
       // It goes first, so that the others don't move under a finger as it comes and goes.
-      if game.can_go_back { <BackToThePerch/> }
-      <button class="icon panel" aria-label="Pause" on.click={game.pause()}>
+      if screens.current == :playing and game.can_go_back_to_perch { <BackToThePerch/> }
+      <button class="icon panel" aria-label="Pause" on.click={screens.pause()}>
         <Icon name={icons.pause}/>
       </button>
       <SoundSwitch/>
     </div>
     <LineList/>
     <WoodMap/>
-    if game.screen != :standings { <Prompt/> }
+    if screens.current != :standings { <Prompt/> }
     if game.is_player_flying {
       <Coach/>
       <FlareButton/>
     }
     if game.turn.is_players() { <Stick/> }
   </div>
-  if game.screen == :paused { <Paused/> }
-  if game.screen == :standings and game.mode is :contest(contest) { <Standings contest={contest}/> }
+  if screens.current == :paused { <Paused/> }
+  if screens.current == :standings and game.mode is :contest(contest) {
+    <Standings contest={contest}/>
+  }
 }
 
 view BackToThePerch() {
@@ -42,7 +45,7 @@ view BackToThePerch() {
     class="icon panel"
     aria-label="Back to the perch"
     title="Back to the perch (R)"
-    on.click={game.go_back()}
+    on.click={game.go_back_to_perch()}
   >
     <Icon name={icons.rotate_ccw}/>
   </button>
@@ -51,15 +54,15 @@ view BackToThePerch() {
 view Paused() {
   <dialog.Dialog
     aria-label="Paused"
-    on.close={game.resume()}
+    on.close={screens.resume()}
     on.keydown={input.ignore_held_command(event)}
   >
     <div class="stack">
       <h2>"Paused"</h2>
       <Help/>
       <div class="row">
-        <button class="primary" autofocus on.click={game.resume()}>"Carry on"</button>
-        <button on.click={game.leave()}>{leaving_words(game.mode)}</button>
+        <button class="primary" autofocus on.click={screens.resume()}>"Carry on"</button>
+        <button on.click={screens.leave_play()}>{leaving_words(game.mode)}</button>
       </div>
       if game.mode is :contest(contest) { <UsedLines used={contest.used}/> }
     </div>

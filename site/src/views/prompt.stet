@@ -3,6 +3,7 @@ import icons { Icon }
 import ../play/commentary { Remark }
 import ../play/game
 import ../play/landing { Landing }
+import ../play/screens
 import ../play/shelf
 import ./gauges { Gauges }
 import ./help { Help }
@@ -58,11 +59,11 @@ view Card(remark: Remark, next: Str) {
         <Choice on.press={game.rehearse()}>"Match this line"</Choice>
       }
       if game.mode is :watch(feat, origin) {
-        <Choice on.press={game.watch(feat, origin)}>"Watch again"</Choice>
+        <Choice on.press={screens.watch(feat, origin)}>"Watch again"</Choice>
       } else if game.mode is :fly(_, _) {
-        <Choice on.press={game.leave()}>{commentary.leaving_words(game.mode)}</Choice>
+        <Choice on.press={screens.leave_play()}>{commentary.leaving_words(game.mode)}</Choice>
       }
-      <button class="primary" aria-describedby="remark" autofocus on.click={game.go_on()}>
+      <button class="primary" aria-describedby="remark" autofocus on.click={screens.go_on()}>
         {next}
       </button>
     </div>
@@ -95,6 +96,6 @@ view Keep(landing: Landing) {
 view Watching() {
   <section class="watching panel">
     <p id="remark">{@during}</p>
-    <button aria-describedby="remark" autofocus on.click={game.go_on()}>"Skip"</button>
+    <button aria-describedby="remark" autofocus on.click={screens.go_on()}>"Skip"</button>
   </section>
 }

@@ -3,6 +3,7 @@ import widgets/dialog
 import ../play/game
 import ../play/input
 import ../play/meet { meet_in }
+import ../play/screens
 import ../rules/contest { Contest, Entrant, letters_to_lose, penalty_word }
 import ./portrait { Portrait }
 
@@ -32,7 +33,7 @@ view Letters(count: Int) {
 pub view Standings(contest: Contest) {
   <dialog.AlertDialog
     aria-label="Standings"
-    on.close={game.show_menu(contest.wood)}
+    on.close={screens.open_menu_in(contest.wood)}
     on.keydown={input.ignore_held_command(event)}
   >
     <div class="standings stack">
@@ -56,8 +57,8 @@ pub view Standings(contest: Contest) {
         }
       </ul>
       <div class="row">
-        <button class="primary" autofocus on.click={game.start_contest()}>"Play again"</button>
-        <button on.click={game.show_menu(contest.wood)}>"Choose a wood"</button>
+        <button class="primary" autofocus on.click={screens.start_contest()}>"Play again"</button>
+        <button on.click={screens.open_menu_in(contest.wood)}>"Choose a wood"</button>
       </div>
     </div>
   </dialog.AlertDialog>

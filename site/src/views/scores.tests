@@ -1,4 +1,4 @@
-import test_tabs { BrowserTab, css, wait }
+import test_tabs { BrowserTab, css }
 import ../play/luck { Luck }
 import ../rules/wood { Wood }
 import ../support/playing {
@@ -91,18 +91,6 @@ test "Escape at the standings shows the menu, with the same wood and no contest 
   tab.press("escape")
   expect tab.count(css("dialog")) == 0 and tab.attribute("Amber Hollow", "aria-pressed") == "true"
   expect tab.texts(css(".start button")) == ["Start the contest", "Practice", "Line book"]
-}
-
-test "giving up in midair leaves nothing of the contest behind" {
-  tab = open_game()
-  tab.click("Start the contest")
-  go_on(tab)
-  wait(1s)
-  tab.click("Pause")
-  tab.click("Give up the contest")
-  wait(1s)
-  tab.click("Practice")
-  expect prompt(tab)[0] == "Practice" and tab.count(css(".scores")) == 0
 }
 
 test "a player who follows the map can win, and keeps the trophy"

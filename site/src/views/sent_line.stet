@@ -2,9 +2,9 @@
 import icons { Icon }
 import widgets/dialog
 import ../play/feat { Feat }
-import ../play/game
 import ../play/input
 import ../play/meet { meet_in }
+import ../play/screens
 import ../play/shelf
 import ./line_summary { LineSummary }
 
@@ -13,7 +13,7 @@ pub view SentLine(feat: Feat) {
 
   <dialog.Dialog
     aria-label="A line from a link"
-    on.close={game.back_to_menu()}
+    on.close={screens.close_book_or_link()}
     on.keydown={input.ignore_held_command(event)}
   >
     <div class="sent stack">
@@ -22,12 +22,12 @@ pub view SentLine(feat: Feat) {
         if @is_in_book { <p class="muted">"It’s in your line book."</p> }
       </LineSummary>
       <div class="actions">
-        <button class="primary" autofocus on.click={game.watch(feat, :link)}>
+        <button class="primary" autofocus on.click={screens.watch(feat, :link)}>
           <Icon name={icons.eye}/>"Watch"
         </button>
-        <button on.click={game.fly(feat, :link)}><Icon name={icons.wind}/>"Fly"</button>
-        <button on.click={game.open_book()}>"Line book"</button>
-        <button on.click={game.back_to_menu()}>"Menu"</button>
+        <button on.click={screens.fly(feat, :link)}><Icon name={icons.wind}/>"Fly"</button>
+        <button on.click={screens.open_book()}>"Line book"</button>
+        <button on.click={screens.close_book_or_link()}>"Menu"</button>
       </div>
     </div>
   </dialog.Dialog>

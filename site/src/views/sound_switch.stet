@@ -3,6 +3,7 @@ import icons { Icon }
 import ../play/checklist { checklist }
 import ../play/game
 import ../play/saved
+import ../play/screens
 import ../play/sound
 
 pub view SoundSwitch() {
@@ -13,7 +14,7 @@ pub view SoundSwitch() {
   live is_down = game.turn.phase == :down
 
   task wind {
-    run while @is_in_air and game.screen == :playing and saved.has_sound
+    run while @is_in_air and screens.current == :playing and saved.has_sound
 
     loop {
       if Window.is_visible() { sound.blow(game.turn.flight.glider.speed()) }

@@ -3,6 +3,7 @@ import browser
 import ../play/forecast { forecast }
 import ../play/game
 import ../play/input
+import ../play/screens
 import ../rules/flight { Flight }
 import ../scene/area { Area }
 import ../scene/camera { Lens }
@@ -50,7 +51,8 @@ fn animate(canvas: HTMLCanvasElement) {
   var last_frame = await Window.next_frame()
   loop {
     now = await Window.next_frame()
-    game.pass_time(min((now - last_frame) / 1000.0, longest_frame))
+    seconds = min((now - last_frame) / 1000.0, longest_frame)
+    if not screens.is_time_stopped { game.pass_time(seconds) }
     last_frame = now
 
     if scenery.wood != game.turn.flight.wood { scenery = Scenery.grow(game.turn.flight.wood) }
