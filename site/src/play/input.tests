@@ -79,6 +79,25 @@ test "an interrupted touch lets go of the stick, and the Flare button doesn't st
   expect tab.attribute("Flare", "aria-pressed") == "false"
 }
 
+test "a pointer that slides off Flare holds it until it lifts" {
+  tab = open_practice(has_touch: true)
+  tab.press("space")
+  tab.point_at("Flare", 40.0, 40.0)
+  tab.pointer_down()
+  tab.point_at(css("canvas"), 100.0, 300.0)
+  expect tab.attribute("Flare", "aria-pressed") == "true"
+  tab.pointer_up()
+  expect tab.attribute("Flare", "aria-pressed") == "false"
+}
+
+test "a tap on Flare leaves the focus where it was" {
+  tab = open_practice(has_touch: true)
+  tab.press("space")
+  tab.focus("Pause")
+  tab.tap("Flare")
+  expect tab.is_focused("Pause")
+}
+
 test "a space bar that's held from the leap doesn't flare, or dismiss the result" {
   set_time_limit(120s)
   tab = open_practice()

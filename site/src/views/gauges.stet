@@ -33,8 +33,7 @@ pub view Coach() {
   }
 }
 
-// On a touch screen, one thumb steers and the other holds this. Its touch makes no click, which
-// would fall on Leap if the player had gone back to the perch by then.
+// On a touch screen, one thumb steers and the other holds this.
 pub view FlareButton() {
   // The button goes with the flight, and so may never hear the finger lift.
   task let_go_when_gone {
@@ -46,9 +45,11 @@ pub view FlareButton() {
     class="flare"
     aria-pressed={input.is_flare_pressed}
     on.pointerdown={input.press_flare(true)}
+    // Having this handler makes the button follow a pointer that slides off, and hear it lift.
     on.pointermove={}
     on.pointerup={input.press_flare(false)}
     on.pointercancel={input.press_flare(false)}
+    // A thumb mustn't open a menu or move the focus. Stray clicks are left to play/taps.stet.
     on.contextmenu.prevent={}
     on.touchstart.prevent={}
   >
