@@ -1,9 +1,8 @@
-// Match My Glide. This file lays out the page, and hears its keys.
+// Match My Glide. This file lays out the page.
 import widgets/dialog
 import widgets/toasts
 import ./play/copier { BrowsersClipboard, Copier }
-import ./play/game
-import ./play/input
+import ./play/keys
 import ./play/luck { Dice, Luck }
 import ./play/saved
 import ./play/screens
@@ -35,9 +34,12 @@ view Page() {
   <main
     class="dark"
     tabindex="-1"
-    on.mount={taps.listen()}
-    on.keydown={press(event)}
-    on.keyup={release(event)}
+    on.mount={
+      keys.listen()
+      taps.listen()
+    }
+    on.keydown={keys.press(event)}
+    on.keyup={keys.release(event)}
   >
     if screens.current == :stale {
       <p class="empty">"The game is reloading. If it doesn’t, reload the page to play on."</p>
@@ -54,27 +56,4 @@ view Game() {
   if screens.current is :link(feat) { <SentLine feat={feat}/> }
   <dialog.ConfirmDialog/>
   <toasts.ToastList/>
-}
-
-fn press(event: KeyEvent) {
-  if event.ctrl or event.meta or event.alt or screens.current != :playing { return }
-  match (event.code, input.letter_of(event)) {
-    _ if input.is_steering_key(event.code) => input.hold_key(event)
-
-    // A press only counts once, so one that begins as a leap doesn't become a flare by being held.
-    ("Space" | "Escape", _) | (_, "P" | "R") if event.repeat => {}
-    ("Space", _) => if game.is_player_flying { input.hold_key(event) } else { screens.go_on() }
-    ("Escape", _) | (_, "P") => screens.pause()
-    (_, "R") => game.go_back_to_perch()
-    else => return
-  }
-
-  event.prevent_default()
-}
-
-fn release(event: KeyEvent) {
-  input.release_key(event.code)
-
-  // Some browsers click the focused button when the space bar comes up.
-  if event.code == "Space" and screens.current == :playing { event.prevent_default() }
 }

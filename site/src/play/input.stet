@@ -16,11 +16,11 @@ pub var drag: Drag? = none
 pub var is_flare_pressed = false
 
 pub live controls = Controls {
-  bank: (axis(["ArrowLeft", "KeyA"], ["ArrowRight", "KeyD"]) + @dragged.bank).clamp(-1.0, 1.0),
+  bank: (axis(:left, :right) + @dragged.bank).clamp(-1.0, 1.0),
   pitch: if @is_flare_pressed {
     1.0
   } else {
-    (axis(["ArrowDown", "KeyS"], ["ArrowUp", "KeyW", "Space"]) + @dragged.pitch).clamp(-1.0, 1.0)
+    (axis(:dive, :flare) + @dragged.pitch).clamp(-1.0, 1.0)
   },
 }
 
@@ -35,36 +35,21 @@ expect stick(35.0, 10.0) == Controls { bank: 0.5, pitch: 0.0 }
 expect stick(-200.0, -200.0) == Controls { bank: -1.0, pitch: 1.0 }
 expect stick(0.0, 44.0) == Controls { bank: 0.0, pitch: -0.5 }
 
-fn axis(lower: [Str], higher: [Str]) -> F64 { strength(higher) - strength(lower) }
+pub type Steering = left | right | dive | flare
 
-fn strength(codes: [Str]) -> F64 {
-  if codes.any(code => @held_keys.has(code)) { 1.0 } else { 0.0 }
+// These keys go by their places, whatever they type.
+pub table steering_of(code: Str) -> Steering? {
+  "ArrowLeft" or "KeyA"          => :left
+  "ArrowRight" or "KeyD"         => :right
+  "ArrowDown" or "KeyS"          => :dive
+  "ArrowUp" or "KeyW" or "Space" => :flare
+  else                           => none
 }
 
-pub fn is_steering_key(code: Str) -> Bool {
-  code is "ArrowLeft" | "ArrowRight" | "ArrowUp" | "ArrowDown" | "KeyA" | "KeyD" | "KeyW" | "KeyS"
-}
+fn axis(lower: Steering, higher: Steering) -> F64 { strength(higher) - strength(lower) }
 
-// What a key types, as a capital. In another alphabet, it's QWERTY's letter in the same place.
-pub fn letter_of(event: KeyEvent) -> Text {
-  for typed in event.key.chars {
-    if is_of_another_alphabet(typed) { return event.code.strip_prefix("Key") else "" }
-  }
-
-  event.key.upper_ascii()
-}
-
-// Unicode's other alphabets start with Greek. The gaps are more Latin letters, and punctuation.
-fn is_of_another_alphabet(typed: Char) -> Bool {
-  typed >= '\u{370}' and typed is not '\u{1e00}'..='\u{1eff}' | '\u{2000}'..='\u{2bff}'
-}
-
-expect is_of_another_alphabet('к') and is_of_another_alphabet('ㄱ')
-expect not ['r', ';', 'ı', 'ẞ', '’'].any(is_of_another_alphabet)
-
-// The press that opened a dialog may still be down, and mustn't go on to close it.
-pub fn ignore_held_command(event: KeyEvent) {
-  if event.repeat and event.code is "Space" | "Escape" { event.prevent_default() }
+fn strength(steering: Steering) -> F64 {
+  if @held_keys.any(code => steering_of(code) == steering) { 1.0 } else { 0.0 }
 }
 
 pub fn hold_key(event: KeyEvent) {

@@ -1,29 +1,23 @@
 // A wood's line book, which opens over the menu.
 import browser
 import icons { Icon }
-import widgets/dialog
 import widgets/toasts
 import ../play/book { Book, Entry }
 import ../play/copier { Copier }
 import ../play/game
-import ../play/input
 import ../play/link { link_to }
 import ../play/meet { meet_in }
 import ../play/screens
 import ../play/shelf
 import ./line_summary { LineSummary }
+import ./modal { Modal }
 
 pub view LineBook() {
   if shelf.book is some(book) and book.wood == game.wood { <Pages book={book}/> }
 }
 
 view Pages(book: Book) {
-  <dialog.Dialog
-    class="book"
-    aria-label="Line book"
-    on.close={screens.close_book_or_link()}
-    on.keydown={input.ignore_held_command(event)}
-  >
+  <Modal class="book" aria-label="Line book" on.close={screens.close_book_or_link()}>
     <header>
       <h2>
         "{meet_in(book.wood).title} line book "
@@ -51,7 +45,7 @@ view Pages(book: Book) {
         for entry in book.entries key entry.feat.name() { <Row entry={entry}/> }
       </ol>
     </div>
-  </dialog.Dialog>
+  </Modal>
 }
 
 view Row(entry: Entry) {

@@ -1,13 +1,12 @@
 // Everything that lies over the wood during play.
 import icons { Icon }
-import widgets/dialog
 import ../play/commentary { leaving_words }
 import ../play/game
-import ../play/input
 import ../play/screens
 import ./gauges { Coach, FlareButton, Stick }
 import ./help { Help }
 import ./line_list { LineList }
+import ./modal { Modal }
 import ./prompt { Prompt }
 import ./scores { Scoreboard, Standings }
 import ./sound_switch { SoundSwitch }
@@ -52,11 +51,7 @@ view BackToThePerch() {
 }
 
 view Paused() {
-  <dialog.Dialog
-    aria-label="Paused"
-    on.close={screens.resume()}
-    on.keydown={input.ignore_held_command(event)}
-  >
+  <Modal aria-label="Paused" on.close={screens.resume()}>
     <div class="stack">
       <h2>"Paused"</h2>
       <Help/>
@@ -66,5 +61,5 @@ view Paused() {
       </div>
       if game.mode is :contest(contest) { <UsedLines used={contest.used}/> }
     </div>
-  </dialog.Dialog>
+  </Modal>
 }

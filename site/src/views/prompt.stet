@@ -78,7 +78,7 @@ view Choice(on.press, children: view()) {
     on.keydown.space.prevent={
       // The page would take this press for the main button, which drops the line.
       event.stop_propagation()
-      if not event.repeat { on.press() }
+      on.press()
     }
   >
     children()

@@ -1,10 +1,9 @@
 // Who has which letters, during a contest and at its end.
-import widgets/dialog
 import ../play/game
-import ../play/input
 import ../play/meet { meet_in }
 import ../play/screens
 import ../rules/contest { Contest, Entrant, letters_to_lose, penalty_word }
+import ./modal { AlertModal }
 import ./portrait { Portrait }
 
 pub view Scoreboard(contest: Contest) {
@@ -31,11 +30,7 @@ view Letters(count: Int) {
 }
 
 pub view Standings(contest: Contest) {
-  <dialog.AlertDialog
-    aria-label="Standings"
-    on.close={screens.open_menu_in(contest.wood)}
-    on.keydown={input.ignore_held_command(event)}
-  >
+  <AlertModal aria-label="Standings" on.close={screens.open_menu_in(contest.wood)}>
     <div class="standings stack">
       <h2>
         if contest.is_won() {
@@ -61,7 +56,7 @@ pub view Standings(contest: Contest) {
         <button on.click={screens.open_menu_in(contest.wood)}>"Choose a wood"</button>
       </div>
     </div>
-  </dialog.AlertDialog>
+  </AlertModal>
 }
 
 fn ranked(entrants: [Entrant]) -> List<Entrant> {

@@ -1,21 +1,16 @@
 // The line in a link, which opens over the menu.
 import icons { Icon }
-import widgets/dialog
 import ../play/feat { Feat }
-import ../play/input
 import ../play/meet { meet_in }
 import ../play/screens
 import ../play/shelf
 import ./line_summary { LineSummary }
+import ./modal { Modal }
 
 pub view SentLine(feat: Feat) {
   live is_in_book = shelf.book?.wood == feat.wood() and shelf.book?.has(feat.line()) == true
 
-  <dialog.Dialog
-    aria-label="A line from a link"
-    on.close={screens.close_book_or_link()}
-    on.keydown={input.ignore_held_command(event)}
-  >
+  <Modal aria-label="A line from a link" on.close={screens.close_book_or_link()}>
     <div class="sent stack">
       <h2>"A line in {meet_in(feat.wood()).title}"</h2>
       <LineSummary feat={feat}>
@@ -30,5 +25,5 @@ pub view SentLine(feat: Feat) {
         <button on.click={screens.close_book_or_link()}>"Menu"</button>
       </div>
     </div>
-  </dialog.Dialog>
+  </Modal>
 }
