@@ -6,6 +6,7 @@ import ./input
 import ./landing { Landing }
 import ./luck { Luck }
 import ./meet { rivals_in }
+import ./notices
 import ./outing { News, Outing }
 import ./saved
 import ./shelf
@@ -107,4 +108,11 @@ pub fn go_back_to_perch() {
 pub fn save_contest() {
   if @mode is not :contest(_) { return }
   if @outing.to_keep() is some(kept) { saved.keep_contest(kept) } else { saved.forget_contest() }
+}
+
+// The player is told when a contest's saves start to fail, and not again at each turn.
+task warn_if_unsaved {
+  run while @mode is :contest(_) and saved.has_failed_to_keep
+
+  notices.unsaved_contest()
 }

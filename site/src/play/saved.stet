@@ -1,9 +1,9 @@
 // What the browser keeps between visits.
 import json { Json }
 import storage
-import widgets/toasts
 import ../rules/wood { Wood }
 import ./kept { Kept }
+import ./notices
 import ./win { Win }
 
 data Trophies { woods: List<Wood> = [] }
@@ -35,8 +35,8 @@ const contest_key = "contest"
 
 pub var kept = stored_contest()
 
-// The player is told once, and not at each turn.
-var has_failed_to_keep = false
+// Whether the browser refused the contest's latest save.
+pub var has_failed_to_keep = false
 
 live other_tabs = storage.watch(contest_key, on.outside_change: read_contest())
 
@@ -48,7 +48,7 @@ fn read_contest() {
   @kept = stored_contest()
   if @kept is not none or Storage.get(:local, contest_key) is none { return }
   forget_contest()
-  warn("The unfinished contest was damaged, and has been dropped.")
+  notices.damaged_contest()
 }
 
 pub fn keep_contest(contest: Kept) {
@@ -58,10 +58,6 @@ pub fn keep_contest(contest: Kept) {
     @kept = contest
     @has_failed_to_keep = false
     return
-  }
-
-  if not @has_failed_to_keep {
-    warn("This browser won’t save the contest, so a reload would end it.")
   }
 
   // An older save would let a reload take back whatever has happened since.
@@ -76,8 +72,3 @@ pub fn forget_contest() {
   @kept = none
   @has_failed_to_keep = false
 }
-
-// The next contest that can't be kept will say so.
-pub fn forget_failure() { @has_failed_to_keep = false }
-
-pub fn warn(notice: Str) { toasts.show(notice, kind: :warning, duration: 10s) }

@@ -9,6 +9,7 @@ import ./input
 import ./luck { Luck }
 import ./meet { meet_in }
 import ./mode { Origin }
+import ./notices
 import ./outing { Outing }
 import ./saved
 import ./shelf
@@ -47,10 +48,9 @@ pub fn open_link(text: Str) {
   claim never uses Storage.set except [Storage.set_file]
 
   start_contest.stop()
-  saved.forget_failure()
   feat = Feat.read(text, true) else {
     open_menu_in(game.wood)
-    return saved.warn("That link is damaged, or its line can’t be flown here.")
+    return notices.bad_link()
   }
 
   open_menu_in(feat.wood())
@@ -99,7 +99,7 @@ pub action start_contest() {
     if not is_sure { return }
   }
 
-  shelf.begin_contest()
+  notices.reset_for_new_contest()
   play(Outing.contest_in(game.wood, Luck.seed()))
   game.save_contest()
 }

@@ -11,8 +11,7 @@ import ../rules/wood { Wood }
 import ./book { Book, Entry }
 import ./feat { Feat }
 import ./landing { Landing }
-import ./meet { meet_in }
-import ./saved { warn }
+import ./notices
 import ./turn { Turn }
 
 // Nobody adds this many lines, so a place beyond it is damage.
@@ -25,18 +24,13 @@ Written is Json
 live records =
   storage.records<Written>("lines", shows_notice: false, on.outside_change: read_again())
 
-// This has a record once the contest's player has been told of a full book. It has to outlast a
-// reload, and nothing about a book may change the kept contest.
-live told = storage.records<Bool>("told", shows_notice: false)
-const no_room_key = "no_room"
-
 // The book that was last wanted. Reading one means flying all of its lines, so the others wait.
 pub var book: Book? = none
 
 pub live is_unsaved = @records.has_failed or @records.is_unavailable
 
-fn take_down(wood: Wood) {
-  await until not @records.is_loading and not @told.is_loading
+fn load_book(wood: Wood) {
+  await until not @records.is_loading
   if @book?.wood != wood { read(wood) }
 }
 
@@ -51,9 +45,7 @@ fn read(wood: Wood) {
   remove_others(keys, restored)
   @book = restored
   damaged = keys.size - entries.size
-  if damaged > 0 {
-    warn("Dropped {damaged.with_noun("damaged line", "damaged lines")} from {title_of(wood)}.")
-  }
+  if damaged > 0 { notices.damaged_lines(wood, damaged) }
 }
 
 fn entry_at(key: Str) -> Entry? {
@@ -97,72 +89,67 @@ fn change<R>(make_change: fn(edit Book) -> R) -> R {
 task warn_if_unsaved {
   restart on @records.has_failed
 
-  if @records.has_failed {
-    warn("This browser won’t save the line book, so a reload would undo its changes.")
-  }
-}
-
-fn title_of(wood: Wood) -> Text { "{meet_in(wood).title}’s line book" }
-
-fn no_room_words(wood: Wood) -> Text {
-  "{title_of(wood)} is full of starred lines, so new ones stay out."
+  if @records.has_failed { notices.unsaved_book() }
 }
 
 pub action open(wood: Wood) {
   restart if running
 
-  await take_down(wood)
+  await load_book(wood)
 }
 
 pub action tick(landing: Landing) {
   queue if running
 
-  await take_down(landing.feat.wood())
+  await load_book(landing.feat.wood())
   change((edit it) => it.tick(landing))
 }
 
-pub action begin_contest() {
-  restart if running
+type NewLine = own(Landing) | someone_elses(Feat)
 
-  await until not @told.is_loading
-  if @told.all.has(no_room_key) { @told.remove(no_room_key) }
+// Every line comes into its book here. If there's no room, this says so and returns false.
+fn add_line(line: NewLine, is_set_in_contest: Bool = false) -> Bool {
+  wood = match line {
+    :own(landing) => landing.feat.wood()
+    :someone_elses(feat) => feat.wood()
+  }
+
+  await load_book(wood)
+  admission = change((edit it) => match line {
+    :own(landing) => it.add_own(landing)
+    :someone_elses(feat) => it.add(feat)
+  })
+
+  if admission != :no_room { return true }
+  if is_set_in_contest { notices.full_book_once_a_contest(wood) } else { notices.full_book(wood) }
+  false
 }
 
 // This is for a turn that has set a line in a contest.
 pub action add_set_line(turn: Turn) {
   queue if running
 
-  await take_down(turn.flight.wood)
-  admission = if Landing.from(turn) is some(landing) {
-    change((edit it) => it.add_own(landing))
+  line: NewLine = if Landing.from(turn) is some(landing) {
+    :own(landing)
   } else {
     set = Challenge.from(turn.flight) else panic("a line is set by a landing")
-    feat = Feat.from(set) else panic("a rival only sets a line that's within reach")
-    change((edit it) => it.add(feat))
+    :someone_elses(Feat.from(set) else panic("a rival only sets a line that's within reach"))
   }
 
-  if admission != :no_room or @told.all.has(no_room_key) { return }
-  @told.set(no_room_key, true)
-  warn(no_room_words(turn.flight.wood))
+  _ = await add_line(line, is_set_in_contest: true)
 }
 
 pub action add_sent_line(feat: Feat) {
   queue if running
 
-  await take_down(feat.wood())
-  if change((edit it) => it.add(feat)) == :no_room { warn(no_room_words(feat.wood())) }
+  _ = await add_line(:someone_elses(feat))
 }
 
 // Returns false if there's no room for it.
-pub fn keep(landing: Landing) -> Bool {
-  await take_down(landing.feat.wood())
-  if change((edit it) => it.add_own(landing)) == :no_room {
-    warn(no_room_words(landing.feat.wood()))
-    return false
-  }
-
-  set_star(landing.feat.line(), true)
-  true
+pub fn add_and_star(landing: Landing) -> Bool {
+  is_in_book = await add_line(:own(landing))
+  if is_in_book { set_star(landing.feat.line(), true) }
+  is_in_book
 }
 
 pub fn set_star(line: Line, is_starred: Bool) { change((edit it) => it.set_star(line, is_starred)) }

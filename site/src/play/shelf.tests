@@ -146,3 +146,23 @@ test "a book that's all stars takes no more, which the player is told once in ea
   let_wisp_set(tab)
   expect tab.is_visible(notice)
 }
+
+test "a book that's all stars refuses Keep this line, and says so at each press" {
+  set_time_limit(120s)
+  tab = open_game()
+  feats = rivals_lines(:bluebell_ride, 51).filter(it => it.line() != straight_line(:you).line())
+  for i, feat in feats[..50] { shelve(tab, feat, i + 1, is_starred: true) }
+  tab.click("Practice")
+  land_on_oak(tab)
+  for _ in 0..2 {
+    tab.click("Keep this line")
+    expect tab.is_visible(
+      "Bluebell Ride’s line book is full of starred lines, so new ones stay out."
+    )
+    wait(11s)
+    expect tab.count(css(".toast")) == 0
+  }
+
+  expect not tab.is_visible("Kept")
+  expect tab.stored_file("lines/{straight_line(:you).name()}") is none
+}

@@ -88,7 +88,7 @@ view Choice(on.press, children: view()) {
 view Keep(landing: Landing) {
   var is_kept = false
 
-  <Choice on.press={@is_kept = await shelf.keep(landing)}>
+  <Choice on.press={@is_kept = await shelf.add_and_star(landing)}>
     if @is_kept { <Icon name={icons.star}/>"Kept" } else { "Keep this line" }
   </Choice>
 }
