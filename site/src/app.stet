@@ -9,6 +9,7 @@ import ./play/screens
 import ./play/taps
 import ./rules/flight { Flight }
 import ./rules/recording { Recording }
+import ./views/flight_sounds { FlightSounds }
 import ./views/line_book { LineBook }
 import ./views/menu { Menu }
 import ./views/overlay { Overlay }
@@ -51,7 +52,12 @@ view Page() {
 
 view Game() {
   <Stage/>
-  if screens.has_menu { <Menu/> } else { <Overlay/> }
+  if screens.has_menu {
+    <Menu/>
+  } else {
+    <Overlay/>
+    <FlightSounds/>
+  }
   if screens.current == :book { <LineBook/> }
   if screens.current is :link(feat) { <SentLine feat={feat}/> }
   <dialog.ConfirmDialog/>
