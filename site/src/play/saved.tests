@@ -21,7 +21,7 @@ test "a reload on the perch costs nothing, and practice leaves the contest alone
   tab = open_with(facing_pips_line(1))
   (shown, lines) = (everything_shown(tab), used_lines(tab))
   expect prompt(tab)[0] == "Match Pip’s line" and letters(tab) == ["T", "T", "T"]
-  expect tab.count(css(".gate")) == 2 and tab.count(css(".guide")) == 1
+  expect tab.count(css(".curtain")) == 2 and tab.count(css(".guide")) == 1
   expect lines.size == 2
   expect lines[1] == "Pip: {straight}"
 

@@ -36,7 +36,7 @@ test "each line of a contest goes in as it's set, and Pip's is only ticked by ma
   expect book(tab) == unflown and tab.is_focused(button(1, "Fly"))
 
   tab.click(button(1, "Fly"))
-  expect prompt(tab)[0] == "Match Pip’s line" and tab.count(css(".gate")) == 2
+  expect prompt(tab)[0] == "Match Pip’s line" and tab.count(css(".curtain")) == 2
   crash(tab)
   tab.click("Back to the book")
   expect book(tab) == unflown

@@ -9,7 +9,7 @@ import ./color { Color, hex }
 import ./stance { Stance }
 
 const cream = hex(0xfff1d6)
-const ink = hex(0x241812)
+const eye_color = hex(0x241812)
 
 // A part's place is given to the right of the spine, above it and ahead of the waist.
 data Figure { pen: CanvasRenderingContext2D, lens: Lens, stance: Stance, size: F64, seconds: F64 }
@@ -71,7 +71,7 @@ fn Figure.draw_membranes(self, fur: Color) {
 
 fn Figure.draw_head(self, fur: Color) {
   @ball(point(0.0, 0.04, 0.58), 0.065, fur.toward(cream, 0.5))
-  for side in [-1.0, 1.0] { @ball(point(side * 0.105, 0.08, 0.48), 0.048, ink) }
+  for side in [-1.0, 1.0] { @ball(point(side * 0.105, 0.08, 0.48), 0.048, eye_color) }
   @ball(point(0.0, 0.06, 0.42), 0.145, fur)
   for side in [-1.0, 1.0] {
     @limb([point(side * 0.09, 0.17, 0.43), point(side * 0.13, 0.25, 0.45)], 0.08, fur * 0.7)

@@ -4,10 +4,8 @@ import math { tau }
 import ../play/forecast { Cue }
 import ../rules/space { Point }
 import ./camera { Lens }
-import ./color { hex, white }
-
-pub const good = hex(0x7dffa8)
-pub const bad = hex(0xff6b5e)
+import ./color { white }
+import ./palette { bad, good }
 
 // The dots take the color of the cue that the page is showing.
 pub data Guide { path: List<Point>, cue: Cue? }

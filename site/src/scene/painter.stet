@@ -7,25 +7,27 @@ import ../rules/space { Point }
 import ../rules/wood { Tree }
 import ./area { Area }
 import ./backdrop
+import ./badges { draw_numbers }
 import ./bough { draw_bough }
 import ./burst { draw_burst }
 import ./camera { Lens }
 import ./coat { coat_of }
 import ./color { Color }
+import ./curtain { Curtain, next_pass }
 import ./figure { draw_squirrel }
 import ./guide { Guide }
-import ./markers { Gate }
 import ./scenery { Scenery }
 import ./stance { Stance, stance_in }
 import ./tags { tags_for }
+import ./thread { draw_thread }
 
 type Item =
   | prop(Int)
   | bough(Tree)
   | directions
   | flyer(Stance)
-  | gate(Gate)
-  | next_gate(Gate)
+  | curtain(Curtain)
+  | next_curtain(Curtain)
   | thread(Point, Point, Color)
 
 data Placed { depth: F64, item: Item }
@@ -48,15 +50,15 @@ pub fn paint(
       :bough(tree) => draw_bough(pen, lens, theme, tree)
       :directions => {
         if turn.challenge is some(challenge) {
-          markers.draw_numbers(pen, lens, challenge, turn.flight)
+          draw_numbers(pen, lens, challenge, turn.flight)
         }
 
         if guide is some(dots) { dots.draw(pen, lens) }
       }
       :flyer(stance) => draw_squirrel(pen, lens, turn.flight.squirrel, stance, seconds)
-      :gate(gate) => gate.draw(pen, lens)
-      :next_gate(gate) => gate.draw_as_next(pen, lens)
-      :thread(from, to, color) => markers.draw_thread(pen, lens, from, to, color)
+      :curtain(curtain) => curtain.draw(pen, lens)
+      :next_curtain(curtain) => curtain.draw_as_next(pen, lens)
+      :thread(from, to, color) => draw_thread(pen, lens, from, to, color)
     }
   }
 
@@ -103,13 +105,13 @@ fn place_challenge(
 ) -> List<Placed> {
   var items = List<Placed>()
   for pass in challenge.line.passes {
-    gate = markers.gate_for(pass, challenge, attempt)
-    depth = lens.depth(gate.inner) + 0.02
-    if pass == markers.next_pass(challenge, attempt) {
+    curtain = Curtain.of(pass, challenge, attempt)
+    depth = lens.depth(curtain.inner) + 0.02
+    if pass == next_pass(challenge, attempt) {
       // It counts as just beyond the squirrel, so that no tree can hide it.
-      items.push(Placed { depth: min(depth, flyer_depth + 1.0), item: :next_gate(gate) })
+      items.push(Placed { depth: min(depth, flyer_depth + 1.0), item: :next_curtain(curtain) })
     } else {
-      items.push(Placed { depth, item: :gate(gate) })
+      items.push(Placed { depth, item: :curtain(curtain) })
     }
   }
 

@@ -4,9 +4,11 @@ import ../play/turn { Turn }
 import ../rules/line { Species }
 import ../rules/wood { Tree }
 import ./area { Area }
+import ./badges { badges_for }
 import ./camera { Lens, Spot }
 import ./color { hex }
-import ./markers { badges_for, ink, write }
+import ./lettering { write }
+import ./palette { ink }
 
 // These are in meters from the camera. Any nearer, and a trunk has all but faded away.
 const nearest_tag = 3.0

@@ -39,9 +39,9 @@ pub fn open_with(contest: Contest) -> BrowserTab {
 // The card, the scores, the list, and the map's curtains and paths.
 pub fn everything_shown(tab: BrowserTab) -> List<Text> {
   var shown = tab.texts(css(".overlay :is(h2, p, .words, .scores b)")) + letters(tab)
-  for i in 1..=tab.count(css(".gate")) {
+  for i in 1..=tab.count(css(".curtain")) {
     for name in ["x1", "x2", "y1"] {
-      shown.push(tab.attribute(css(".gate:nth-of-type({i})"), name) else panic("no such gate"))
+      shown.push(tab.attribute(css(".curtain:nth-of-type({i})"), name) else panic("no such curtain"))
     }
   }
 

@@ -3,18 +3,18 @@ import ../rules/squirrel { Squirrel }
 import ../scene/coat { coat_of }
 
 pub view Portrait(squirrel: Squirrel) {
-  live fur = coat_of(squirrel).fur
-  live scarf = coat_of(squirrel).scarf
+  live fur = coat_of(squirrel).fur.for_markup()
+  live scarf = coat_of(squirrel).scarf.for_markup()
 
   // A heavier squirrel has fuller cheeks.
   live cheeks = 11.0 + F64(squirrel.grams) / 36.0
 
   <svg class="portrait" viewBox="0 0 40 40" aria-hidden="true">
-    <g fill="rgb({@scarf.red} {@scarf.green} {@scarf.blue})">
+    <g fill="{@scarf}">
       <circle cx="20" cy="20" r="20" opacity="0.28"/>
       <path d="M8 31 Q20 28 32 31 L31 36.5 Q20 43 9 36.5 Z"/>
     </g>
-    <g fill="rgb({@fur.red} {@fur.green} {@fur.blue})">
+    <g fill="{@fur}">
       <ellipse cx="10.5" cy="9.5" rx="4" ry="6"/>
       <ellipse cx="29.5" cy="9.5" rx="4" ry="6"/>
       <ellipse cx="20" cy="21.5" rx={@cheeks} ry="12.5"/>

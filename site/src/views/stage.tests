@@ -6,7 +6,7 @@ import ../rules/air { Controls }
 import ../rules/space { point }
 import ../rules/wood { Wood }
 import ../scene/area { Area }
-import ../scene/markers { gate_for }
+import ../scene/curtain { Curtain }
 import ../scene/tags { Tag, tags_for }
 import ../support/playing { land_on_oak, open_game, open_practice, prompt, wait_for_screen }
 import ../support/reading { open_link, sent_button }
@@ -87,12 +87,12 @@ test "from the perch, the first curtain is plain to see, and the trees show thro
     wait_for_screen()
 
     // These are the points across the curtain, at two heights, that no panel covers.
-    gate = gate_for(feat.line().passes[0], feat.challenge, turn.flight)
+    curtain = Curtain.of(feat.line().passes[0], feat.challenge, turn.flight)
     panels = tab.bounding_boxes(css(".panel"))
     spots = List
       .filled_by(20, i => {
-        rise = (gate.above - gate.below) * 0.2 + (if i % 2 == 0 { 1.0 } else { -1.0 })
-        gate.bark.mix(gate.outer, (F64(i) + 0.5) / 20.0) + point(0.0, rise, 0.0)
+        rise = (curtain.above - curtain.below) * 0.2 + (if i % 2 == 0 { 1.0 } else { -1.0 })
+        curtain.bark.mix(curtain.outer, (F64(i) + 0.5) / 20.0) + point(0.0, rise, 0.0)
       })
       .filter_map(place => lens.spot(place))
       .filter(spot => 0.0 < spot.x < F64(width) - 1.0)

@@ -9,7 +9,7 @@ svg { display: block; width: 100% }
 .flyer { fill: white }
 polyline { fill: none; stroke-width: 0.9; stroke-linecap: round; stroke-linejoin: round }
 .guide { stroke-width: 0.6; stroke-dasharray: 1 1.6 }
-.gate { stroke-width: 1.9 }
+.curtain { stroke-width: 1.9 }
 .target { fill: none; stroke-width: 0.8 }
 .ahead { stroke: var(--beacon) }
 .made { stroke: var(--good) }

@@ -39,7 +39,7 @@ view Route(challenge: Challenge) {
   for pass in challenge.line.passes key pass.tree {
     tree = game.wood.tree(pass.tree)
     <line
-      class="gate {mark_pass(pass, game.turn.flight).name}"
+      class="curtain {mark_pass(pass, game.turn.flight).name}"
       x1={tree.x}
       y1={tree.z}
       x2={tree.outer_edge(pass.way)}
@@ -56,12 +56,12 @@ view Route(challenge: Challenge) {
 }
 
 pub view Track(flight: Flight, is_guide: Bool) {
-  live scarf = coat_of(flight.squirrel).scarf
+  live scarf = coat_of(flight.squirrel).scarf.for_markup()
 
   <polyline
     class={if is_guide { "guide" } else { "track" }}
     points={points(flight)}
-    stroke="rgb({@scarf.red} {@scarf.green} {@scarf.blue})"
+    stroke="{@scarf}"
   />
 }
 

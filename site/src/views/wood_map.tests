@@ -19,7 +19,7 @@ test "the map shows the trees, the path that was flown, and the openings to matc
 
   tab.click("Match this line")
   expect tab.attribute(css(".guide"), "points") == track
-  expect read_all(tab, ".gate:nth-of-type(1)", ["x1", "x2", "y1"]) == ["2.8", "-2.2", "23"]
-  expect read_all(tab, ".gate:nth-of-type(2)", ["x1", "x2", "y1"]) == ["-3.8", "3.2", "41"]
+  expect read_all(tab, ".curtain:nth-of-type(1)", ["x1", "x2", "y1"]) == ["2.8", "-2.2", "23"]
+  expect read_all(tab, ".curtain:nth-of-type(2)", ["x1", "x2", "y1"]) == ["-3.8", "3.2", "41"]
   expect read_all(tab, ".target", ["cx", "cy"]) == ["0", "60"]
 }

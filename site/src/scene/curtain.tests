@@ -4,25 +4,25 @@ import ../rules/line { Species }
 import ../rules/wood { Wood }
 import ../support/flying { fly_to }
 
-test "a gate is drawn where its pass counts" {
-  var gates = 0
+test "a curtain is drawn where its pass counts" {
+  var curtains = 0
   for wood in Wood.all {
     for seed in 0..4 {
       flight = pilot_for(:wisp, wood, none, seed).fly(wood, :wisp)
       challenge = Challenge.from(flight) else continue
       for pass in challenge.line.passes {
-        gate = gate_for(pass, challenge, flight)
-        gates += 1
-        top = gate.inner.mix(gate.outer, 0.01) + point(0.0, gate.above - 0.01, 0.0)
-        bottom = gate.inner.mix(gate.outer, 0.99) - point(0.0, gate.below - 0.01, 0.0)
-        for place in [gate.middle, top, bottom] {
+        curtain = Curtain.of(pass, challenge, flight)
+        curtains += 1
+        top = curtain.inner.mix(curtain.outer, 0.01) + point(0.0, curtain.above - 0.01, 0.0)
+        bottom = curtain.inner.mix(curtain.outer, 0.99) - point(0.0, curtain.below - 0.01, 0.0)
+        for place in [curtain.middle, top, bottom] {
           expect wood.tree(pass.tree).way_past(place) == pass.way
         }
       }
     }
   }
 
-  expect gates > 40
+  expect curtains > 40
 }
 
 test "the next curtain is the first that's still ahead" {
