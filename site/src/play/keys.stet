@@ -39,8 +39,8 @@ pub fn listen() {
   document.on_keydown(event => drop_repeated_command(event), capture: true)
 }
 
-// So a press that begins as a leap doesn't become a flare, and one that opens a dialog doesn't go
-// on to close it. The menu has no commands, and a held Space may be scrolling it.
+// A held key counts once. Otherwise a press that began as a leap would become a flare, and one that
+// opened a dialog would go on to close it. The menu is left out, where Space may be scrolling.
 fn drop_repeated_command(event: KeyboardEvent) {
   if event.repeat and screens.current != :menu and command_of(event.code, event.key) is not none {
     event.prevent_default()

@@ -6,11 +6,17 @@ import ./meet { meet_in }
 
 fn warn(notice: Str) { toasts.show(notice, kind: :warning, duration: 10s) }
 
-pub fn bad_link() { warn("That link is damaged, or its line can’t be flown here.") }
+pub fn bad_link() {
+  warn("That link is damaged, or its line can’t be flown here.")
+}
 
-pub fn damaged_contest() { warn("The unfinished contest was damaged, and has been dropped.") }
+pub fn damaged_contest() {
+  warn("The unfinished contest was damaged, and has been dropped.")
+}
 
-pub fn unsaved_contest() { warn("This browser won’t save the contest, so a reload would end it.") }
+pub fn unsaved_contest() {
+  warn("This browser won’t save the contest, so a reload would end it.")
+}
 
 pub fn unsaved_book() {
   warn("This browser won’t save the line book, so a reload would undo its changes.")

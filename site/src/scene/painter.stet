@@ -49,9 +49,7 @@ pub fn paint(
       :prop(index) => scenery.props[index].draw(pen, lens, theme)
       :bough(tree) => draw_bough(pen, lens, theme, tree)
       :directions => {
-        if turn.challenge is some(challenge) {
-          draw_numbers(pen, lens, challenge, turn.flight)
-        }
+        if turn.challenge is some(challenge) { draw_numbers(pen, lens, challenge, turn.flight) }
 
         if guide is some(dots) { dots.draw(pen, lens) }
       }

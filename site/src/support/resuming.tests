@@ -41,7 +41,9 @@ pub fn everything_shown(tab: BrowserTab) -> List<Text> {
   var shown = tab.texts(css(".overlay :is(h2, p, .words, .scores b)")) + letters(tab)
   for i in 1..=tab.count(css(".curtain")) {
     for name in ["x1", "x2", "y1"] {
-      shown.push(tab.attribute(css(".curtain:nth-of-type({i})"), name) else panic("no such curtain"))
+      shown.push(
+        tab.attribute(css(".curtain:nth-of-type({i})"), name) else panic("no such curtain")
+      )
     }
   }
 
